@@ -1,0 +1,21 @@
+// A grid of hexagons that lie in rows. Columns count in half cells, so the cells of one row are two
+// columns apart, and the next row is shifted by one.
+pub data Cell { column: Int, row: Int }
+
+pub fn Cell.touches(self, other: Cell) -> Bool {
+  across = (@column - other.column).abs()
+  down = (@row - other.row).abs()
+  (down == 0 and across == 2) or (down == 1 and across == 1)
+}
+
+// Reads a map that has an "o" for each cell, and returns the cells in reading order.
+pub fn cells_of(map: Str) -> List<Cell> {
+  var cells = List<Cell>()
+  for row, line in map.lines() {
+    for column, mark in line.bytes {
+      if mark == 'o' { cells.push(Cell { column, row }) }
+    }
+  }
+
+  cells
+}
