@@ -1,0 +1,103 @@
+// Who would elope, what a glance means, and when a colony is settled.
+import ./colony { Colony, Pair }
+import ./ranking { Ranking, is_ahead }
+
+// Whether the bird's known ranking puts the other's dance strictly ahead of its partner's.
+pub fn is_tempted(flock: Colony, bird: Int, other: Int) -> Bool {
+  mate = flock.partners[bird] else return false
+  flock.birds[bird].ranking.shows_preference(flock.birds[other].dance, flock.birds[mate].dance)
+}
+
+// Whether the bird's known ranking puts its partner's dance strictly ahead of the other's.
+pub fn is_happier(flock: Colony, bird: Int, other: Int) -> Bool {
+  mate = flock.partners[bird] else return false
+  flock.birds[bird].ranking.shows_preference(flock.birds[mate].dance, flock.birds[other].dance)
+}
+
+pub fn would_elope(flock: Colony, a: Int, b: Int) -> Bool {
+  flock.are_neighbors(a, b) and is_tempted(flock, a, b) and is_tempted(flock, b, a)
+}
+
+// Whether a bird with this taste has a partner, and would strictly rather have the other's dance.
+spec fn would_swap(flock: Colony, bird: Int, taste: Ranking, other: Int) -> Bool {
+  flock.partners[bird] is some(mate)
+    and is_ahead(taste, flock.birds[other].dance, flock.birds[mate].dance)
+}
+
+// Nobody is accused on a guess. Whatever the hidden places turn out to hold, both birds strictly
+// prefer each other's dance to their partner's.
+pub proof fn no_false_alarm(flock: Colony, a: Int, b: Int, a_taste: Ranking, b_taste: Ranking) {
+  require would_elope(flock, a, b)
+  require a_taste.is_complete() and a_taste.agrees_with(flock.birds[a].ranking)
+  require b_taste.is_complete() and b_taste.agrees_with(flock.birds[b].ranking)
+  claim flock.birds[a].cell.touches(flock.birds[b].cell)
+  claim would_swap(flock, a, a_taste, b) and would_swap(flock, b, b_taste, a)
+}
+
+// The pairs that the page flags.
+pub fn elopements(flock: Colony) -> List<Pair> {
+  claim every pair in result { would_elope(flock, pair.low, pair.high) }
+  claim every high in 0..flock.birds.size {
+    every low in 0..high {
+      if would_elope(flock, low, high) { result.has(Pair { low, high }) }
+    }
+  }
+
+  var found = List<Pair>()
+  for high in 0..flock.birds.size {
+    for low in 0..high {
+      if would_elope(flock, low, high) { found.push(Pair { low, high }) }
+    }
+  }
+
+  found
+}
+
+// A clue. Once the colony is settled, the admirer is tempted by the admired, who is happier with
+// its own partner.
+pub data Glance { admirer: Int, admired: Int }
+
+pub fn Glance.pair(self) -> Pair { Pair(@admirer, @admired) }
+
+pub fn Glance.is_met(self, flock: Colony) -> Bool {
+  flock.are_neighbors(@admirer, @admired)
+    and is_tempted(flock, @admirer, @admired)
+    and is_happier(flock, @admired, @admirer)
+}
+
+// Whether the couples so far contradict the glance, however the empty places are filled.
+pub fn Glance.is_broken(self, flock: Colony) -> Bool {
+  if flock.partners[@admirer] is some(mate) and not may_prefer(flock, @admirer, @admired, mate) {
+    return true
+  }
+
+  flock.partners[@admired] is some(mate) and not may_prefer(flock, @admired, mate, @admirer)
+}
+
+fn may_prefer(flock: Colony, judge: Int, liked: Int, other: Int) -> Bool {
+  (better, worse) = (flock.birds[liked].dance, flock.birds[other].dance)
+  better != worse and not flock.birds[judge].ranking.shows_preference(worse, better)
+}
+
+// The game is won by these rules alone, and not by matching a stored answer.
+pub fn is_settled(flock: Colony, glances: [Glance]) -> Bool {
+  spec size = flock.birds.size
+  spec is_filled_in = every bird in 0..size {
+    flock.partners[bird] is not none and flock.birds[bird].ranking.is_complete()
+  }
+
+  spec is_stable = every b in 0..size {
+    every a in 0..b {
+      not (flock.birds[a].cell.touches(flock.birds[b].cell)
+        and would_swap(flock, a, flock.birds[a].ranking, b)
+        and would_swap(flock, b, flock.birds[b].ranking, a))
+    }
+  }
+
+  claim result == (is_filled_in and is_stable and glances.all(glance => glance.is_met(flock)))
+
+  flock.partners.all(mate => mate is not none)
+    and flock.birds.all(bird => bird.ranking.is_complete())
+    and elopements(flock).is_empty()
+    and glances.all(glance => glance.is_met(flock))
+}
