@@ -1,0 +1,91 @@
+// Shows that two birds can't be a couple, by supposing that they are and following what happens.
+import ./board { Board }
+import ./colony { Colony, Pair }
+import ./demands
+import ./rules
+
+// The lover would leave any of its `choices`, and the colony has it with the first of them.
+pub type Elopement {
+  pub readonly flock: Colony,
+  pub readonly bird: Int,
+  pub readonly lover: Int,
+  pub readonly choices: List<Int>,
+}
+  // A hint is held to the same rule as a flag on the board.
+  claim rules.would_elope(@flock, @bird, @lover)
+
+pub type Trouble = elopement(Elopement) | broken_glance(bird: Int) | stranded(bird: Int)
+
+// The bird has nobody left but this mate.
+pub data Forced { bird: Int, mate: Int }
+
+pub fn Forced.pair(self) -> Pair { Pair(@bird, @mate) }
+
+// Supposing one couple forces these others, in order, and ends in trouble.
+pub data Refutation { supposed: Pair, forced: List<Forced>, trouble: Trouble }
+
+// Follows at most `depth` forced couples, which is how far ahead a player has to look.
+pub fn refute(take position: Board, supposed: Pair, depth: Int) -> Refutation? {
+  var forced = List<Forced>()
+  var paired: List<Int> = [supposed.low, supposed.high]
+  position.flock.join(supposed.low, supposed.high)
+  loop {
+    if find_trouble(position, paired) is some(trouble) {
+      return Refutation { supposed, forced, trouble }
+    }
+
+    if forced.size >= depth { return none }
+
+    next = copy try forced_among(position, singles_near(position, paired)).first()
+    position.flock.join(next.bird, next.mate)
+    paired.extend([next.bird, next.mate])
+    forced.push(next)
+  }
+}
+
+pub fn forced_among(position: Board, birds: [Int]) -> List<Forced> {
+  birds.filter_map(bird => {
+    if position.flock.partners[bird] is not none { return none }
+    [mate] = position.options(bird) else return none
+    some(Forced { bird, mate })
+  })
+}
+
+fn singles_near(position: Board, birds: [Int]) -> List<Int> {
+  flock = position.flock
+  flock.ids().filter(
+    other => flock.partners[other] is none and birds.any(bird => flock.are_neighbors(bird, other))
+  )
+}
+
+fn find_trouble(position: Board, paired: [Int]) -> Trouble? {
+  for bird in paired {
+    if find_elopement(position, bird) is some(found) { return :elopement(found) }
+  }
+
+  for bird in paired {
+    needs = demands.from_glances(position, bird)
+    if demands.deduce(position.flock.birds[bird].ranking, needs) is none {
+      return :broken_glance(bird)
+    }
+  }
+
+  for bird in singles_near(position, paired) {
+    if position.options(bird).is_empty() { return :stranded(bird) }
+  }
+
+  none
+}
+
+fn find_elopement(position: Board, bird: Int) -> Elopement? {
+  for lover in position.flock.neighbors(bird) {
+    if rules.is_tempted(position.flock, bird, lover) and position.is_sure_to_want(lover, bird) {
+      choices = position.options(lover)
+      var flock = copy position.flock
+      flock.join(lover, choices[0])
+      if rules.would_elope(flock, bird, lover) { return Elopement { flock, bird, lover, choices } }
+    }
+  }
+
+  none
+}
