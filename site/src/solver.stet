@@ -10,20 +10,17 @@ pub type Step =
   | rule_out(Refutation)
 
 // Returns every step of the easiest kind that can be taken now.
-pub fn steps(position: Board, depth: Int) -> List<Step> {
+pub fn steps(position: Board) -> List<Step> {
   forced = refute.forced_among(position, position.flock.ids())
   if not forced.is_empty() { return forced.map(it => Step.pair(it)) }
 
   fills = position.flock.ids().filter_map(bird => fill(position, bird))
   if not fills.is_empty() { return fills }
 
-  open = position.flock.neighbor_pairs().filter(pair => position.is_open(pair))
-  for reach in 0..=depth {
-    refuted = open.filter_map(pair => refute.refute(position, pair, reach))
-    if not refuted.is_empty() { return refuted.map(it => Step.rule_out(it)) }
-  }
-
-  []
+  position.flock.neighbor_pairs()
+    .filter(pair => position.is_open(pair))
+    .filter_map(pair => refute.refute(position, pair, 0))
+    .map(it => Step.rule_out(it))
 }
 
 fn fill(position: Board, bird: Int) -> Step? {
@@ -44,14 +41,14 @@ pub fn apply(edit position: Board, step: Step) {
   }
 }
 
-// Takes the easiest steps, and returns false if there were none.
-pub fn advance(edit position: Board, depth: Int) -> Bool {
-  found = steps(position, depth)
+// Takes the easiest steps, and returns them.
+pub fn advance(edit position: Board) -> List<Step> {
+  found = steps(position)
   for step in found { apply(edit position, step) }
-  not found.is_empty()
+  found
 }
 
-pub fn can_solve(take position: Board, depth: Int) -> Bool {
-  while advance(edit position, depth) {}
+pub fn can_solve(take position: Board) -> Bool {
+  while not advance(edit position).is_empty() {}
   position.is_settled()
 }

@@ -10,7 +10,7 @@ test "one glance can settle the couples and the hidden places" {
     ruled_out: [Pair(0, 2)],
   }
 
-  while advance(edit position, 0) {}
+  while not advance(edit position).is_empty() {}
   expect position.flock.couples() == [Pair(0, 1), Pair(2, 3)]
   expect position.flock.birds[1].ranking == ranking_of("WCBS")
   expect position.flock.birds[2].ranking == ranking_of("CSBW")
@@ -18,16 +18,13 @@ test "one glance can settle the couples and the hidden places" {
 }
 
 test "the solver doesn't choose between two stable pairings" {
-  expect not can_solve(Board { flock: diamond("C:CBWS C:CBWS C:CBWS C:CBWS") }, 2)
+  expect not can_solve(Board { flock: diamond("C:CBWS C:CBWS C:CBWS C:CBWS") })
 }
 
 test "the solver doesn't guess a place that nothing decides" {
-  expect can_solve(
-    Board { flock: diamond("C:CBWS C:CBWS C:CBWS C:CBWS"), ruled_out: [Pair(0, 2)] },
-    0,
-  )
-  expect not can_solve(
-    Board { flock: diamond("C:CB?? C:CBWS C:CBWS C:CBWS"), ruled_out: [Pair(0, 2)] },
-    2,
-  )
+  expect can_solve(Board { flock: diamond("C:CBWS C:CBWS C:CBWS C:CBWS"), ruled_out: [Pair(0, 2)] })
+  expect not can_solve(Board {
+    flock: diamond("C:CB?? C:CBWS C:CBWS C:CBWS"),
+    ruled_out: [Pair(0, 2)],
+  })
 }
