@@ -119,7 +119,7 @@ fn hide_some_of(edit rng: Rng, edit start: Board, answer: Colony, bird: Int) -> 
 
     // The first test is much quicker than the solver, and turns down most of the tries.
     start.flock.set_ranking(bird, known)
-    if demands.deduce(known, needs) == full and solver.can_solve(start) { return true }
+    if demands.deduce(known, needs) == full and solver.can_solve(copy start) { return true }
   }
 
   start.flock.set_ranking(bird, full)
