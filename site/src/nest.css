@@ -1,0 +1,4 @@
+.halo { fill: color-mix(in oklab, var(--dance) 58%, light-dark(#fff, #39405a)) }
+.slate { fill: light-dark(#fffdf7, #e9e6df) }
+.name { fill: var(--ink); font-size: 15px; font-weight: 600; text-anchor: middle }
+.left { scale: -1 1 }

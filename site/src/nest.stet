@@ -1,0 +1,34 @@
+// What stands in one hexagon: a bird, the sign of its dance, its ranking and its name.
+import ./albatross { Albatross }
+import ./colony { Colony }
+import ./layout
+import ./names { name }
+import ./ranking { Ranking }
+import ./token { Token }
+
+pub view Nest(flock: Colony, id: Int, given: Ranking) {
+  bird = flock.birds.get(id) else return
+  mate = flock.partners[id]
+  faces_left = mate is some(other) and flock.birds[other].cell.column < bird.cell.column
+
+  <g
+    id="bird-{id}"
+    class="nest dance-{bird.dance.name}"
+    transform="translate({layout.nest(flock, id).svg()})"
+  >
+    <circle class="halo" cy="-28" r="43"/>
+    <g class="own-dance" transform="translate(0 -73) scale(0.92)"><Token dance={bird.dance}/></g>
+    <g transform="translate(0 13)">
+      <g class="facing" class.left={faces_left}>
+        <Albatross dance={bird.dance} is_dancing={mate is not none}/>
+      </g>
+    </g>
+    <rect class="slate" x="-61" y="18" width="122" height="33" rx="16.5"/>
+    for place, dance in bird.ranking.places key place {
+      <g class="place" data-place={place} transform="translate({F64(place) * 29.0 - 43.5} 34.5)">
+        <Token dance={dance} is_guess={given.places[place] is none}/>
+      </g>
+    }
+    <text class="name" y="69">{name(id)}</text>
+  </g>
+}
