@@ -15,9 +15,25 @@
   --sand: light-dark(#f6e8c5, #565b74);
   --plot: light-dark(#ebd7a9, #474c65);
   --ink: light-dark(#54452a, #eef0f8);
+  --blush: light-dark(#ffe6e4, #6a4a66);
+  --love: light-dark(#e2648a, #f08bab);
+  --alarm: #d61f1f;
+  --paper: light-dark(#fffcf4, #1b2740);
+  --line: light-dark(#e8e0cc, #34425f);
 }
 
 .dance-sky_call { --dance: #1f78c8 }
 .dance-bow { --dance: #8b4fc7 }
 .dance-wing_fan { --dance: #178a5b }
 .dance-strut { --dance: #d9730d }
+
+/* One of the cards beside the island. */
+.leaf {
+  display: flex;
+  flex-direction: column;
+  gap: 0.75rem;
+  padding: 1rem;
+  border-radius: 16px;
+  background: var(--paper);
+  box-shadow: 0 6px 24px rgb(4 30 48 / 25%);
+}

@@ -1,13 +1,23 @@
 import site
-import ./game { Game }
-import ./generate
+import widgets/tooltips
 import ./island { Island }
+import ./session
+import ./status { Tally, Troubles }
 
 const config = site.Config { base: "./" }
 
 view Page() {
   <div class="reunion">
     <header><h1>"The Albatross Reunion"</h1></header>
-    <main><Island current={Game(generate.puzzle(:sandbar, 1).start)}/></main>
+    <main>
+      <div class="sea"><Island current={session.current}/></div>
+      <div class="notebook">
+        <section class="leaf" aria-label="Progress">
+          <Tally current={session.current}/>
+          <Troubles position={session.current.position}/>
+        </section>
+      </div>
+    </main>
+    <tooltips.Tooltips/>
   </div>
 }

@@ -19,7 +19,11 @@ pub view Ground(flock: Colony) {
       </g>
     }
     for id in flock.ids() {
-      <path class="plot" d={hexagon} transform="translate({layout.nest(flock, id).svg()}) scale(0.88)"/>
+      <path
+        class="plot"
+        d={hexagon}
+        transform="translate({layout.nest(flock, id).svg()}) scale(0.88)"
+      />
     }
   </g>
 }

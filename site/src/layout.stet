@@ -21,11 +21,6 @@ pub fn Point.halfway_to(self, other: Point) -> Point {
   Point { x: (@x + other.x) / 2.0, y: (@y + other.y) / 2.0 }
 }
 
-// The direction in degrees, clockwise from the right.
-pub fn Point.bearing_to(self, other: Point) -> F64 {
-  ((other.y - @y).atan2(other.x - @x) * 360.0 / tau).round()
-}
-
 pub fn center(cell: Cell) -> Point {
   Point { x: margin + F64(cell.column) * column_width, y: margin + F64(cell.row) * row_height }
 }
@@ -35,6 +30,12 @@ pub fn nest(flock: Colony, bird: Int) -> Point { center(flock.birds[bird].cell) 
 // The middle of the side that two nests share.
 pub fn border(flock: Colony, pair: Pair) -> Point {
   nest(flock, pair.low).halfway_to(nest(flock, pair.high))
+}
+
+// The direction from one bird to another, in degrees clockwise from the right.
+pub fn bearing(flock: Colony, bird: Int, other: Int) -> F64 {
+  (here, there) = (nest(flock, bird), nest(flock, other))
+  ((there.y - here.y).atan2(there.x - here.x) * 360.0 / tau).round()
 }
 
 // The bottom right corner of the drawing.

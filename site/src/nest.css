@@ -2,3 +2,5 @@
 .slate { fill: light-dark(#fffdf7, #e9e6df) }
 .name { fill: var(--ink); font-size: 15px; font-weight: 600; text-anchor: middle }
 .left { scale: -1 1 }
+.fillable { cursor: pointer }
+.partners-dance { fill: var(--love); stroke: #fff; stroke-width: 3 }

@@ -1,10 +1,12 @@
 // What stands in one hexagon: a bird, the sign of its dance, its ranking and its name.
 import ./albatross { Albatross }
+import ./borders
 import ./colony { Colony }
 import ./layout
-import ./names { name }
 import ./ranking { Ranking }
+import ./session
 import ./token { Token }
+import ./words { name }
 
 pub view Nest(flock: Colony, id: Int, given: Ranking) {
   bird = flock.birds.get(id) else return
@@ -25,8 +27,18 @@ pub view Nest(flock: Colony, id: Int, given: Ranking) {
     </g>
     <rect class="slate" x="-61" y="18" width="122" height="33" rx="16.5"/>
     for place, dance in bird.ranking.places key place {
-      <g class="place" data-place={place} transform="translate({F64(place) * 29.0 - 43.5} 34.5)">
-        <Token dance={dance} is_guess={given.places[place] is none}/>
+      is_hidden = given.places[place] is none
+      <g
+        role="presentation"
+        class.fillable={is_hidden}
+        data-place={place}
+        transform="translate({F64(place) * 29.0 - 43.5} 34.5)"
+        on.click={session.cycle(id, place)}
+      >
+        <Token dance={dance} is_guess={is_hidden}/>
+        if mate is some(partner) and dance == flock.birds[partner].dance {
+          <path class="partners-dance" d={borders.heart} transform="translate(0 -15) scale(0.55)"/>
+        }
       </g>
     }
     <text class="name" y="69">{name(id)}</text>

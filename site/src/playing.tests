@@ -15,3 +15,20 @@ pub fn ranking_shown(tab: BrowserTab, bird: Who) -> List<Text> {
     tab.attribute(css("{nest_of(bird)} [data-place='{place}'] .token"), "data-dance") else "missing"
   })
 }
+
+pub fn border_of(a: Who, b: Who) -> Text { "#border-{min(Int(a), Int(b))}-{max(Int(a), Int(b))}" }
+
+pub fn click_between(tab: BrowserTab, a: Who, b: Who) { tab.click(css(border_of(a, b))) }
+
+pub fn link_shown(tab: BrowserTab, a: Who, b: Who) -> Text? {
+  tab.attribute(css(border_of(a, b)), "data-link")
+}
+
+pub fn click_place(tab: BrowserTab, bird: Who, place: Int) {
+  tab.click(css("{nest_of(bird)} [data-place='{place}']"))
+}
+
+// The couples, and then the blanks that are filled.
+pub fn tally(tab: BrowserTab) -> List<Text> { tab.texts(css(".tally dd")) }
+
+pub fn troubles(tab: BrowserTab) -> List<Text> { tab.texts(css("#troubles li")) }

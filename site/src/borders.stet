@@ -1,0 +1,88 @@
+// What's drawn between neighbors: couples, crosses, glances and elopements.
+import ./board { Board }
+import ./colony { Colony, Pair }
+import ./game
+import ./layout
+import ./rules { Glance }
+import ./session
+import ./words
+
+pub const heart = "M0 12C-20-1-13-14-5-12Q-2-11 0-7Q2-11 5-12C13-14 20-1 0 12Z"
+
+const two_nests = "M-80-81L0-34.8L80-81L150-40.5V40.5L80 81L0 34.8L-80 81L-150 40.5V-40.5Z"
+
+// This goes under the birds, and makes one nest of two.
+pub view SharedNest(flock: Colony, pair: Pair) {
+  bearing = layout.bearing(flock, pair.low, pair.high)
+
+  <g
+    class="shared-nest"
+    transform="translate({layout.border(flock, pair).svg()}) rotate({bearing})"
+  >
+    <path class="rim" d={two_nests}/>
+    <path class="lining" d={two_nests}/>
+  </g>
+}
+
+pub view Borders(position: Board) {
+  eloping = rules.elopements(position.flock)
+
+  for pair in position.flock.neighbor_pairs() key pair {
+    <Border position={position} pair={pair} is_eloping={eloping.has(pair)}/>
+  }
+}
+
+view Border(position: Board, pair: Pair, is_eloping: Bool) {
+  link = game.link_between(position, pair)
+
+  <g
+    id="border-{pair.low}-{pair.high}"
+    class="border"
+    transform="translate({layout.border(position.flock, pair).svg()})"
+    data-link={link.name}
+    role="presentation"
+    on.click={session.toggle(pair, if link == :ruled_out { :ruled_out } else { :couple })}
+    on.contextmenu.prevent={session.toggle(pair, :ruled_out)}
+  >
+    <circle class="reach" r="20"/>
+    if is_eloping {
+      <ElopementFlag flock={position.flock} pair={pair}/>
+    } else if position.glances.first_where(it => it.pair() == pair) is some(glance) {
+      <Eye flock={position.flock} glance={glance}/>
+    } else {
+      match link {
+        :couple => <path class="heart" d={heart}/>
+        :ruled_out => <path class="cross" d="M-7-7L7 7M7-7L-7 7"/>
+        :open => <circle class="pebble" class.spare={not position.is_open(pair)} r="6.5"/>
+      }
+    }
+  </g>
+}
+
+view ElopementFlag(flock: Colony, pair: Pair) {
+  <g class="elopement" data-tip={words.elopement(pair)}>
+    <path
+      d="M-27 0L-9-14A17 17 0 0 1 9-14L27 0L9 14A17 17 0 0 1-9 14Z"
+      transform="rotate({layout.bearing(flock, pair.low, pair.high)})"
+    />
+    <text y="8">"!"</text>
+  </g>
+}
+
+view Eye(flock: Colony, glance: Glance) {
+  <g
+    class="glance"
+    class.met={glance.is_met(flock)}
+    class.broken={glance.is_broken(flock)}
+    data-tip={words.glance(glance)}
+  >
+    <path
+      class="pointer"
+      d="M29 0L8 13.5A15.7 15.7 0 1 1 8-13.5Z"
+      transform="rotate({layout.bearing(flock, glance.admirer, glance.admired)})"
+    />
+    <path class="white" d="M-11.5 0Q0-13 11.5 0Q0 13-11.5 0Z"/>
+    <circle r="4.2"/>
+    if glance.is_broken(flock) { <path class="slash" d="M-10 10L10-10"/> }
+  </g>
+}

@@ -1,0 +1,78 @@
+import test_tabs { css, open_tab }
+import ./playing {
+  border_of, click_between, click_place, link_shown, nest_of, ranking_shown, tally, troubles,
+}
+
+with test_tabs
+
+test "a click between neighbors pairs them, and another parts them" {
+  tab = open_tab("/")
+  click_between(tab, :ada, :dot)
+  expect tally(tab) == ["1 of 4", "0 of 6"]
+  expect tab.attribute(css(".shared-nest"), "transform") == "translate(170.0 199.3) rotate(60)"
+  expect tab.count(css("{nest_of(:ada)} [data-place='0'] .partners-dance")) == 1
+  expect tab.count(css(".partners-dance")) == 1
+  click_between(tab, :ada, :dot)
+  expect tally(tab) == ["0 of 4", "0 of 6"] and tab.count(css(".shared-nest")) == 0
+}
+
+test "a new couple leaves both former partners single" {
+  tab = open_tab("/")
+  click_between(tab, :finn, :gus)
+  click_between(tab, :eli, :hana)
+  click_between(tab, :gus, :hana)
+  expect tab.count(css(".heart")) == 1 and link_shown(tab, :gus, :hana) == "couple"
+}
+
+test "a right click rules a couple out, and a click takes the cross away" {
+  tab = open_tab("/")
+  tab.right_click(css(border_of(:ada, :ben)))
+  expect tab.count(css("{border_of(:ada, :ben)} .cross")) == 1
+  click_between(tab, :ada, :ben)
+  expect link_shown(tab, :ada, :ben) == "open"
+}
+
+test "clicks go round a blank, and leave a given place alone" {
+  tab = open_tab("/")
+  click_place(tab, :eli, 0)
+  expect ranking_shown(tab, :eli) == ["Sky Call", "Wing Fan", "?", "Strut"]
+  click_place(tab, :eli, 0)
+  click_place(tab, :eli, 1)
+  expect ranking_shown(tab, :eli) == ["Bow", "Wing Fan", "?", "Strut"]
+  expect tally(tab) == ["0 of 4", "1 of 6"] and tab.count(css("#island .guess")) == 1
+  click_place(tab, :eli, 0)
+  expect ranking_shown(tab, :eli) == ["?", "Wing Fan", "?", "Strut"]
+}
+
+test "two birds are flagged only once the rankings show that both are tempted" {
+  tab = open_tab("/")
+
+  // Finn puts Gus's Bow first. Whether Gus would leave Hana's Bow for Finn's Strut is hidden.
+  click_between(tab, :dot, :finn)
+  click_between(tab, :gus, :hana)
+  expect tab.count(css("#island .elopement")) == 0
+  click_place(tab, :gus, 0)
+  expect ranking_shown(tab, :gus)[0] == "Bow" and tab.count(css("#island .elopement")) == 0
+  click_place(tab, :gus, 0)
+  expect tab.count(css("#island .elopement")) == 1
+  expect tab.count(css("{border_of(:finn, :gus)} .elopement")) == 1
+  expect troubles(tab)[0] == "Finn and Gus would elope."
+}
+
+test "a glance points at the admired bird, and shows whether it fits" {
+  tab = open_tab("/")
+  expect tab.attribute(css("{border_of(:dot, :ben)} .pointer"), "transform") == "rotate(-60)"
+  expect tab.attribute(css("{border_of(:dot, :ben)} .glance"), "data-tip")
+    == "Dot would rather have Ben, who is happier elsewhere."
+  expect troubles(tab) == []
+
+  // Ada dances as Dot does, so Ben can't be happier with Ada.
+  click_between(tab, :ada, :ben)
+  expect troubles(tab) == ["Dot’s glance at Ben doesn’t fit."]
+  expect tab.count(css(".glance.broken")) == 1
+  click_between(tab, :ada, :dot)
+  click_between(tab, :ben, :cleo)
+  expect troubles(tab) == [] and tab.count(css(".glance.met")) == 0
+  click_place(tab, :dot, 3)
+  expect tab.count(css("{border_of(:dot, :ben)} .glance.met")) == 1
+}

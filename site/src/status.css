@@ -1,0 +1,30 @@
+.tally {
+  display: grid;
+  grid-template-columns: 1fr 1fr;
+  gap: 1rem;
+  margin: 0;
+  font-size: 0.875rem;
+
+  /* The background draws a progress bar under the words. */
+  div {
+    display: flex;
+    justify-content: space-between;
+    align-items: baseline;
+    padding-bottom: 9px;
+    background: linear-gradient(to right, var(--love) var(--done), var(--line) 0) bottom / 100% 5px no-repeat;
+  }
+
+  dd { margin: 0; font-weight: 600 }
+}
+
+#troubles {
+  margin: 0;
+  padding: 0.5rem 0.75rem;
+  border-radius: 8px;
+  background: color-mix(in oklab, var(--alarm) 14%, transparent);
+  color: light-dark(#a31515, #ffb4ab);
+  list-style: none;
+
+  /* It stays in the page while it's empty, so that a screen reader hears its first item. */
+  &:not(:has(li)) { position: absolute; padding: 0 }
+}

@@ -1,0 +1,23 @@
+// Names, and the sentences that several parts of the page share.
+import ./colony { Pair }
+import ./rules { Glance }
+
+// The birds are named in alphabetical order along the rows, which makes a name easy to find.
+const names =
+  "Ada Ben Cleo Dot Eli Finn Gus Hana Ivy Juno Kai Lulu Milo Nia Otto Pip Quin Rua Sol Tui Uma Vic"
+
+pub fn name(bird: Int) -> Text { names.split(' ').list()[bird] }
+
+pub fn ordinal(place: Int) -> Str { ["1st", "2nd", "3rd", "4th"][place] }
+
+pub fn both(pair: Pair) -> Text { "{name(pair.low)} and {name(pair.high)}" }
+
+pub fn elopement(pair: Pair) -> Text { "{both(pair)} would elope." }
+
+pub fn glance(clue: Glance) -> Text {
+  "{name(clue.admirer)} would rather have {name(clue.admired)}, who is happier elsewhere."
+}
+
+pub fn broken_glance(clue: Glance) -> Text {
+  "{name(clue.admirer)}’s glance at {name(clue.admired)} doesn’t fit."
+}
