@@ -2,5 +2,11 @@
 #island {
   width: min(100cqw, 100cqh * var(--shape));
   overflow: visible;
+  touch-action: pinch-zoom;
   user-select: none;
 }
+
+.courting { fill: var(--love); pointer-events: none }
+.trail { stroke: var(--love); stroke-width: 7; stroke-linecap: round; stroke-dasharray: 0 14 }
+.offer { stroke: #fff; stroke-width: 2.5; scale: 1.3 }
+.preview { opacity: 0.6 }

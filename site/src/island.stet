@@ -1,27 +1,69 @@
-// The board.
+// The board, and dragging one bird to another.
 import ./borders { Borders, SharedNest }
+import ./colony { Colony, Pair }
 import ./game { Game }
 import ./ground { Ground }
-import ./layout
+import ./layout { Point }
 import ./nest { Nest }
+import ./session
+
+data Drag { bird: Int, pointer: Int, at: Point }
+
+// The couple that letting go would make.
+fn Drag.couple(self, flock: Colony) -> Pair? {
+  other = try layout.bird_at(flock, @at)
+  if flock.are_neighbors(@bird, other) { Pair(@bird, other) } else { none }
+}
 
 pub view Island(current: Game) {
-  flock = current.position.flock
+  var drag: Drag? = none
+  live extent = layout.extent(current.given)
 
-  extent = layout.extent(flock)
+  fn grab(bird: Int, event: PointerEvent) {
+    if event.button != 0 or event.ctrl { return }
+    @drag = Drag { bird, pointer: event.id, at: layout.nest(current.given, bird) }
+  }
+
+  fn follow(event: PointerEvent) {
+    scale = @extent.x / event.width
+    if edit @drag is some(held) and held.pointer == event.id {
+      held.at = Point { x: event.x * scale, y: event.y * scale }
+    }
+  }
+
+  fn let_go(event: PointerEvent) {
+    held = @drag else return
+    if held.pointer != event.id { return }
+    if held.couple(current.given) is some(pair) { session.play(:link(pair, :couple)) }
+    @drag = none
+  }
+
+  flock = current.position.flock
 
   <svg
     id="island"
-    viewBox="0 0 {extent.svg()}"
-    style.--shape={extent.x / extent.y}
+    viewBox="0 0 {@extent.svg()}"
+    style.--shape={@extent.x / @extent.y}
     role="group"
     aria-label="The colony"
+    on.pointermove={follow(event)}
+    on.pointerup={let_go(event)}
+    on.pointercancel={@drag = none}
   >
     <Ground flock={current.given}/>
     for pair in flock.couples() key pair { <SharedNest flock={flock} pair={pair}/> }
+    if @drag?.couple(flock) is some(pair) {
+      <g class="preview"><SharedNest flock={flock} pair={pair}/></g>
+    }
     for id, bird in current.given.birds key id {
-      <Nest flock={flock} id={id} given={bird.ranking}/>
+      <Nest flock={flock} id={id} given={bird.ranking} on.grab={grab(id, value)}/>
     }
     <Borders position={current.position}/>
+    if @drag is some(held) and layout.bird_at(flock, held.at) != held.bird {
+      <g class="courting">
+        <path class="trail" d="M{layout.nest(flock, held.bird).svg()}L{held.at.svg()}"/>
+        <g transform="translate({held.at.svg()})"><path class="offer" d={borders.heart}/></g>
+      </g>
+    }
   </svg>
 }

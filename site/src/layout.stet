@@ -7,6 +7,7 @@ import ./hex { Cell }
 const column_width = 80.0
 const row_height = 138.56
 
+const nest_radius = 92.0
 const margin = 130.0
 const beach_width = 112.0
 const coast_points = 26
@@ -26,6 +27,11 @@ pub fn center(cell: Cell) -> Point {
 }
 
 pub fn nest(flock: Colony, bird: Int) -> Point { center(flock.birds[bird].cell) }
+
+pub fn bird_at(flock: Colony, point: Point) -> Int? {
+  nearest = try flock.ids().min_by(bird => nest(flock, bird).distance_to(point))
+  if nest(flock, nearest).distance_to(point) < nest_radius { nearest } else { none }
+}
 
 // The middle of the side that two nests share.
 pub fn border(flock: Colony, pair: Pair) -> Point {

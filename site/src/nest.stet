@@ -8,7 +8,7 @@ import ./session
 import ./token { Token }
 import ./words { name }
 
-pub view Nest(flock: Colony, id: Int, given: Ranking) {
+pub view Nest(flock: Colony, id: Int, given: Ranking, on.grab: PointerEvent) {
   bird = flock.birds.get(id) else return
   mate = flock.partners[id]
   faces_left = mate is some(other) and flock.birds[other].cell.column < bird.cell.column
@@ -18,11 +18,15 @@ pub view Nest(flock: Colony, id: Int, given: Ranking) {
     class="nest dance-{bird.dance.name}"
     transform="translate({layout.nest(flock, id).svg()})"
   >
-    <circle class="halo" cy="-28" r="43"/>
-    <g class="own-dance" transform="translate(0 -73) scale(0.92)"><Token dance={bird.dance}/></g>
-    <g transform="translate(0 13)">
-      <g class="facing" class.left={faces_left}>
-        <Albatross dance={bird.dance} is_dancing={mate is not none}/>
+    // With a handler for moves, the bird keeps hold of the pointer. The island hears them too.
+    <g class="bird" on.pointerdown={on.grab(event)} on.pointermove={}>
+      <circle class="reach" r="76"/>
+      <circle class="halo" cy="-28" r="43"/>
+      <g class="own-dance" transform="translate(0 -73) scale(0.92)"><Token dance={bird.dance}/></g>
+      <g transform="translate(0 13)">
+        <g class="facing" class.left={faces_left}>
+          <Albatross dance={bird.dance} is_dancing={mate is not none}/>
+        </g>
       </g>
     </g>
     <rect class="slate" x="-61" y="18" width="122" height="33" rx="16.5"/>
