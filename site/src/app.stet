@@ -1,6 +1,7 @@
 import site
 import widgets/tooltips
 import ./island { Island }
+import ./profile { Profile }
 import ./session
 import ./status { Tally, Troubles }
 
@@ -16,6 +17,7 @@ view Page() {
           <Tally current={session.current}/>
           <Troubles position={session.current.position}/>
         </section>
+        if session.selected is some(id) { <Profile current={session.current} id={id}/> }
       </div>
     </main>
     <tooltips.Tooltips/>

@@ -19,3 +19,12 @@ pub fn cells_of(map: Str) -> List<Cell> {
 
   cells
 }
+
+// The position of the nearest cell that many rows down, or `from` if there's no such row. Odd and
+// even rows lean opposite ways, so that a run of steps keeps to one column.
+pub fn step_rows(cells: [Cell], from: Int, rows: Int) -> Int {
+  here = cells[from]
+  aim = here.column + (if here.row % 2 == 0 { 1 } else { -1 })
+  row = List.filled_by(cells.size, i => i).filter(i => cells[i].row == here.row + rows)
+  row.min_by(i => (cells[i].column - aim).abs()) else from
+}

@@ -2,6 +2,7 @@
 import ./albatross { Albatross }
 import ./borders
 import ./colony { Colony }
+import ./hex
 import ./layout
 import ./ranking { Ranking }
 import ./session
@@ -14,12 +15,24 @@ pub view Nest(flock: Colony, id: Int, given: Ranking, on.grab: PointerEvent) {
   faces_left = mate is some(other) and flock.birds[other].cell.column < bird.cell.column
 
   <g
-    id="bird-{id}"
+    id="nest-{id}"
     class="nest dance-{bird.dance.name}"
     transform="translate({layout.nest(flock, id).svg()})"
   >
     // With a handler for moves, the bird keeps hold of the pointer. The island hears them too.
-    <g class="bird" on.pointerdown={on.grab(event)} on.pointermove={}>
+    <g
+      id="bird-{id}"
+      class="bird"
+      role="button"
+      tabindex={if id == (session.selected else 0) { 0 } else { -1 }}
+      aria-label={words.description(flock, id)}
+      aria-pressed={session.selected == id}
+      on.focus={session.select(id)}
+      on.click={session.select(id)}
+      on.keydown={press_key(event, flock, id)}
+      on.pointerdown={on.grab(event)}
+      on.pointermove={}
+    >
       <circle class="reach" r="76"/>
       <circle class="halo" cy="-28" r="43"/>
       <g class="own-dance" transform="translate(0 -73) scale(0.92)"><Token dance={bird.dance}/></g>
@@ -47,4 +60,21 @@ pub view Nest(flock: Colony, id: Int, given: Ranking, on.grab: PointerEvent) {
     }
     <text class="name" y="69">{name(id)}</text>
   </g>
+}
+
+fn press_key(event: KeyEvent, flock: Colony, id: Int) {
+  if event.ctrl or event.alt or event.meta { return }
+
+  cells = flock.birds.map(bird => bird.cell)
+  match event.key {
+    "ArrowLeft" => Window.focus("bird-{max(id - 1, 0)}")
+    "ArrowRight" => Window.focus("bird-{min(id + 1, cells.size - 1)}")
+    "ArrowUp" => Window.focus("bird-{hex.step_rows(cells, id, -1)}")
+    "ArrowDown" => Window.focus("bird-{hex.step_rows(cells, id, 1)}")
+    "1" | "2" | "3" | "4" => session.cycle(id, event.key[0] - '1')
+    "Enter" | " " => Window.focus("profile")
+    else => return
+  }
+
+  event.prevent_default()
 }

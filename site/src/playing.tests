@@ -8,7 +8,7 @@ import test_tabs { BrowserTab, css }
 
 pub type Who = ada | ben | cleo | dot | eli | finn | gus | hana
 
-pub fn nest_of(bird: Who) -> Text { "#bird-{Int(bird)}" }
+pub fn nest_of(bird: Who) -> Text { "#nest-{Int(bird)}" }
 
 pub fn ranking_shown(tab: BrowserTab, bird: Who) -> List<Text> {
   List.filled_by(4, place => {

@@ -6,6 +6,9 @@ import ./ranking { Place }
 
 pub live puzzle = generate.puzzle(:sandbar, 1)
 pub var current = Game(@puzzle.start)
+pub var selected: Int? = none
+
+pub fn select(bird: Int) { @selected = bird }
 
 pub fn play(move: Move) { @current.play(move) }
 
@@ -16,5 +19,6 @@ pub fn toggle(pair: Pair, link: Link) {
 }
 
 pub fn cycle(bird: Int, place: Place) {
+  @selected = bird
   play(:guess(bird, place, game.next_guess(@current.position.flock.birds[bird].ranking, place)))
 }

@@ -1,5 +1,5 @@
 // Names, and the sentences that several parts of the page share.
-import ./colony { Pair }
+import ./colony { Colony, Pair }
 import ./rules { Glance }
 
 // The birds are named in alphabetical order along the rows, which makes a name easy to find.
@@ -20,4 +20,12 @@ pub fn glance(clue: Glance) -> Text {
 
 pub fn broken_glance(clue: Glance) -> Text {
   "{name(clue.admirer)}’s glance at {name(clue.admired)} doesn’t fit."
+}
+
+// All that a nest shows, for a screen reader.
+pub fn description(flock: Colony, id: Int) -> Text {
+  bird = flock.birds[id]
+  taste = bird.ranking.places.map(dance => dance?.label else "unknown").join(", ")
+  company = if flock.partners[id] is some(mate) { "Paired with {name(mate)}" } else { "Single" }
+  "{name(id)}, {bird.dance.label}. Admires {taste}. {company}."
 }

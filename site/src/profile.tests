@@ -1,0 +1,53 @@
+import test_tabs { css, open_tab }
+import ./playing { link_shown, nest_of, ranking_shown }
+
+with test_tabs
+
+test "a bird's card lists its ranking, its neighbors and its glances" {
+  tab = open_tab("/")
+  tab.click(css(nest_of(:ben)))
+  expect tab.texts(css("#admires .given")) == ["Wing Fan", "Strut", "Sky Call", "Bow"]
+  expect tab.texts(css("#neighbors .who"))
+    == ["Ada Sky Call", "Cleo Wing Fan", "Dot Sky Call", "Eli Strut"]
+  expect tab.texts(css(".clue")) == ["Dot would rather have Ben, who is happier elsewhere."]
+}
+
+test "choosing a dance for a second place moves it, so that there's no tie" {
+  tab = open_tab("/")
+  tab.click(css(nest_of(:eli)))
+  tab.click("Bow 1st")
+  tab.click("Bow 3rd")
+  expect ranking_shown(tab, :eli) == ["?", "Wing Fan", "Bow", "Strut"]
+  tab.click("Bow 3rd")
+  expect ranking_shown(tab, :eli) == ["?", "Wing Fan", "?", "Strut"]
+}
+
+test "the card pairs neighbors and rules them out" {
+  tab = open_tab("/")
+  tab.click(css(nest_of(:eli)))
+  tab.click("Pair with Hana")
+  expect tab.attribute(css("#bird-4"), "aria-label")
+    == "Eli, Strut. Admires unknown, Wing Fan, unknown, Strut. Paired with Hana."
+  tab.click("Rule out Hana")
+  expect link_shown(tab, :eli, :hana) == "ruled_out"
+  expect tab.attribute("Pair with Hana", "aria-pressed") == "false"
+}
+
+test "the keyboard moves among the birds, fills blanks and reaches the card" {
+  tab = open_tab("/")
+  tab.focus(css("#bird-0"))
+  for (key, bird) in [
+    ("left", "Ada"), ("up", "Ada"), ("right", "Ben"), ("down", "Eli"), ("down", "Gus"),
+  ] {
+    tab.press(key)
+    expect tab.texts(css("#profile h2")) == [bird]
+  }
+
+  tab.press("4")
+  expect ranking_shown(tab, :gus) == ["?", "Strut", "Sky Call", "Bow"]
+  tab.press("enter")
+  tab.press("tab")
+  expect tab.is_focused("Bow 1st")
+  tab.press("escape")
+  expect tab.is_focused(css("#bird-6"))
+}
