@@ -41,7 +41,7 @@ view Border(position: Board, pair: Pair, is_eloping: Bool) {
     transform="translate({layout.border(position.flock, pair).svg()})"
     data-link={link.name}
     role="presentation"
-    on.click={session.toggle(pair, if link == :ruled_out { :ruled_out } else { :couple })}
+    on.click={session.toggle(pair, if link == :open { session.tool } else { link })}
     on.contextmenu.prevent={session.toggle(pair, :ruled_out)}
   >
     <circle class="reach" r="20"/>

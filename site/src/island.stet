@@ -9,7 +9,7 @@ import ./session
 
 data Drag { bird: Int, pointer: Int, at: Point }
 
-// The couple that letting go would make.
+// The couple that letting go would mark.
 fn Drag.couple(self, flock: Colony) -> Pair? {
   other = try layout.bird_at(flock, @at)
   if flock.are_neighbors(@bird, other) { Pair(@bird, other) } else { none }
@@ -34,7 +34,7 @@ pub view Island(current: Game) {
   fn let_go(event: PointerEvent) {
     held = @drag else return
     if held.pointer != event.id { return }
-    if held.couple(current.given) is some(pair) { session.play(:link(pair, :couple)) }
+    if held.couple(current.given) is some(pair) { session.play([:link(pair, session.tool)]) }
     @drag = none
   }
 
@@ -52,7 +52,7 @@ pub view Island(current: Game) {
   >
     <Ground flock={current.given}/>
     for pair in flock.couples() key pair { <SharedNest flock={flock} pair={pair}/> }
-    if @drag?.couple(flock) is some(pair) {
+    if session.tool == :couple and @drag?.couple(flock) is some(pair) {
       <g class="preview"><SharedNest flock={flock} pair={pair}/></g>
     }
     for id, bird in current.given.birds key id {
@@ -60,9 +60,11 @@ pub view Island(current: Game) {
     }
     <Borders position={current.position}/>
     if @drag is some(held) and layout.bird_at(flock, held.at) != held.bird {
-      <g class="courting">
+      <g class="courting" class.ruling-out={session.tool == :ruled_out}>
         <path class="trail" d="M{layout.nest(flock, held.bird).svg()}L{held.at.svg()}"/>
-        <g transform="translate({held.at.svg()})"><path class="offer" d={borders.heart}/></g>
+        <g transform="translate({held.at.svg()})">
+          if session.tool == :couple { <path class="offer" d={borders.heart}/> }
+        </g>
       </g>
     }
   </svg>

@@ -59,7 +59,7 @@ view RankedPlace(current: Game, id: Int, place: Place) {
           class="small choice"
           aria-label="{dance.label} {ordinal(place)}"
           aria-pressed={is_chosen}
-          on.click={session.play(:guess(id, place, if is_chosen { none } else { dance }))}
+          on.click={session.play([:guess(id, place, if is_chosen { none } else { dance })])}
         >
           <InlineToken dance={dance} is_guess={true}/>
           {dance.label}
