@@ -37,3 +37,28 @@
   background: var(--paper);
   box-shadow: 0 6px 24px rgb(4 30 48 / 25%);
 }
+
+/* The masthead lies on the sea, so its controls are white. */
+.masthead {
+  z-index: 1;
+  display: flex;
+  flex-wrap: wrap;
+  align-items: center;
+  gap: 0.5rem 0.75rem;
+  padding: 0.9rem 1.25rem 0;
+  color: #fff;
+
+  button { color: inherit; outline-color: #fff }
+  button:hover { background: rgb(255 255 255 / 16%) }
+  [role="tablist"] { gap: 0; padding: 3px; border: 0; border-radius: 2rem; background: rgb(3 32 52 / 45%); box-shadow: none }
+  [role="tab"] { min-height: 2rem; margin: 0; padding: 0 0.9rem; border: 0; border-radius: 2rem; box-shadow: none }
+  [role="tab"][aria-selected="true"] { background: #fffcf4; color: #12384c; outline-color: #12384c }
+}
+
+.shore {
+  display: grid;
+  grid-template-columns: 1fr 24rem;
+  gap: 1.25rem;
+  margin: 0;
+  padding: 0.75rem 1.25rem 1rem;
+}

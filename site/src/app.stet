@@ -1,11 +1,14 @@
 import site
 import widgets/shortcuts
+import widgets/tabs
 import widgets/tooltips
+import ./chart { Chart }
 import ./island { Island }
 import ./profile { Profile }
 import ./session
 import ./status { Tally, Troubles }
 import ./toolbar { Toolbar }
+import ./victory { Flypast, Victory }
 
 const config = site.Config { base: "./" }
 
@@ -16,18 +19,31 @@ view Page() {
     class="reunion"
     on.keydown={if @listener.press(event, toolbar.commands) is some(id) { toolbar.run(id) }}
   >
-    <header><h1>"The Albatross Reunion"</h1></header>
+    <header class="masthead"><h1>"The Albatross Reunion"</h1><Chart/></header>
     <main>
-      <div class="sea"><Island current={session.current}/></div>
-      <div class="notebook">
-        <section class="leaf" aria-label="Progress">
-          <Toolbar/>
-          <Tally current={session.current}/>
-          <Troubles position={session.current.position}/>
-        </section>
-        if session.selected is some(id) { <Profile current={session.current} id={id}/> }
-      </div>
+      <tabs.Panel id="shores" class="shore">
+        <Puzzle key={(session.level, session.number)}/>
+      </tabs.Panel>
     </main>
     <tooltips.Tooltips/>
+  </div>
+}
+
+view Puzzle() {
+  current = session.current
+
+  <div class="sea"><Island current={current}/></div>
+  <div class="notebook">
+    <section class="leaf" aria-label="Progress">
+      <Toolbar/>
+      <Tally current={current}/>
+      <Troubles position={current.position}/>
+    </section>
+    if current.position.is_settled() {
+      <Victory/>
+      <Flypast/>
+    } else if session.selected is some(id) {
+      <Profile current={current} id={id}/>
+    }
   </div>
 }

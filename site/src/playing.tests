@@ -32,3 +32,15 @@ pub fn click_place(tab: BrowserTab, bird: Who, place: Int) {
 pub fn tally(tab: BrowserTab) -> List<Text> { tab.texts(css(".tally dd")) }
 
 pub fn troubles(tab: BrowserTab) -> List<Text> { tab.texts(css("#troubles li")) }
+
+pub fn pair_everyone(tab: BrowserTab) {
+  click_between(tab, :ada, :dot)
+  click_between(tab, :ben, :cleo)
+  click_between(tab, :eli, :hana)
+  click_between(tab, :finn, :gus)
+}
+
+pub fn choose(tab: BrowserTab, bird: Who, choices: [Str]) {
+  tab.click(css(nest_of(bird)))
+  for choice in choices { tab.click(choice) }
+}

@@ -1,23 +1,49 @@
 // The game that's on the screen.
+import storage
 import extra/undo
 import ./colony { Pair }
 import ./game { Game, Link, Move }
 import ./generate
+import ./logbook { Logbook, Number, Visit }
 import ./ranking { Place }
+import ./shore { Shore }
 
-pub live puzzle = generate.puzzle(:sandbar, 1)
-pub var marks: List<Move> = []
+live saved = storage.slot("albatross-reunion", Logbook {}, on.outside_change: forget_steps())
+
+pub live book = @saved.value
+pub live level = @book.current().level
+pub live number = @book.current().number
+pub live marks = @book.current().marks
+pub live puzzle = generate.puzzle(@level, @number)
 pub live current = Game(@puzzle.start, @marks)
 
 pub var history = undo.History<List<Move>>.new()
 pub var tool = Link.couple
 pub var selected: Int? = none
 
+pub fn open(shore_to_open: Shore, colony_number: Number) {
+  if shore_to_open == @level and colony_number == @number { return }
+  @saved.change(it => it.open(shore_to_open, colony_number))
+  forget_steps()
+}
+
+pub fn move_on(colonies: Int) {
+  if Number.of(@number + colonies) is some(next) { open(@level, next) }
+}
+
+// Undo mustn't bring one colony's marks to another, or erase what another tab has done.
+fn forget_steps() {
+  @history.clear()
+  @selected = none
+}
+
 pub fn select(bird: Int) { @selected = bird }
 
 pub fn choose_tool(link: Link) { @tool = link }
 
-pub fn play(moves: [Move]) { change_marks(Game(@puzzle.start, @marks + moves).marks()) }
+pub fn play(moves: [Move]) {
+  change_marks(Game(@puzzle.start, @marks + copy moves).marks())
+}
 
 pub fn start_over() { change_marks([]) }
 
@@ -37,7 +63,11 @@ pub fn step_forward() {
   if @history.redo(edit later) { keep(later) }
 }
 
-fn keep(changed: [Move]) { @marks = changed }
+fn keep(changed: [Move]) {
+  is_settled = Game(@puzzle.start, changed).position.is_settled()
+  visit = Visit { level: @level, number: @number, marks: changed, is_settled }
+  @saved.change(it => it.write(visit))
+}
 
 // Makes the mark, or takes it away if it's there already.
 pub fn toggle(pair: Pair, link: Link) {

@@ -1,0 +1,23 @@
+import test_tabs { css, open_tab }
+import ./playing { choose, pair_everyone, tally, troubles }
+
+with test_tabs
+
+test "a full board wins only when nobody would elope" {
+  set_time_limit(120s)
+  tab = open_tab("/")
+  pair_everyone(tab)
+  choose(tab, :dot, ["Wing Fan 2nd", "Sky Call 4th"])
+  choose(tab, :eli, ["Bow 1st", "Sky Call 3rd"])
+  expect tab.count(css("#victory")) == 0
+
+  // With the Bow first, Gus wants Hana, who would rather have a Bow than Eli's Strut.
+  choose(tab, :gus, ["Bow 1st", "Wing Fan 4th"])
+  expect tally(tab) == ["4 of 4", "6 of 6"] and troubles(tab) == ["Gus and Hana would elope."]
+  expect tab.count(css("#victory, .settled")) == 0
+
+  choose(tab, :gus, ["Wing Fan 1st", "Bow 4th"])
+  expect tab.is_visible("The colony is settled") and tab.has_text(css("#victory"), "All 4 couples")
+  tab.click("Try the Dunes")
+  expect tally(tab)[0] == "0 of 7" and tab.texts(css(".settled")) == ["♥1 settled"]
+}
