@@ -1,0 +1,142 @@
+// Chooses what to show a player who is stuck: a mistake if there is one, and otherwise a next step.
+import ./board { Board }
+import ./colony { Colony, Pair }
+import ./demands { Demand }
+import ./game { Game, Move }
+import ./generate { Puzzle }
+import ./ranking { Ranking }
+import ./refute { Forced, Refutation }
+import ./rules
+import ./scenes { Beat }
+import ./solver
+import ./words { both, name, ordinal }
+
+// A longer chain of forced couples than this is too much to follow.
+const longest_chain = 4
+
+// `advice` says in a few words what the moves do.
+pub data Hint { beats: List<Beat>, advice: Text, moves: List<Move> }
+
+// Returns none for a colony that's settled.
+pub fn hint(puzzle: Puzzle, current: Game) -> Hint? {
+  position = current.position
+  mistakes = current.marks().filter(mark => not is_right(mark, puzzle.answer))
+  first = mistakes.first() else return next_step(position)
+
+  if rules.elopements(position.flock).first() is some(lovers) {
+    cause =
+      mistakes.first_where(mark => bears_on(mark, lovers)) else panic("nobody elopes in the answer")
+    return correction(position, cause, scenes.elopement(position, lovers.low, lovers.high))
+  }
+
+  sound = Game(puzzle.start, current.marks().filter(mark => is_right(mark, puzzle.answer))).position
+  refutations = mistakes.filter_map(mark => {
+    :link(pair, :couple) = mark else return none
+    refute.refute(sound, pair, longest_chain)
+  })
+
+  best = refutations.min_by(it => (it.trouble is not :elopement(_), it.forced.size))
+    else return correction(position, first, [])
+  correction(position, :link(best.supposed, :couple), scenes.refutation(sound, best))
+}
+
+fn is_right(mark: Move, answer: Colony) -> Bool {
+  match mark {
+    :link(pair, link) => answer.is_couple(pair) == (link == :couple)
+    :guess(bird, place, dance) => answer.birds[bird].ranking.places[place] == dance
+  }
+}
+
+fn bears_on(mark: Move, lovers: Pair) -> Bool {
+  match mark {
+    :link(pair, link) => link == :couple and (lovers.has(pair.low) or lovers.has(pair.high))
+    :guess(bird, _, _) => lovers.has(bird)
+  }
+}
+
+fn correction(position: Board, mistake: Move, take story: List<Beat>) -> Hint {
+  match mistake {
+    :link(pair, link) => {
+      (line, advice) = if link == :couple {
+        ("{both(pair)} don’t belong together.", "Part {both(pair)}")
+      } else {
+        ("{both(pair)} were ruled out too soon.", "Give {both(pair)} a chance")
+      }
+
+      story.push(scenes.still(line, position, [pair.low, pair.high]))
+      Hint { beats: story, advice, moves: [:link(pair, :open)] }
+    }
+    :guess(bird, place, _) => {
+      story.push(
+        scenes.still("You’ve guessed {name(bird)}’s {ordinal(place)} place wrong.", position, [
+          bird,
+        ])
+      )
+      Hint { beats: story, advice: "Erase that guess", moves: [:guess(bird, place, none)] }
+    }
+  }
+}
+
+fn next_step(position: Board) -> Hint? {
+  steps = solver.steps(position)
+  match try steps.first() {
+    :pair(forced) => pairing(position, forced)
+    :fill(bird, filled, needs) => filling(position, bird, filled, needs)
+    :rule_out(_) => {
+      found = steps.filter_map(step => if step is :rule_out(it) { some(it) } else { none })
+      ruling_out(position, try most_useful(position, found))
+    }
+  }
+}
+
+// Works on the bird that the fewest crosses would leave with one partner, so that a run of hints
+// soon leads to a couple. Elopements come first, since they're what the puzzle is about.
+fn most_useful(position: Board, found: [Refutation]) -> Refutation? {
+  found.min_by(it => {
+    distance = min(
+      distance_to_partner(position, found, it.supposed.low),
+      distance_to_partner(position, found, it.supposed.high),
+    )
+    (distance.0, it.trouble is not :elopement(_), distance.1)
+  })
+}
+
+// How many options the bird has after these refutations, and how many before them.
+fn distance_to_partner(position: Board, found: [Refutation], bird: Int) -> (Int, Int) {
+  options = position.options(bird).size
+  (options - found.count(it => it.supposed.has(bird)), options)
+}
+
+fn pairing(position: Board, forced: Forced) -> Hint {
+  line = "{name(forced.bird)} has nobody left but {name(forced.mate)}."
+  Hint {
+    beats: [scenes.still(line, position, [forced.bird, forced.mate])],
+    advice: "Pair {both(forced.pair())}",
+    moves: [:link(forced.pair(), :couple)],
+  }
+}
+
+fn ruling_out(position: Board, found: Refutation) -> Hint {
+  pair = found.supposed
+  moral = scenes.still("{both(pair)} can’t be a couple.", position, [pair.low, pair.high])
+  Hint {
+    beats: scenes.refutation(position, found) + [moral],
+    advice: "Rule out {both(pair)}",
+    moves: [:link(pair, :ruled_out)],
+  }
+}
+
+fn filling(position: Board, bird: Int, filled: Ranking, needs: [Demand]) -> Hint {
+  known = position.flock.birds[bird].ranking
+  var moves = List<Move>(), findings = List<Text>()
+  for place, dance in filled.places {
+    if dance is some(found) and known.places[place] is none {
+      moves.push(:guess(bird, place, found))
+      findings.push("the {found.label} {ordinal(place)}")
+    }
+  }
+
+  var beats = demands.essential(known, needs).map(need => scenes.demand(position, bird, need))
+  beats.push(scenes.still("{name(bird)} has to rank {findings.join(" and ")}.", position, [bird]))
+  Hint { beats, advice: "Write that down", moves }
+}

@@ -1,0 +1,134 @@
+// Turns the solver's reasoning into scenes: sentences, each with a board for the birds to act on.
+import ./board { Board }
+import ./colony { Colony, Pair }
+import ./demands { Demand }
+import ./refute { Elopement, Refutation }
+import ./rules
+import ./words { both, name }
+
+pub type Act = still | longing(bird: Int, other: Int) | eloping(bird: Int, lover: Int)
+
+// The birds in the cast are lit, and the rest are dimmed.
+pub type Beat {
+  pub readonly line: Text,
+  pub readonly position: Board,
+  pub readonly cast: List<Int>,
+  pub readonly act: Act = :still,
+}
+  // Two birds never fly off unless the board that's on show would flag them.
+  claim if @act is :eloping(bird, lover) { rules.would_elope(@position.flock, bird, lover) }
+
+pub fn still(line: Str, position: Board, cast: [Int]) -> Beat { Beat { line, position, cast } }
+
+// Acts out an elopement that's on the board already.
+pub fn elopement(position: Board, bird: Int, lover: Int) -> List<Beat> {
+  require rules.would_elope(position.flock, bird, lover)
+
+  [longing(position, bird, lover), longing(position, lover, bird), flight(position, bird, lover)]
+}
+
+pub fn refutation(take position: Board, found: Refutation) -> List<Beat> {
+  pair = found.supposed
+  position.flock.join(pair.low, pair.high)
+  var cast: List<Int> = [pair.low, pair.high]
+  var beats: List<Beat> = [still("Suppose that {both(pair)} are a couple.", position, cast)]
+  for forced in found.forced {
+    position.flock.join(forced.bird, forced.mate)
+    cast.extend([forced.bird, forced.mate])
+    beats.push(
+      still("Then {name(forced.bird)} has nobody left but {name(forced.mate)}.", position, cast)
+    )
+  }
+
+  beats.append(match found.trouble {
+    :elopement(lovers) => foreseen_elopement(position, lovers)
+    :broken_glance(bird) => broken_glance(position, bird)
+    :stranded(bird) => [still("Then {name(bird)} has nobody left at all.", position, cast + [bird])]
+  })
+
+  beats
+}
+
+fn foreseen_elopement(position: Board, found: Elopement) -> List<Beat> {
+  (bird, lover) = (found.bird, found.lover)
+  paired = Board { ..position, flock: found.flock }
+  var answer = longing(paired, lover, bird)
+  if position.flock.partners[lover] is none {
+    choices = found.choices.map(choice => dance_of(found.flock, choice)).join(" or ")
+    answer.line =
+      "{name(lover)} is left with {choices}, but would rather have {dance_of(found.flock, bird)}."
+  }
+
+  [longing(position, bird, lover), answer, flight(paired, bird, lover)]
+}
+
+fn longing(position: Board, bird: Int, other: Int) -> Beat {
+  flock = position.flock
+  (away, home) = (dance_of(flock, other), dance_of(flock, mate_of(flock, bird)))
+  line = "{name(bird)} would rather have {away} than {home}."
+  Beat { line, position, cast: with_mates(flock, bird, other), act: :longing(bird, other) }
+}
+
+fn flight(position: Board, bird: Int, lover: Int) -> Beat {
+  require rules.would_elope(position.flock, bird, lover)
+
+  flock = position.flock
+  jilted = Pair(mate_of(flock, bird), mate_of(flock, lover))
+  line = "So {both(Pair(bird, lover))} elope, and leave {both(jilted)} behind."
+  Beat { line, position, cast: with_mates(flock, bird, lover), act: :eloping(bird, lover) }
+}
+
+fn broken_glance(position: Board, bird: Int) -> List<Beat> {
+  mate = mate_of(position.flock, bird)
+  all_needs = demands.from_glances(position, bird)
+  if all_needs.any(need => need.neighbor == mate) {
+    return [
+      still("But a glance passes between them, and no bird pines for its own partner.", position, [
+        bird,
+        mate,
+      ]),
+    ]
+  }
+
+  needs = demands.essential(position.flock.birds[bird].ranking, all_needs)
+  snag = if needs.any(need => need.liked == need.other) {
+    "But those are the same dance."
+  } else {
+    "But {name(bird)}’s ranking has no room for that."
+  }
+
+  needs.map(need => demand(position, bird, need)) + [still(snag, position, [bird, mate])]
+}
+
+pub fn demand(position: Board, bird: Int, need: Demand) -> Beat {
+  flock = position.flock
+  (me, neighbor) = (name(bird), name(need.neighbor))
+  (away, home) = (dance_of(flock, need.neighbor), dance_of(flock, mate_of(flock, bird)))
+  line = match need.cause {
+    :glances_at => "{me} glances at {neighbor}, and so must rank {away} above {home}."
+    :glanced_at_by =>
+      "{me} doesn’t return {neighbor}’s glance, and so must rank {home} above {away}."
+    :wanted_by => {
+      rivals = position.options(need.neighbor).map(name).join(" or ")
+      "{neighbor} would leave {rivals} for {me}. They’d elope, unless {me} ranks {home} above {away}."
+    }
+  }
+
+  act: Act = if need.cause == :glances_at {
+    :longing(bird, need.neighbor)
+  } else {
+    :longing(need.neighbor, bird)
+  }
+
+  Beat { line, position, cast: with_mates(flock, bird, need.neighbor), act }
+}
+
+fn dance_of(flock: Colony, bird: Int) -> Text { "{name(bird)}’s {flock.birds[bird].dance.label}" }
+
+fn mate_of(flock: Colony, bird: Int) -> Int {
+  flock.partners[bird] else panic("only a bird with a partner can be tempted")
+}
+
+fn with_mates(flock: Colony, a: Int, b: Int) -> List<Int> {
+  [a, b].filter_map(bird => flock.partners[bird]) + [a, b]
+}
