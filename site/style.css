@@ -62,3 +62,6 @@
   margin: 0;
   padding: 0.75rem 1.25rem 1rem;
 }
+
+/* Whatever has no part in a hint fades back. */
+.offstage { opacity: 0.28; transition: opacity 0.4s }

@@ -1,12 +1,15 @@
+import icons { Icon }
 import site
 import widgets/shortcuts
 import widgets/tabs
 import widgets/tooltips
+import ./captions { Captions }
 import ./chart { Chart }
 import ./island { Island }
 import ./profile { Profile }
 import ./session
 import ./status { Tally, Troubles }
+import ./theater
 import ./toolbar { Toolbar }
 import ./victory { Flypast, Victory }
 
@@ -32,16 +35,26 @@ view Page() {
 view Puzzle() {
   current = session.current
 
+  is_settled = current.position.is_settled()
+
   <div class="sea"><Island current={current}/></div>
   <div class="notebook">
     <section class="leaf" aria-label="Progress">
       <Toolbar/>
       <Tally current={current}/>
       <Troubles position={current.position}/>
+      if not is_settled {
+        <button class="primary" on.click={session.ask_for_hint()}>
+          <Icon name={icons.drama}/>"Act out a hint"
+        </button>
+      }
+      <p class="sr-only" role="status">{theater.beat?.line else ""}</p>
     </section>
-    if current.position.is_settled() {
+    if is_settled {
       <Victory/>
       <Flypast/>
+    } else if theater.hint is some(hint) {
+      <Captions hint={hint}/>
     } else if session.selected is some(id) {
       <Profile current={current} id={id}/>
     }

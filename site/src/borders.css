@@ -1,6 +1,7 @@
 .rim, .lining { stroke-linejoin: round }
 .rim { stroke: var(--love); stroke-width: 16 }
 .lining { fill: var(--blush); stroke: var(--blush); stroke-width: 10 }
+.supposed .rim { stroke-dasharray: 12 8 }
 
 .border { cursor: pointer }
 .reach { fill: transparent }

@@ -5,6 +5,7 @@ import ./game
 import ./layout
 import ./rules { Glance }
 import ./session
+import ./theater
 import ./words
 
 pub const heart = "M0 12C-20-1-13-14-5-12Q-2-11 0-7Q2-11 5-12C13-14 20-1 0 12Z"
@@ -12,11 +13,13 @@ pub const heart = "M0 12C-20-1-13-14-5-12Q-2-11 0-7Q2-11 5-12C13-14 20-1 0 12Z"
 const two_nests = "M-80-81L0-34.8L80-81L150-40.5V40.5L80 81L0 34.8L-80 81L-150 40.5V-40.5Z"
 
 // This goes under the birds, and makes one nest of two.
-pub view SharedNest(flock: Colony, pair: Pair) {
+pub view SharedNest(flock: Colony, pair: Pair, is_supposed: Bool) {
   bearing = layout.bearing(flock, pair.low, pair.high)
 
   <g
     class="shared-nest"
+    class.supposed={is_supposed}
+    class.offstage={is_offstage(pair)}
     transform="translate({layout.border(flock, pair).svg()}) rotate({bearing})"
   >
     <path class="rim" d={two_nests}/>
@@ -38,10 +41,11 @@ view Border(position: Board, pair: Pair, is_eloping: Bool) {
   <g
     id="border-{pair.low}-{pair.high}"
     class="border"
+    class.offstage={is_offstage(pair)}
     transform="translate({layout.border(position.flock, pair).svg()})"
     data-link={link.name}
     role="presentation"
-    on.click={session.toggle(pair, if link == :open { session.tool } else { link })}
+    on.click={click(position, pair)}
     on.contextmenu.prevent={session.toggle(pair, :ruled_out)}
   >
     <circle class="reach" r="20"/>
@@ -57,6 +61,22 @@ view Border(position: Board, pair: Pair, is_eloping: Bool) {
       }
     }
   </g>
+}
+
+// A click takes away a mark that's there. On a glance, it opens the card that explains the glance.
+fn click(position: Board, pair: Pair) {
+  link = game.link_between(position, pair)
+  if link != :open {
+    session.toggle(pair, link)
+  } else if position.glances.first_where(it => it.pair() == pair) is some(glance) {
+    session.select(glance.admirer)
+  } else {
+    session.toggle(pair, session.tool)
+  }
+}
+
+fn is_offstage(pair: Pair) -> Bool {
+  theater.is_offstage(pair.low) or theater.is_offstage(pair.high)
 }
 
 view ElopementFlag(flock: Colony, pair: Pair) {

@@ -76,3 +76,9 @@ test "a glance points at the admired bird, and shows whether it fits" {
   click_place(tab, :dot, 3)
   expect tab.count(css("{border_of(:dot, :ben)} .glance.met")) == 1
 }
+
+test "a click on a glance explains it, and pairs nobody" {
+  tab = open_tab("/")
+  click_between(tab, :dot, :ben)
+  expect tab.texts(css("#profile h2")) == ["Dot"] and tally(tab)[0] == "0 of 4"
+}

@@ -9,5 +9,6 @@
 .courting { fill: var(--love); pointer-events: none }
 .trail { stroke: var(--love); stroke-width: 7; stroke-linecap: round; stroke-dasharray: 0 14 }
 .offer { stroke: #fff; stroke-width: 2.5; scale: 1.3 }
-.preview { opacity: 0.6 }
 .ruling-out .trail { stroke: var(--ink) }
+
+.curtain { fill: transparent }

@@ -1,4 +1,5 @@
 // The board, and dragging one bird to another.
+import ./acting { Acting }
 import ./borders { Borders, SharedNest }
 import ./colony { Colony, Pair }
 import ./game { Game }
@@ -6,6 +7,7 @@ import ./ground { Ground }
 import ./layout { Point }
 import ./nest { Nest }
 import ./session
+import ./theater
 
 data Drag { bird: Int, pointer: Int, at: Point }
 
@@ -18,6 +20,7 @@ fn Drag.couple(self, flock: Colony) -> Pair? {
 pub view Island(current: Game) {
   var drag: Drag? = none
   live extent = layout.extent(current.given)
+  live shown = theater.beat?.position else current.position
 
   fn grab(bird: Int, event: PointerEvent) {
     if event.button != 0 or event.ctrl { return }
@@ -38,7 +41,7 @@ pub view Island(current: Game) {
     @drag = none
   }
 
-  flock = current.position.flock
+  flock = @shown.flock
 
   <svg
     id="island"
@@ -51,14 +54,32 @@ pub view Island(current: Game) {
     on.pointercancel={@drag = none}
   >
     <Ground flock={current.given}/>
-    for pair in flock.couples() key pair { <SharedNest flock={flock} pair={pair}/> }
+    for pair in flock.couples() key pair {
+      <SharedNest
+        flock={flock}
+        pair={pair}
+        is_supposed={not current.position.flock.is_couple(pair)}
+      />
+    }
     if session.tool == :couple and @drag?.couple(flock) is some(pair) {
-      <g class="preview"><SharedNest flock={flock} pair={pair}/></g>
+      <SharedNest flock={flock} pair={pair} is_supposed={true}/>
     }
     for id, bird in current.given.birds key id {
       <Nest flock={flock} id={id} given={bird.ranking} on.grab={grab(id, value)}/>
     }
-    <Borders position={current.position}/>
+    <Borders position={@shown}/>
+    if theater.beat is some(beat) { <Acting key={theater.cue} beat={beat}/> }
+
+    // A click on a board that's only supposed would mark the real one, so it just ends the hint.
+    if @shown != current.position {
+      <rect
+        class="curtain"
+        role="presentation"
+        width="100%"
+        height="100%"
+        on.click={theater.close()}
+      />
+    }
     if @drag is some(held) and layout.bird_at(flock, held.at) != held.bird {
       <g class="courting" class.ruling-out={session.tool == :ruled_out}>
         <path class="trail" d="M{layout.nest(flock, held.bird).svg()}L{held.at.svg()}"/>

@@ -18,7 +18,7 @@ test "a drag that ends on a stranger, back at home or in the sea pairs nobody" {
   point_at(tab, :ada)
   tab.pointer_down()
   point_at(tab, :ben)
-  expect tab.count(css(".preview, .courting")) == 2
+  expect tab.count(css(".supposed, .courting")) == 2
   match each(some(Who.cleo), some(Who.ada), none) {
     some(bird) => point_at(tab, bird)
     none => tab.point_at(css("h1"), 5.0, 5.0)
@@ -26,7 +26,7 @@ test "a drag that ends on a stranger, back at home or in the sea pairs nobody" {
 
   tab.pointer_up()
   point_at(tab, :ben)
-  expect tally(tab)[0] == "0 of 4" and tab.count(css(".preview, .courting")) == 0
+  expect tally(tab)[0] == "0 of 4" and tab.count(css(".supposed, .courting")) == 0
 }
 
 test "a finger can drag a bird" {

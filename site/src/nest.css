@@ -3,6 +3,7 @@
 .halo { fill: color-mix(in oklab, var(--dance) 58%, light-dark(#fff, #39405a)) }
 .slate { fill: light-dark(#fffdf7, #e9e6df) }
 .name { fill: var(--ink); font-size: 15px; font-weight: 600; text-anchor: middle; pointer-events: none }
+.away { opacity: 0 }
 .left { scale: -1 1 }
 .fillable { cursor: pointer }
 .partners-dance { fill: var(--love); stroke: #fff; stroke-width: 3 }

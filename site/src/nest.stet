@@ -6,17 +6,21 @@ import ./hex
 import ./layout
 import ./ranking { Ranking }
 import ./session
+import ./theater
 import ./token { Token }
 import ./words { name }
 
 pub view Nest(flock: Colony, id: Int, given: Ranking, on.grab: PointerEvent) {
   bird = flock.birds.get(id) else return
   mate = flock.partners[id]
-  faces_left = mate is some(other) and flock.birds[other].cell.column < bird.cell.column
+  act = theater.beat?.act else :still
+  watched = if act is :longing(admirer, admired) and admirer == id { some(admired) } else { mate }
+  faces_left = watched is some(other) and flock.birds[other].cell.column < bird.cell.column
 
   <g
     id="nest-{id}"
     class="nest dance-{bird.dance.name}"
+    class.offstage={theater.is_offstage(id)}
     transform="translate({layout.nest(flock, id).svg()})"
   >
     // With a handler for moves, the bird keeps hold of the pointer. The island hears them too.
@@ -37,7 +41,11 @@ pub view Nest(flock: Colony, id: Int, given: Ranking, on.grab: PointerEvent) {
       <circle class="halo" cy="-28" r="43"/>
       <g class="own-dance" transform="translate(0 -73) scale(0.92)"><Token dance={bird.dance}/></g>
       <g transform="translate(0 13)">
-        <g class="facing" class.left={faces_left}>
+        <g
+          class="facing"
+          class.left={faces_left}
+          class.away={act is :eloping(a, b) and (a == id or b == id)}
+        >
           <Albatross dance={bird.dance} is_dancing={mate is not none}/>
         </g>
       </g>

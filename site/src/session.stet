@@ -4,9 +4,11 @@ import extra/undo
 import ./colony { Pair }
 import ./game { Game, Link, Move }
 import ./generate
+import ./hints
 import ./logbook { Logbook, Number, Visit }
 import ./ranking { Place }
 import ./shore { Shore }
+import ./theater
 
 live saved = storage.slot("albatross-reunion", Logbook {}, on.outside_change: forget_steps())
 
@@ -35,9 +37,17 @@ pub fn move_on(colonies: Int) {
 fn forget_steps() {
   @history.clear()
   @selected = none
+  theater.close()
 }
 
-pub fn select(bird: Int) { @selected = bird }
+pub fn select(bird: Int) {
+  @selected = bird
+  theater.close()
+}
+
+pub fn ask_for_hint() {
+  if hints.hint(@puzzle, @current) is some(found) { theater.show(found) }
+}
 
 pub fn choose_tool(link: Link) { @tool = link }
 
@@ -67,6 +77,7 @@ fn keep(changed: [Move]) {
   is_settled = Game(@puzzle.start, changed).position.is_settled()
   visit = Visit { level: @level, number: @number, marks: changed, is_settled }
   @saved.change(it => it.write(visit))
+  theater.close()
 }
 
 // Makes the mark, or takes it away if it's there already.
@@ -76,6 +87,6 @@ pub fn toggle(pair: Pair, link: Link) {
 }
 
 pub fn cycle(bird: Int, place: Place) {
-  @selected = bird
+  select(bird)
   play([:guess(bird, place, game.next_guess(@current.position.flock.birds[bird].ranking, place))])
 }

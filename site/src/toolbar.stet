@@ -2,10 +2,13 @@
 import icons { Icon }
 import widgets/shortcuts { Command }
 import ./session
+import ./theater
 
-pub type Action = undo | redo | switch_tool
+pub type Action = hint | close_hint | undo | redo | switch_tool
 
 pub const commands: List<Command<Action>> = [
+  Command { id: :hint, label: "Show a hint", keys: "h" },
+  Command { id: :close_hint, label: "Close the hint", keys: "escape" },
   Command { id: :switch_tool, label: "Switch between Pair and Rule out", keys: "x" },
   Command { id: :undo, label: "Undo", keys: "mod+z" },
   Command { id: :redo, label: "Redo", keys: "mod+shift+z" },
@@ -13,6 +16,8 @@ pub const commands: List<Command<Action>> = [
 
 pub fn run(command: Action) {
   match command {
+    :hint => session.ask_for_hint()
+    :close_hint => theater.close()
     :undo => session.step_back()
     :redo => session.step_forward()
     :switch_tool => session.choose_tool(if session.tool == :couple { :ruled_out } else { :couple })

@@ -1,0 +1,37 @@
+// The hint that's being acted out.
+import ./hints { Hint }
+
+const reading_time = 2800ms
+const flying_time = 4500ms
+
+pub var hint: Hint? = none
+pub var cue = 0
+pub live beat = @hint?.beats.get(@cue)
+
+pub fn show(take chosen: Hint) {
+  @hint = chosen
+  perform()
+}
+
+action perform() {
+  restart if running
+
+  beats = @hint?.beats else return
+  for index, shown in beats {
+    @cue = index
+    await sleep(if shown.act is :eloping(_, _) { flying_time } else { reading_time })
+  }
+}
+
+pub fn hold_at(index: Int) {
+  perform.stop()
+  @cue = index
+}
+
+pub fn close() {
+  perform.stop()
+  @hint = none
+}
+
+// Whether a hint is on, and this bird has no part in it.
+pub fn is_offstage(bird: Int) -> Bool { @beat is some(shown) and not shown.cast.has(bird) }

@@ -1,0 +1,73 @@
+import test_tabs { BrowserTab, css, open_tab, role, wait }
+import ./playing { click_between, link_shown, tally }
+
+with test_tabs
+
+fn caption(tab: BrowserTab) -> List<Text> { tab.texts(css("#hint [aria-current='step']")) }
+
+test "a hint acts out the elopement that a wrong couple would cause, and marks nothing itself" {
+  tab = open_tab("/")
+  click_between(tab, :ada, :ben)
+  tab.click("Act out a hint")
+  expect caption(tab) == ["Suppose that Ada and Ben are a couple."]
+  expect tab.texts(css(".nest:not(.offstage) .name")) == ["Ada", "Ben"]
+  wait(3s)
+  expect tab.count(css(".longing[transform$='rotate(0)']")) == 1
+  wait(3s)
+  expect tab.count(css(".longing[transform$='rotate(180)']")) == 1
+  expect link_shown(tab, :cleo, :eli) == "couple" and tab.count(css(".supposed")) == 1
+  wait(3s)
+  expect caption(tab) == ["So Ben and Cleo elope, and leave Ada and Eli behind."]
+  expect tab.texts(css(".nest:has(.away) .name")) == ["Ben", "Cleo"]
+  expect tab.attribute(css(".tryst"), "transform") == "translate(370.0 130.0)"
+  expect tab.count(css(".crack")) == 2
+  wait(10s)
+  expect link_shown(tab, :cleo, :eli) == "open" and tally(tab)[0] == "1 of 4"
+  tab.click("Part Ada and Ben")
+  expect tally(tab)[0] == "0 of 4" and tab.count(css("#hint, .offstage")) == 0
+}
+
+test "choosing a line holds the scene there, and asking again starts it over" {
+  tab = open_tab("/")
+  tab.press("h")
+  tab.click("So Ben and Cleo elope, and leave Ada and Eli behind.")
+  wait(20s)
+  expect tab.count(css(".lover")) == 2
+  tab.press("h")
+  wait(2s)
+  tab.press("h")
+  wait(2s)
+  expect caption(tab) == ["Suppose that Ada and Ben are a couple."]
+}
+
+test "a hint that's interrupted leaves no trace" {
+  set_time_limit(120s)
+  tab = open_tab("/")
+  click_between(tab, :finn, :gus)
+  click_between(tab, :finn, :gus)
+  for interruption in 0..4 {
+    tab.press("h")
+    expect tab.count(css("#hint")) == 1
+    match interruption {
+      0 => tab.press("escape")
+      1 => tab.click(css(".curtain"))
+      2 => tab.click("Undo")
+      else => tab.click(role(:tab, "Dunes"))
+    }
+
+    wait(10s)
+    expect tab.count(css("#hint, .offstage, .supposed, .acting, .curtain")) == 0
+  }
+}
+
+test "taking every hint's advice settles the colony" {
+  set_time_limit(120s)
+  tab = open_tab("/")
+  for _ in 0..20 {
+    tab.press("h")
+    if tab.count(css("#advice")) == 0 { break }
+    tab.click(css("#advice"))
+  }
+
+  expect tab.is_visible("The colony is settled")
+}
