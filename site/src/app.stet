@@ -5,6 +5,7 @@ import widgets/tabs
 import widgets/tooltips
 import ./captions { Captions }
 import ./chart { Chart }
+import ./guide { Guide, Help }
 import ./island { Island }
 import ./profile { Profile }
 import ./session
@@ -22,12 +23,24 @@ view Page() {
     class="reunion"
     on.keydown={if @listener.press(event, toolbar.commands) is some(id) { toolbar.run(id) }}
   >
-    <header class="masthead"><h1>"The Albatross Reunion"</h1><Chart/></header>
+    <header class="masthead">
+      <h1>"The Albatross Reunion"</h1>
+      <Chart/>
+      <button
+        class="ghost icon"
+        aria-label="How to play"
+        data-tip="How to play"
+        on.click={toolbar.run(:help)}
+      >
+        <Icon name={icons.circle_question_mark}/>
+      </button>
+    </header>
     <main>
       <tabs.Panel id="shores" class="shore">
         <Puzzle key={(session.level, session.number)}/>
       </tabs.Panel>
     </main>
+    if toolbar.shows_help { <Help on.close={toolbar.close_help()}/> }
     <tooltips.Tooltips/>
   </div>
 }
@@ -57,6 +70,8 @@ view Puzzle() {
       <Captions hint={hint}/>
     } else if session.selected is some(id) {
       <Profile current={current} id={id}/>
+    } else {
+      <section id="guide" class="leaf" aria-label="The rules"><Guide/></section>
     }
   </div>
 }

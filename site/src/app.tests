@@ -12,3 +12,14 @@ test "each bird stands on the grid with its name, its dance and what's known of 
   expect ranking_shown(tab, :ada) == ["Sky Call", "Strut", "Bow", "Wing Fan"]
   expect ranking_shown(tab, :eli) == ["?", "Wing Fan", "?", "Strut"]
 }
+
+test "the rules are on the first screen, and in a dialog afterward" {
+  tab = open_tab("/")
+  expect tab.count(css("#guide .rule")) == 4
+  tab.click(css(nest_of(:ada)))
+  expect tab.count(css(".rule")) == 0
+  tab.click("How to play")
+  expect tab.count(css("dialog .rule")) == 4
+  tab.press("escape")
+  expect tab.count(css("dialog")) == 0
+}

@@ -15,20 +15,21 @@
   .border:hover .pebble { opacity: 1; scale: 1.5; stroke: var(--love) }
 }
 
-.elopement {
+.alarm {
   path { fill: var(--alarm); stroke: #fff; stroke-width: 2.5; stroke-linejoin: round }
   text { fill: #fff; font-size: 23px; font-weight: 800; text-anchor: middle }
 }
 
-.glance {
+.eye {
   fill: #25324d;
 
-  &.met { fill: #8791a3 }
-  &.broken { fill: var(--alarm) }
   .pointer { stroke: #fff; stroke-width: 2; stroke-linejoin: round }
   .white { fill: #fff }
-  .slash { stroke: var(--alarm); stroke-width: 3 }
 }
+
+.met .eye { fill: #8791a3 }
+.broken .eye { fill: var(--alarm) }
+.slash { stroke: var(--alarm); stroke-width: 3 }
 
 @media (prefers-reduced-motion: no-preference) {
   .heart, .cross { animation: pop 0.3s ease-out }

@@ -81,9 +81,15 @@ fn is_offstage(pair: Pair) -> Bool {
 
 view ElopementFlag(flock: Colony, pair: Pair) {
   <g class="elopement" data-tip={words.elopement(pair)}>
+    <ElopementSign bearing={layout.bearing(flock, pair.low, pair.high)}/>
+  </g>
+}
+
+pub view ElopementSign(bearing: F64) {
+  <g class="alarm">
     <path
       d="M-27 0L-9-14A17 17 0 0 1 9-14L27 0L9 14A17 17 0 0 1-9 14Z"
-      transform="rotate({layout.bearing(flock, pair.low, pair.high)})"
+      transform="rotate({bearing})"
     />
     <text y="8">"!"</text>
   </g>
@@ -96,13 +102,15 @@ view Eye(flock: Colony, glance: Glance) {
     class.broken={glance.is_broken(flock)}
     data-tip={words.glance(glance)}
   >
-    <path
-      class="pointer"
-      d="M29 0L8 13.5A15.7 15.7 0 1 1 8-13.5Z"
-      transform="rotate({layout.bearing(flock, glance.admirer, glance.admired)})"
-    />
+    <GlanceSign bearing={layout.bearing(flock, glance.admirer, glance.admired)}/>
+    if glance.is_broken(flock) { <path class="slash" d="M-10 10L10-10"/> }
+  </g>
+}
+
+pub view GlanceSign(bearing: F64) {
+  <g class="eye">
+    <path class="pointer" d="M29 0L8 13.5A15.7 15.7 0 1 1 8-13.5Z" transform="rotate({bearing})"/>
     <path class="white" d="M-11.5 0Q0-13 11.5 0Q0 13-11.5 0Z"/>
     <circle r="4.2"/>
-    if glance.is_broken(flock) { <path class="slash" d="M-10 10L10-10"/> }
   </g>
 }

@@ -4,7 +4,7 @@ import widgets/shortcuts { Command }
 import ./session
 import ./theater
 
-pub type Action = hint | close_hint | undo | redo | switch_tool
+pub type Action = hint | close_hint | undo | redo | switch_tool | help
 
 pub const commands: List<Command<Action>> = [
   Command { id: :hint, label: "Show a hint", keys: "h" },
@@ -12,10 +12,16 @@ pub const commands: List<Command<Action>> = [
   Command { id: :switch_tool, label: "Switch between Pair and Rule out", keys: "x" },
   Command { id: :undo, label: "Undo", keys: "mod+z" },
   Command { id: :redo, label: "Redo", keys: "mod+shift+z" },
+  Command { id: :help, label: "Show this help", keys: "?" },
 ]
+
+pub var shows_help = false
+
+pub fn close_help() { @shows_help = false }
 
 pub fn run(command: Action) {
   match command {
+    :help => @shows_help = true
     :hint => session.ask_for_hint()
     :close_hint => theater.close()
     :undo => session.step_back()
