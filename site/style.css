@@ -35,7 +35,6 @@
   padding: 1rem;
   border-radius: 16px;
   background: var(--paper);
-  box-shadow: 0 6px 24px rgb(4 30 48 / 25%);
 }
 
 /* The masthead lies on the sea, so its controls are white. */
@@ -61,7 +60,20 @@
   gap: 1.25rem;
   margin: 0;
   padding: 0.75rem 1.25rem 1rem;
+  border-radius: 24px;
+  outline-offset: -7px;
 }
 
 /* Whatever has no part in a hint fades back. */
 .offstage { opacity: 0.28; transition: opacity 0.4s }
+
+@media (width < 52rem) {
+  .masthead {
+    gap: 0.25rem;
+    padding: 0.4rem 0.75rem 0;
+
+    [role="tab"] { padding: 0 0.6rem }
+  }
+
+  .shore { grid-template-columns: minmax(0, 1fr); align-content: start; gap: 0.25rem; padding: 0 0.75rem 1rem }
+}

@@ -55,7 +55,6 @@ view Puzzle() {
     <section class="leaf" aria-label="Progress">
       <Toolbar/>
       <Tally current={current}/>
-      <Troubles position={current.position}/>
       if not is_settled {
         <button class="primary" on.click={session.ask_for_hint()}>
           <Icon name={icons.drama}/>"Act out a hint"
@@ -73,5 +72,8 @@ view Puzzle() {
     } else {
       <section id="guide" class="leaf" aria-label="The rules"><Guide/></section>
     }
+
+    // This comes last, so that no button moves when it appears.
+    <Troubles position={current.position}/>
   </div>
 }

@@ -1,4 +1,4 @@
-import test_tabs { css, open_tab }
+import test_tabs { css, open_tab, role }
 import ./playing { nest_of, ranking_shown }
 
 with test_tabs
@@ -22,4 +22,20 @@ test "the rules are on the first screen, and in a dialog afterward" {
   expect tab.count(css("dialog .rule")) == 4
   tab.press("escape")
   expect tab.count(css("dialog")) == 0
+}
+
+test "on a phone, every nest and card of the largest colony is within the screen" {
+  tab = open_tab("/")
+  tab.resize(360, 740)
+  tab.click(role(:tab, "Headland"))
+  tab.click(css("#bird-10"))
+  for part in ["#nest-4", "#nest-8", "#profile", ".toolbar", "[role='tablist']"] {
+    box = tab.bounding_box(css(part))
+    expect box.x >= 0.0 and box.x + box.width <= 360.0
+  }
+}
+
+test "random clicks and keys break nothing" {
+  set_time_limit(180s)
+  open_tab("/").run_random_steps(60)
 }

@@ -15,3 +15,9 @@ li button {
 
   &[aria-current="step"] { border-color: var(--love); background: var(--blush); opacity: 1 }
 }
+
+/* On a phone, the words go right under the scene that they tell. */
+@media (width < 52rem) {
+  #hint { order: -1 }
+  li button { font-size: 1rem }
+}

@@ -2,3 +2,7 @@ nav { display: flex; flex-wrap: wrap; align-items: center; justify-content: cent
 
 .settled { color: #f58fb0; font-size: 0.8em }
 .stepper { display: flex; align-items: center; font-weight: 600; font-variant-numeric: tabular-nums }
+
+@media (width < 52rem) {
+  nav { order: 1; width: 100% }
+}

@@ -1,5 +1,5 @@
 header { display: flex; align-items: center; gap: 0.75rem }
-h2 { font-size: 1.4rem }
+h2 { font: 700 1.5rem / 1.1 var(--font-heading) }
 h3 { margin-bottom: 0.15rem; font: 600 0.75rem var(--font-sans); letter-spacing: 0.06em; text-transform: uppercase }
 
 .portrait {
@@ -10,7 +10,7 @@ h3 { margin-bottom: 0.15rem; font: 600 0.75rem var(--font-sans); letter-spacing:
 }
 
 ol, ul { margin: 0; padding: 0; list-style: none }
-li { display: flex; align-items: center; gap: 0.3rem; min-height: 2rem; margin: 0; padding: 1px 0 }
+li { display: flex; flex-wrap: wrap; align-items: center; gap: 0.3rem; min-height: 2rem; margin: 0; padding: 1px 0 }
 
 .ordinal { flex: none; width: 1.7rem }
 .who { flex: 1; padding-left: 0.2rem }

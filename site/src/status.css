@@ -18,13 +18,19 @@
 }
 
 #troubles {
+  position: sticky;
+  bottom: 0;
   margin: 0;
-  padding: 0.5rem 0.75rem;
-  border-radius: 8px;
-  background: color-mix(in oklab, var(--alarm) 14%, transparent);
+  padding: 0.6rem 1rem;
+  border-radius: 16px;
+  background: color-mix(in oklab, var(--alarm) 14%, var(--paper));
   color: light-dark(#a31515, #ffb4ab);
   list-style: none;
 
   /* It stays in the page while it's empty, so that a screen reader hears its first item. */
   &:not(:has(li)) { position: absolute; padding: 0 }
+}
+
+@media (width < 52rem) {
+  #troubles { position: static }
 }

@@ -1,5 +1,5 @@
 #victory { background: linear-gradient(var(--blush), var(--paper)) }
-h2 { font-size: 1.5rem }
+h2 { font: 700 1.6rem var(--font-heading) }
 
 .flypast {
   position: fixed;
@@ -16,4 +16,8 @@ h2 { font-size: 1.5rem }
 
 @keyframes cross {
   to { translate: calc(100vw + 100%) -30vh }
+}
+
+@media (width < 52rem) {
+  #victory { order: -1 }
 }
