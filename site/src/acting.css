@@ -8,7 +8,7 @@
 .vow { translate: 0 -76px; scale: 1.7 }
 
 @media (prefers-reduced-motion: no-preference) {
-  .arrow { animation: shoot 1.4s ease-out infinite }
+  .arrow { animation: shoot 0.7s ease-in-out infinite alternate }
   .crack { animation: crack 0.5s 1s backwards }
   .lover { animation: meet 4.4s ease-in-out both }
   .vow { animation: swell 0.5s 1s backwards }
@@ -16,8 +16,7 @@
 }
 
 @keyframes shoot {
-  0% { translate: -26px; opacity: 0 }
-  35%, 100% { translate: 0; opacity: 1 }
+  to { translate: -14px }
 }
 
 @keyframes crack {

@@ -7,6 +7,7 @@
 .reach { fill: transparent }
 .heart { fill: var(--love); stroke: #fff; stroke-width: 2.5; stroke-linejoin: round }
 .cross { stroke: var(--ink); stroke-width: 4; stroke-linecap: round }
+.moot { opacity: 0.3 }
 
 .pebble { fill: #fff; stroke: #a8925f; stroke-width: 2; transition: scale 0.15s }
 .spare { opacity: 0 }

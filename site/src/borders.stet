@@ -37,6 +37,7 @@ pub view Borders(position: Board) {
 
 view Border(position: Board, pair: Pair, is_eloping: Bool) {
   link = game.link_between(position, pair)
+  is_taken = [pair.low, pair.high].any(bird => position.flock.partners[bird] is not none)
 
   <g
     id="border-{pair.low}-{pair.high}"
@@ -56,8 +57,8 @@ view Border(position: Board, pair: Pair, is_eloping: Bool) {
     } else {
       match link {
         :couple => <path class="heart" d={heart}/>
-        :ruled_out => <path class="cross" d="M-7-7L7 7M7-7L-7 7"/>
-        :open => <circle class="pebble" class.spare={not position.is_open(pair)} r="6.5"/>
+        :ruled_out => <path class="cross" class.moot={is_taken} d="M-7-7L7 7M7-7L-7 7"/>
+        :open => <circle class="pebble" class.spare={is_taken} r="6.5"/>
       }
     }
   </g>

@@ -8,7 +8,7 @@
 
   li { display: grid; justify-items: center; gap: 0.2rem; margin: 0 }
   svg { width: 4.5rem; max-width: 100% }
-  circle { fill: color-mix(in oklab, var(--dance) 58%, var(--paper)) }
+  circle { fill: color-mix(in oklab, var(--dance) 58%, #fff) }
 }
 
 .rule { display: grid; grid-template-columns: 2.9rem 1fr; align-items: start; gap: 0.6rem }

@@ -8,7 +8,9 @@ import ./token { InlineToken, Token }
 import ./toolbar
 
 pub view Guide() {
-  <p>"Pair every bird with a neighbor, and fill in every blank, so that nobody would elope."</p>
+  <p>
+    "Pair every bird with a neighbor, and fill in every blank, so that each glance fits and nobody would elope."
+  </p>
   <ul class="dances">
     for dance in Dance.all {
       <li class="dance-{dance.name}">
@@ -40,7 +42,7 @@ pub view Guide() {
   </Rule>
   <Rule
     lead="Glances."
-    text="When all is right, this bird ranks the one it eyes above its own partner. That one is happier with its partner’s dance than with this bird’s."
+    text="An eye points from an admirer to a neighbor. In the answer, the admirer prefers that neighbor’s dance to its partner’s, but the neighbor prefers its own partner’s to the admirer’s."
   >
     <GlanceSign bearing={0.0}/>
   </Rule>

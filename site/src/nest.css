@@ -1,6 +1,6 @@
 .bird { cursor: grab }
 .reach { fill: transparent }
-.halo { fill: color-mix(in oklab, var(--dance) 58%, light-dark(#fff, #39405a)) }
+.halo { fill: color-mix(in oklab, var(--dance) 58%, light-dark(#fff, #c3c9de)) }
 .slate { fill: light-dark(#fffdf7, #e9e6df) }
 .name { fill: var(--ink); font-size: 15px; font-weight: 600; text-anchor: middle; pointer-events: none }
 .away { opacity: 0 }

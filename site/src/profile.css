@@ -6,7 +6,7 @@ h3 { margin-bottom: 0.15rem; font: 600 0.75rem var(--font-sans); letter-spacing:
   width: 3.5rem;
   height: 3.5rem;
   border-radius: 50%;
-  background: color-mix(in oklab, var(--dance) 58%, var(--paper));
+  background: color-mix(in oklab, var(--dance) 58%, #fff);
 }
 
 ol, ul { margin: 0; padding: 0; list-style: none }

@@ -1,5 +1,5 @@
 #victory { background: linear-gradient(var(--blush), var(--paper)) }
-h2 { font: 700 1.6rem var(--font-heading) }
+h2 { margin: 0; font: 700 1.6rem var(--font-heading) }
 
 .flypast {
   position: fixed;
