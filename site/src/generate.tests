@@ -68,6 +68,15 @@ fn count_answers(start: Board) -> Int {
   })
 }
 
+// slow/every_colony.sh calls this for all the numbers that the page offers.
+fn ambiguous_among(level: Shore, first: Int, count: Int) -> List<Int> {
+  List
+    .filled_by(count, i => first + i)
+    .filter(number => count_answers(puzzle(level, number).start) != 1)
+}
+
+expect ambiguous_among(:sandbar, 990, 10) == []
+
 test "a puzzle has exactly one answer, and it's the one that's kept" {
   set_time_limit(120s)
   made = puzzle(each(Shore.all), each(1..=8))
