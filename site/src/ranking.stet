@@ -45,6 +45,10 @@ pub fn Ranking.is_complete(self) -> Bool {
 
 // Whether this has every dance that `known` has, in the same place.
 pub fn Ranking.agrees_with(self, known: Ranking) -> Bool {
+  claim result == (every place in 0..place_count {
+    known.places[place] is none or known.places[place] == @places[place]
+  })
+
   for place in 0..place_count {
     if known.places[place] is not none and known.places[place] != @places[place] { return false }
   }
