@@ -78,3 +78,5 @@ It's all in site/src.
 
 The page uses Stet's look, icons, tabs, dialog, tooltips, shortcuts and extra/undo. It leaves out
 extra/sortable, because a ranking has fixed places and empty ones, and so isn't a list to reorder.
+It leaves out extra/zoomable too, because that pans on a drag or an arrow key, and here those pair
+and choose birds. On a phone, the browser's own pinch zooms in.

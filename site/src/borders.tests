@@ -12,6 +12,7 @@ test "a click between neighbors pairs them, and another parts them" {
   expect tab.attribute(css(".shared-nest"), "transform") == "translate(170.0 199.3) rotate(60)"
   expect tab.count(css("{nest_of(:ada)} [data-place='0'] .partners-dance")) == 1
   expect tab.count(css(".partners-dance")) == 1
+  expect tab.texts(css(".nest:has(.left) .name")) == ["Dot"]
   click_between(tab, :ada, :dot)
   expect tally(tab) == ["0 of 4", "0 of 6"] and tab.count(css(".shared-nest")) == 0
 }

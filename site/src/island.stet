@@ -28,10 +28,11 @@ pub view Island(current: Game) {
   }
 
   fn follow(event: PointerEvent) {
+    // A second finger that moves is pinching, and the browser doesn't always cancel the first.
+    if @drag?.pointer != event.id { @drag = none }
+
     scale = @extent.x / event.width
-    if edit @drag is some(held) and held.pointer == event.id {
-      held.at = Point { x: event.x * scale, y: event.y * scale }
-    }
+    if edit @drag is some(held) { held.at = Point { x: event.x * scale, y: event.y * scale } }
   }
 
   fn let_go(event: PointerEvent) {

@@ -29,12 +29,29 @@ test "a drag that ends on a stranger, back at home or in the sea pairs nobody" {
   expect tally(tab)[0] == "0 of 4" and tab.count(css(".supposed, .courting")) == 0
 }
 
-test "a finger can drag a bird" {
+fn hold_ada_over_dot() -> BrowserTab {
   tab = open_blank_tab()
   tab.add_touch_screen()
   tab.visit("/")
   tab.finger_down(css(nest_of(:ada)), 100.0, 80.0)
   tab.finger_move(css(nest_of(:dot)), 100.0, 80.0)
+  tab
+}
+
+test "a finger can drag a bird, and a stray tap by another doesn't drop it" {
+  tab = hold_ada_over_dot()
+  tab.finger_down(css("#island"), 20.0, 20.0, finger: 2)
+  tab.finger_up(finger: 2)
+  expect link_shown(tab, :ada, :dot) == "open"
   tab.finger_up()
   expect link_shown(tab, :ada, :dot) == "couple"
+}
+
+test "a drag that turns into a pinch pairs nobody" {
+  tab = hold_ada_over_dot()
+  tab.finger_down(css("#island"), 20.0, 300.0, finger: 2)
+  tab.finger_move(css("#island"), 20.0, 20.0, finger: 2)
+  tab.finger_up(finger: 2)
+  tab.finger_up()
+  expect tally(tab)[0] == "0 of 4" and tab.count(css(".supposed, .courting")) == 0
 }

@@ -18,6 +18,7 @@ test "choosing a dance for a second place moves it, so that there's no tie" {
   tab.click("Bow 1st")
   tab.click("Bow 3rd")
   expect ranking_shown(tab, :eli) == ["?", "Wing Fan", "Bow", "Strut"]
+  expect tab.attribute(css("#admires [aria-pressed='true']"), "aria-label") == "Bow 3rd"
   tab.click("Bow 3rd")
   expect ranking_shown(tab, :eli) == ["?", "Wing Fan", "?", "Strut"]
 }
