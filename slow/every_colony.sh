@@ -1,10 +1,15 @@
 #!/bin/sh
-# Makes all 999 colonies on each shore, and checks by brute force that each has just one answer.
+# Makes all 999 colonies on each shore, and runs the checks that the tests only run on a sample.
 # They go in 37 batches of 27, to keep within the limit on one case's steps.
 set -eu
 cd "$(dirname "$0")/.."
 
-check='ambiguous_among(each(Shore.all), 1 + 27 * each(0..37), 27)'
-report=$(stet eval --for 20m site/src/generate.stet "$check") || true
-echo "$report"
-echo "$report" | grep -qF '=> [] (all 148 cases)'
+# Takes a file, a line to run against it, and the answer that every batch has to give.
+check() {
+  report=$(stet eval --for 20m "site/src/$1" "$2") || true
+  echo "$report"
+  echo "$report" | grep -qF "=> $3 (all 148 cases)"
+}
+
+check generate.stet 'ambiguous_among(each(Shore.all), 1 + 27 * each(0..37), 27)' '[]'
+check published.tests 'is_unchanged(each(Shore.all), each(0..37))' true

@@ -15,7 +15,8 @@ const fewest_glances = 2
 
 pub data Puzzle { start: Board, answer: Colony }
 
-// The same shore and number always give the same puzzle.
+// The same shore and number always give the same puzzle. Saved marks rely on that from one version
+// to the next, which published.tests checks.
 pub fn puzzle(level: Shore, number: Int) -> Puzzle {
   var rng = random.stream(number, Int(level))
   loop {

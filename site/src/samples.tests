@@ -28,3 +28,22 @@ pub fn colony_of(map: Str, birds: Str) -> Colony {
 
 // Bird 0 is on top, 1 and 2 are in the middle and 3 is below. Only 0 and 3 aren't neighbors.
 pub fn diamond(birds: Str) -> Colony { colony_of(" o\no o\n o", birds) }
+
+table letter_of(dance: Dance) -> Str {
+  :sky_call => "C"
+  :bow => "B"
+  :wing_fan => "W"
+  :strut => "S"
+}
+
+// Writes the birds as `colony_of` reads them.
+pub fn spelled(flock: Colony) -> Text {
+  var words = List<Text>()
+  for bird in flock.birds {
+    var word = "{letter_of(bird.dance)}:"
+    for place in bird.ranking.places { word.add(if place is some(dance) { letter_of(dance) } else { "?" }) }
+    words.push(word)
+  }
+
+  words.join(" ")
+}
