@@ -1,6 +1,6 @@
 // The birds on their grid, and who is paired with whom. A bird's id is its position in `birds`.
 import ./dance { Dance }
-import ./hex { Cell }
+import ./hex { Cell, is_adjacent }
 import ./ranking { Ranking }
 
 pub data Bird { cell: Cell, dance: Dance, ranking: Ranking }
@@ -20,7 +20,7 @@ pub type Colony { pub readonly birds: List<Bird>, pub readonly partners: List<In
       0 <= mate < @birds.size
         and mate != bird
         and @partners[mate] == bird
-        and @birds[bird].cell.touches(@birds[mate].cell)
+        and is_adjacent(@birds[bird].cell, @birds[mate].cell)
     }
   }
 
@@ -33,19 +33,62 @@ pub fn Colony.ids(self) -> List<Int> { List.filled_by(@birds.size, id => id) }
 
 pub fn Colony.has(self, bird: Int) -> Bool { 0 <= bird < @birds.size }
 
+// Whether both are birds of the colony, on adjacent hexagons.
+pub spec fn side_by_side(flock: Colony, a: Int, b: Int) -> Bool {
+  0 <= a < flock.birds.size
+    and 0 <= b < flock.birds.size
+    and is_adjacent(flock.birds[a].cell, flock.birds[b].cell)
+}
+
 pub fn Colony.are_neighbors(self, a: Int, b: Int) -> Bool {
+  claim result == side_by_side(self, a, b)
+
   @has(a) and @has(b) and @birds[a].cell.touches(@birds[b].cell)
 }
 
 pub fn Colony.neighbors(self, bird: Int) -> List<Int> {
+  claim every other in result { side_by_side(self, bird, other) }
+  claim every other in 0..@birds.size {
+    if side_by_side(self, bird, other) { result.has(other) }
+  }
+
   @ids().filter(other => @are_neighbors(bird, other))
 }
 
 // Every two birds that stand side by side.
 pub fn Colony.neighbor_pairs(self) -> List<Pair> {
-  @ids().flat_map(
-    bird => @neighbors(bird).filter(other => other > bird).map(other => Pair(bird, other))
-  )
+  claim every pair in result {
+    pair.low < pair.high and side_by_side(self, pair.low, pair.high)
+  }
+
+  claim every high in 0..@birds.size {
+    every low in 0..high {
+      if side_by_side(self, low, high) { result.has(Pair { low, high }) }
+    }
+  }
+
+  var pairs = List<Pair>()
+  for low in 0..@birds.size {
+    invariant every b in 0..@birds.size {
+      every a in 0..b {
+        if a < low and side_by_side(self, a, b) { pairs.has(Pair { low: a, high: b }) }
+      }
+    }
+
+    for high in low + 1..@birds.size {
+      invariant every b in 0..@birds.size {
+        every a in 0..b {
+          if (a < low or (a == low and b < high)) and side_by_side(self, a, b) {
+            pairs.has(Pair { low: a, high: b })
+          }
+        }
+      }
+
+      if @are_neighbors(low, high) { pairs.push(Pair { low, high }) }
+    }
+  }
+
+  pairs
 }
 
 pub fn Colony.is_couple(self, pair: Pair) -> Bool { @partners[pair.low] == pair.high }

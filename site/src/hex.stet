@@ -2,7 +2,15 @@
 // columns apart, and the next row is shifted by one.
 pub data Cell { column: Int, row: Int }
 
+// Whether one step leads from a cell to another, through one of a hexagon's six sides.
+pub spec fn is_adjacent(cell: Cell, other: Cell) -> Bool {
+  step = (other.column - cell.column, other.row - cell.row)
+  step == (2, 0) or step == (1, 1) or step == (-1, 1) or step == (-2, 0) or step == (-1, -1) or step == (1, -1)
+}
+
 pub fn Cell.touches(self, other: Cell) -> Bool {
+  claim result == is_adjacent(self, other)
+
   across = (@column - other.column).abs()
   down = (@row - other.row).abs()
   (down == 0 and across == 2) or (down == 1 and across == 1)

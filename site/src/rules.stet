@@ -1,5 +1,5 @@
 // Who would elope, what a glance means, and when a colony is settled.
-import ./colony { Colony, Pair }
+import ./colony { Colony, Pair, side_by_side }
 import ./ranking { Ranking, is_ahead }
 
 // Whether the bird's known ranking puts the other's dance strictly ahead of its partner's.
@@ -30,7 +30,7 @@ pub proof fn no_false_alarm(flock: Colony, a: Int, b: Int, a_taste: Ranking, b_t
   require would_elope(flock, a, b)
   require a_taste.is_complete() and a_taste.agrees_with(flock.birds[a].ranking)
   require b_taste.is_complete() and b_taste.agrees_with(flock.birds[b].ranking)
-  claim flock.birds[a].cell.touches(flock.birds[b].cell)
+  claim side_by_side(flock, a, b)
   claim would_swap(flock, a, a_taste, b) and would_swap(flock, b, b_taste, a)
 }
 
@@ -88,7 +88,7 @@ pub fn is_settled(flock: Colony, glances: [Glance]) -> Bool {
 
   spec is_stable = every b in 0..size {
     every a in 0..b {
-      not (flock.birds[a].cell.touches(flock.birds[b].cell)
+      not (side_by_side(flock, a, b)
         and would_swap(flock, a, flock.birds[a].ranking, b)
         and would_swap(flock, b, flock.birds[b].ranking, a))
     }
