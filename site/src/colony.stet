@@ -127,4 +127,16 @@ pub fn Colony.join(edit self, a: Int, b: Int) {
   @partners[b] = a
 }
 
+// Whether `filled` has the same birds and keeps their couples, with every blank filled in. Single
+// birds may have paired up too.
+pub spec fn fills_in(filled: Colony, flock: Colony) -> Bool {
+  filled.birds.size == flock.birds.size and every id in 0..flock.birds.size {
+    filled.birds[id].cell == flock.birds[id].cell
+      and filled.birds[id].dance == flock.birds[id].dance
+      and filled.birds[id].ranking.is_complete()
+      and filled.birds[id].ranking.agrees_with(flock.birds[id].ranking)
+      and (flock.partners[id] is none or filled.partners[id] == flock.partners[id])
+  }
+}
+
 pub fn Colony.set_ranking(edit self, bird: Int, ranking: Ranking) { @birds[bird].ranking = ranking }

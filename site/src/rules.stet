@@ -1,5 +1,5 @@
 // Who would elope, what a glance means, and when a colony is settled.
-import ./colony { Colony, Pair, side_by_side }
+import ./colony { Colony, Pair, fills_in, side_by_side }
 import ./ranking { Ranking, is_ahead }
 
 // Whether the bird's known ranking puts the other's dance strictly ahead of its partner's.
@@ -59,6 +59,20 @@ pub data Glance { admirer: Int, admired: Int }
 
 pub fn Glance.pair(self) -> Pair { Pair(@admirer, @admired) }
 
+// Whether a bird with this taste has a partner, and strictly prefers that partner's dance.
+spec fn would_stay(flock: Colony, bird: Int, taste: Ranking, other: Int) -> Bool {
+  flock.partners[bird] is some(mate)
+    and is_ahead(taste, flock.birds[mate].dance, flock.birds[other].dance)
+}
+
+// What a glance says about a colony that has no blanks.
+pub spec fn fits(glance: Glance, filled: Colony) -> Bool {
+  (admirer, admired) = (glance.admirer, glance.admired)
+  side_by_side(filled, admirer, admired)
+    and would_swap(filled, admirer, filled.birds[admirer].ranking, admired)
+    and would_stay(filled, admired, filled.birds[admired].ranking, admirer)
+}
+
 pub fn Glance.is_met(self, flock: Colony) -> Bool {
   flock.are_neighbors(@admirer, @admired)
     and is_tempted(flock, @admirer, @admired)
@@ -79,12 +93,30 @@ fn may_prefer(flock: Colony, judge: Int, liked: Int, other: Int) -> Bool {
   better != worse and not flock.birds[judge].ranking.shows_preference(worse, better)
 }
 
+// A glance that's shown as met fits, and one that's shown as broken doesn't, however the blanks are
+// filled and the single birds are paired.
+pub proof fn verdict_lasts(glance: Glance, flock: Colony, filled: Colony) {
+  require side_by_side(flock, glance.admirer, glance.admired) and fills_in(filled, flock)
+  claim if glance.is_met(flock) { fits(glance, filled) }
+  claim if glance.is_broken(flock) { not fits(glance, filled) }
+}
+
+// Once both birds are paired and have no blanks, their glance is shown as one or the other.
+pub proof fn verdict_comes(glance: Glance, flock: Colony) {
+  require side_by_side(flock, glance.admirer, glance.admired)
+  require is_finished(flock, glance.admirer) and is_finished(flock, glance.admired)
+  claim glance.is_met(flock) == fits(glance, flock)
+  claim glance.is_broken(flock) == not fits(glance, flock)
+}
+
+pub spec fn is_finished(flock: Colony, bird: Int) -> Bool {
+  flock.partners[bird] is not none and flock.birds[bird].ranking.is_complete()
+}
+
 // The game is won by these rules alone, and not by matching a stored answer.
 pub fn is_settled(flock: Colony, glances: [Glance]) -> Bool {
   spec size = flock.birds.size
-  spec is_filled_in = every bird in 0..size {
-    flock.partners[bird] is not none and flock.birds[bird].ranking.is_complete()
-  }
+  spec is_filled_in = every bird in 0..size { is_finished(flock, bird) }
 
   spec is_stable = every b in 0..size {
     every a in 0..b {
@@ -94,7 +126,7 @@ pub fn is_settled(flock: Colony, glances: [Glance]) -> Bool {
     }
   }
 
-  claim result == (is_filled_in and is_stable and glances.all(glance => glance.is_met(flock)))
+  claim result == (is_filled_in and is_stable and every glance in glances { fits(glance, flock) })
 
   flock.partners.all(mate => mate is not none)
     and flock.birds.all(bird => bird.ranking.is_complete())
