@@ -40,6 +40,11 @@ pub spec fn side_by_side(flock: Colony, a: Int, b: Int) -> Bool {
     and is_adjacent(flock.birds[a].cell, flock.birds[b].cell)
 }
 
+// Whether the pair is two neighbors, in the order that `Pair.new` gives.
+pub spec fn is_border(flock: Colony, pair: Pair) -> Bool {
+  pair.low < pair.high and side_by_side(flock, pair.low, pair.high)
+}
+
 pub fn Colony.are_neighbors(self, a: Int, b: Int) -> Bool {
   claim result == side_by_side(self, a, b)
 
@@ -57,31 +62,16 @@ pub fn Colony.neighbors(self, bird: Int) -> List<Int> {
 
 // Every two birds that stand side by side.
 pub fn Colony.neighbor_pairs(self) -> List<Pair> {
-  claim every pair in result {
-    pair.low < pair.high and side_by_side(self, pair.low, pair.high)
-  }
-
-  claim every high in 0..@birds.size {
-    every low in 0..high {
-      if side_by_side(self, low, high) { result.has(Pair { low, high }) }
-    }
-  }
+  claim every pair: Pair { result.has(pair) == is_border(self, pair) }
 
   var pairs = List<Pair>()
   for low in 0..@birds.size {
-    invariant every b in 0..@birds.size {
-      every a in 0..b {
-        if a < low and side_by_side(self, a, b) { pairs.has(Pair { low: a, high: b }) }
-      }
-    }
+    invariant every pair: Pair { pairs.has(pair) == (is_border(self, pair) and pair.low < low) }
 
     for high in low + 1..@birds.size {
-      invariant every b in 0..@birds.size {
-        every a in 0..b {
-          if (a < low or (a == low and b < high)) and side_by_side(self, a, b) {
-            pairs.has(Pair { low: a, high: b })
-          }
-        }
+      invariant every pair: Pair {
+        is_done = pair.low < low or (pair.low == low and pair.high < high)
+        pairs.has(pair) == (is_border(self, pair) and is_done)
       }
 
       if @are_neighbors(low, high) { pairs.push(Pair { low, high }) }

@@ -1,6 +1,6 @@
 // A puzzle that's being played, and the moves that change it.
 import ./board { Board }
-import ./colony { Colony, Pair }
+import ./colony { Colony, Pair, is_border, side_by_side }
 import ./dance { Dance }
 import ./ranking { Place, Ranking }
 
@@ -17,9 +17,63 @@ pub type Game { pub readonly given: Colony, pub readonly position: Board }
       and @position.flock.birds[id].dance == @given.birds[id].dance
       and @position.flock.birds[id].ranking.agrees_with(@given.birds[id].ranking)
   }
+  // A cross stands between two neighbors that aren't a couple.
+  claim every pair in @position.ruled_out {
+    is_border(@given, pair) and @position.flock.partners[pair.low] != pair.high
+  }
 
+// A move has to be about two neighbors, or else about a place and a dance that the puzzle hid.
+pub spec fn is_legal(given: Colony, move: Move) -> Bool {
+  match move {
+    :link(pair, _) => side_by_side(given, pair.low, pair.high)
+    :guess(bird, place, dance) => given.has(bird)
+      and given.birds[bird].ranking.places[place] is none
+      and (dance is none
+        or every other in 0..4 { given.birds[bird].ranking.places[other] != dance })
+  }
+}
+
+// The two birds are linked as asked. Nothing else changes, except that a new couple leaves its
+// former partners single.
+spec fn is_linked(before: Board, after: Board, pair: Pair, link: Link) -> Bool {
+  require is_border(before.flock, pair)
+
+  after.flock.birds == before.flock.birds
+    and (after.flock.partners[pair.low] == pair.high) == (link == :couple)
+    and after.ruled_out
+      == before.ruled_out.filter(other => other != pair)
+        + (if link == :ruled_out { [pair] } else { [] })
+    and every bird in 0..before.flock.birds.size {
+      mate = before.flock.partners[bird]
+      is_left = (mate == pair.low or mate == pair.high) and (link == :couple or pair.has(bird))
+      (link == :couple and pair.has(bird))
+        or after.flock.partners[bird] == (if is_left { none } else { mate })
+    }
+}
+
+// The place holds the dance. Nothing else changes, except that the dance leaves its former place.
+spec fn is_guessed(before: Board, after: Board, bird: Int, place: Place, dance: Dance?) -> Bool {
+  after.flock.partners == before.flock.partners
+    and after.ruled_out == before.ruled_out
+    and every id in 0..before.flock.birds.size {
+      every at in 0..4 {
+        held = before.flock.birds[id].ranking.places[at]
+        now = after.flock.birds[id].ranking.places[at]
+        if id == bird and at == place {
+          now == dance
+        } else if id == bird and held == dance {
+          now is none
+        } else {
+          now == held
+        }
+      }
+    }
+}
+
+// Only the start's birds and glances are used, so all that's marked comes from the moves.
 pub fn Game.new(start: Board, moves: [Move] = []) -> Game {
-  var game = Game { given: start.flock, position: start }
+  given = Colony(start.flock.birds)
+  var game = Game { given, position: Board { flock: given, glances: start.glances } }
   for move in moves { game.play(move) }
   game
 }
@@ -27,6 +81,13 @@ pub fn Game.new(start: Board, moves: [Move] = []) -> Game {
 // Moves are read back from storage, where anyone can edit them, so one that isn't legal is ignored.
 pub fn Game.play(edit self, move: Move) {
   claim @given == old @given and @position.glances == old @position.glances
+  claim if not is_legal(@given, move) { @position == old @position }
+  claim if is_legal(@given, move) {
+    match move {
+      :link(pair, link) => is_linked(old @position, @position, Pair(pair.low, pair.high), link)
+      :guess(bird, place, dance) => is_guessed(old @position, @position, bird, place, dance)
+    }
+  }
 
   match move {
     :link(pair, link) => @set_link(Pair(pair.low, pair.high), link)
@@ -35,6 +96,8 @@ pub fn Game.play(edit self, move: Move) {
 }
 
 fn Game.set_link(edit self, pair: Pair, link: Link) {
+  proved require pair.low <= pair.high
+
   if not @position.flock.are_neighbors(pair.low, pair.high) { return }
 
   @position.ruled_out.retain(other => other != pair)
