@@ -66,7 +66,9 @@ pub fn Colony.neighbor_pairs(self) -> List<Pair> {
 
   var pairs = List<Pair>()
   for low in 0..@birds.size {
-    invariant every pair: Pair { pairs.has(pair) == (is_border(self, pair) and pair.low < low) }
+    invariant every pair: Pair {
+      pairs.has(pair) == (is_border(self, pair) and pair.low < low)
+    }
 
     for high in low + 1..@birds.size {
       invariant every pair: Pair {
@@ -83,7 +85,13 @@ pub fn Colony.neighbor_pairs(self) -> List<Pair> {
 
 pub fn Colony.is_couple(self, pair: Pair) -> Bool { @partners[pair.low] == pair.high }
 
-pub fn Colony.couples(self) -> List<Pair> { @neighbor_pairs().filter(pair => @is_couple(pair)) }
+pub fn Colony.couples(self) -> List<Pair> {
+  claim every pair: Pair {
+    result.has(pair) == (is_border(self, pair) and @partners[pair.low] == pair.high)
+  }
+
+  @neighbor_pairs().filter(pair => @is_couple(pair))
+}
 
 // Leaves a bird single, along with its partner.
 pub fn Colony.part(edit self, bird: Int) {

@@ -4,6 +4,8 @@ import ./colony { Colony, Pair, is_border, side_by_side }
 import ./dance { Dance }
 import ./ranking { Place, Ranking }
 
+part proofs/game
+
 // What the player has marked between two neighbors.
 pub type Link = open | couple | ruled_out
 
@@ -33,12 +35,18 @@ pub spec fn is_legal(given: Colony, move: Move) -> Bool {
   }
 }
 
+spec fn is_played(before: Board, after: Board, move: Move) -> Bool {
+  match move {
+    :link(pair, link) => is_linked(before, after, Pair(pair.low, pair.high), link)
+    :guess(bird, place, dance) => is_guessed(before, after, bird, place, dance)
+  }
+}
+
 // The two birds are linked as asked. Nothing else changes, except that a new couple leaves its
 // former partners single.
 spec fn is_linked(before: Board, after: Board, pair: Pair, link: Link) -> Bool {
-  require is_border(before.flock, pair)
-
-  after.flock.birds == before.flock.birds
+  is_border(before.flock, pair)
+    and after.flock.birds == before.flock.birds
     and (after.flock.partners[pair.low] == pair.high) == (link == :couple)
     and after.ruled_out
       == before.ruled_out.filter(other => other != pair)
@@ -72,9 +80,35 @@ spec fn is_guessed(before: Board, after: Board, bird: Int, place: Place, dance: 
 
 // Only the start's birds and glances are used, so all that's marked comes from the moves.
 pub fn Game.new(start: Board, moves: [Move] = []) -> Game {
+  claim result.given.birds == start.flock.birds and result.position.glances == start.glances
+
+  // The marks of one game never undo each other, in whatever order they're made.
+  claim every original: Game {
+    if original.given.birds == start.flock.birds and are_marked(original, moves) {
+      has_just(result, moves)
+    }
+  }
+
   given = Colony(start.flock.birds)
   var game = Game { given, position: Board { flock: given, glances: start.glances } }
-  for move in moves { game.play(move) }
+  for at, move in moves {
+    invariant every original: Game {
+      if original.given.birds == start.flock.birds and are_marked(original, moves) {
+        has_just(game, moves[..at])
+      }
+    }
+
+    spec before = game
+    game.play(move)
+    prove every original: Game {
+      if original.given.birds == start.flock.birds and are_marked(original, moves) {
+        has_just(game, moves[..at + 1])
+      }
+    } by {
+      adds_one_mark(original, before, game, move)
+    }
+  }
+
   game
 }
 
@@ -82,12 +116,7 @@ pub fn Game.new(start: Board, moves: [Move] = []) -> Game {
 pub fn Game.play(edit self, move: Move) {
   claim @given == old @given and @position.glances == old @position.glances
   claim if not is_legal(@given, move) { @position == old @position }
-  claim if is_legal(@given, move) {
-    match move {
-      :link(pair, link) => is_linked(old @position, @position, Pair(pair.low, pair.high), link)
-      :guess(bird, place, dance) => is_guessed(old @position, @position, bird, place, dance)
-    }
-  }
+  claim if is_legal(@given, move) { is_played(old @position, @position, move) }
 
   match move {
     :link(pair, link) => @set_link(Pair(pair.low, pair.high), link)
@@ -132,12 +161,55 @@ pub fn next_guess(known: Ranking, place: Place) -> Dance? {
   known.missing().first_where(dance => Int(dance) > current)
 }
 
+// Whether the player has made this couple, cross or guess, and it still stands.
+pub spec fn is_marked(game: Game, mark: Move) -> Bool {
+  flock = game.position.flock
+  match mark {
+    :link(_, :open) => false
+    :link(pair, :couple) => is_border(flock, pair) and flock.partners[pair.low] == pair.high
+    :link(pair, :ruled_out) => game.position.ruled_out.has(pair)
+    :guess(bird, place, dance) => dance is not none
+      and game.given.has(bird)
+      and game.given.birds[bird].ranking.places[place] is none
+      and flock.birds[bird].ranking.places[place] == dance
+  }
+}
+
+spec fn are_marked(game: Game, marks: [Move]) -> Bool {
+  every mark in marks { is_marked(game, mark) }
+}
+
+spec fn has_just(game: Game, marks: [Move]) -> Bool {
+  every mark: Move { is_marked(game, mark) == marks.has(mark) }
+}
+
+// The page keeps only a game's marks, and they bring back the same board.
+pub proof fn marks_bring_it_back(start: Board, game: Game) {
+  require game.given.birds == start.flock.birds and game.position.glances == start.glances
+  claim is_same_board(Game(start, game.marks()).position, game.position)
+
+  same_marks_same_board(Game(start, game.marks()), game)
+}
+
+// The order in which the crosses were made doesn't show.
+spec fn is_same_board(a: Board, b: Board) -> Bool {
+  a.flock == b.flock
+    and a.glances == b.glances
+    and every pair: Pair { a.ruled_out.has(pair) == b.ruled_out.has(pair) }
+}
+
 // Everything that the player has marked, as the moves that would mark it on a fresh board.
 pub fn Game.marks(self) -> List<Move> {
+  claim has_just(self, result)
+
   var marks = @position.flock.couples().map(pair => Move.link(pair, :couple))
-  for pair in @position.ruled_out { marks.push(:link(pair, :ruled_out)) }
+  marks.append(@position.ruled_out.map(pair => Move.link(pair, :ruled_out)))
   for id, bird in @position.flock.birds {
+    invariant is_listed_up_to(self, marks, id, 0)
+
     for place, dance in bird.ranking.places {
+      invariant is_listed_up_to(self, marks, id, place)
+
       if dance is not none and not @is_given(id, place) { marks.push(:guess(id, place, dance)) }
     }
   }

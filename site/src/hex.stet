@@ -5,7 +5,12 @@ pub data Cell { column: Int, row: Int }
 // Whether one step leads from a cell to another, through one of a hexagon's six sides.
 pub spec fn is_adjacent(cell: Cell, other: Cell) -> Bool {
   step = (other.column - cell.column, other.row - cell.row)
-  step == (2, 0) or step == (1, 1) or step == (-1, 1) or step == (-2, 0) or step == (-1, -1) or step == (1, -1)
+  step == (2, 0)
+    or step == (1, 1)
+    or step == (-1, 1)
+    or step == (-2, 0)
+    or step == (-1, -1)
+    or step == (1, -1)
 }
 
 pub fn Cell.touches(self, other: Cell) -> Bool {

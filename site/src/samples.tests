@@ -31,9 +31,9 @@ pub fn diamond(birds: Str) -> Colony { colony_of(" o\no o\n o", birds) }
 
 table letter_of(dance: Dance) -> Str {
   :sky_call => "C"
-  :bow => "B"
+  :bow      => "B"
   :wing_fan => "W"
-  :strut => "S"
+  :strut    => "S"
 }
 
 // Writes the birds as `colony_of` reads them.
@@ -41,7 +41,10 @@ pub fn spelled(flock: Colony) -> Text {
   var words = List<Text>()
   for bird in flock.birds {
     var word = "{letter_of(bird.dance)}:"
-    for place in bird.ranking.places { word.add(if place is some(dance) { letter_of(dance) } else { "?" }) }
+    for place in bird.ranking.places {
+      word.add(if place is some(dance) { letter_of(dance) } else { "?" })
+    }
+
     words.push(word)
   }
 

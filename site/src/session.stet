@@ -52,7 +52,9 @@ pub fn ask_for_hint() {
 pub fn choose_tool(link: Link) { @tool = link }
 
 pub fn play(moves: [Move]) {
-  change_marks(Game(@puzzle.start, @marks + copy moves).marks())
+  var next = copy @current
+  for move in moves { next.play(move) }
+  change_marks(next.marks())
 }
 
 pub fn start_over() { change_marks([]) }
