@@ -83,6 +83,10 @@ pub fn Colony.neighbor_pairs(self) -> List<Pair> {
   pairs
 }
 
+pub spec fn are_paired(flock: Colony, a: Int, b: Int) -> Bool {
+  0 <= a < flock.birds.size and flock.partners[a] == b
+}
+
 pub fn Colony.is_couple(self, pair: Pair) -> Bool { @partners[pair.low] == pair.high }
 
 pub fn Colony.couples(self) -> List<Pair> {

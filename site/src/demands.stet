@@ -1,14 +1,24 @@
 // What the neighbors reveal about the ranking of a bird that has a partner.
-import ./board { Board }
+import ./board { Board, solves, wanting_lasts }
+import ./colony { Colony, side_by_side }
 import ./dance { Dance }
-import ./ranking { Ranking }
+import ./ranking { Ranking, has_no_ties, is_ahead }
 
 pub type Cause = glances_at | glanced_at_by | wanted_by
 
 // Because of this neighbor, the bird has to rank `liked` ahead of `other`.
 pub data Demand { cause: Cause, neighbor: Int, liked: Dance, other: Dance }
 
+pub spec fn meets(full: Ranking, needs: [Demand]) -> Bool {
+  every need in needs { is_ahead(full, need.liked, need.other) }
+}
+
 pub fn from_glances(position: Board, bird: Int) -> List<Demand> {
+  require position.flock.has(bird)
+  claim every answer: Colony {
+    if solves(answer, position) { meets(answer.birds[bird].ranking, result) }
+  }
+
   var found = List<Demand>()
   for glance in position.glances {
     if glance.admirer == bird {
@@ -26,10 +36,32 @@ pub fn from_glances(position: Board, bird: Int) -> List<Demand> {
 // A bird can't want a neighbor who wants it, or the two would elope. A neighbor that dances as its
 // partner does is no temptation, and so reveals nothing.
 pub fn from_suitors(position: Board, bird: Int) -> List<Demand> {
-  position.flock.neighbors(bird)
-    .filter(suitor => position.is_sure_to_want(suitor, bird))
-    .map(suitor => demand(position, bird, :wanted_by, suitor))
-    .filter(it => it.liked != it.other)
+  require position.flock.has(bird)
+  claim every answer: Colony {
+    if solves(answer, position) { meets(answer.birds[bird].ranking, result) }
+  }
+
+  var found = List<Demand>()
+  for suitor in position.flock.neighbors(bird) {
+    invariant every answer: Colony {
+      if solves(answer, position) { meets(answer.birds[bird].ranking, found) }
+    }
+
+    if not position.is_sure_to_want(suitor, bird) { continue }
+    need = demand(position, bird, :wanted_by, suitor)
+    if need.liked == need.other { continue }
+    prove every answer: Colony {
+      if solves(answer, position) { is_ahead(answer.birds[bird].ranking, need.liked, need.other) }
+    } by {
+      prove side_by_side(answer, bird, suitor)
+      wanting_lasts(position, answer, suitor, bird)
+      has_no_ties(answer.birds[bird].ranking, need.liked, need.other)
+    }
+
+    found.push(need)
+  }
+
+  found
 }
 
 fn demand(position: Board, bird: Int, cause: Cause, neighbor: Int) -> Demand {
@@ -41,6 +73,12 @@ fn demand(position: Board, bird: Int, cause: Cause, neighbor: Int) -> Demand {
 
 // Fills each place that the demands leave no choice about. Returns none if they can't all be met.
 pub fn deduce(known: Ranking, needs: [Demand]) -> Ranking? {
+  claim every full: Ranking {
+    if full.is_complete() and full.agrees_with(known) and meets(full, needs) {
+      result is some(filled) and full.agrees_with(filled)
+    }
+  }
+
   if needs.is_empty() and known.missing().size != 1 { return known }
   fitting =
     known.completions().filter(full => needs.all(it => full.shows_preference(it.liked, it.other)))

@@ -95,6 +95,10 @@ pub fn Ranking.missing(self) -> List<Dance> {
 
 // Every way to fill the empty places.
 pub fn Ranking.completions(self) -> List<Ranking> {
+  claim every full: Ranking {
+    result.has(full) == (full.is_complete() and full.agrees_with(self))
+  }
+
   place = @places.find(none) else return [self]
   @missing().flat_map(dance => {
     var filled = copy self

@@ -19,7 +19,7 @@ pub fn would_elope(flock: Colony, a: Int, b: Int) -> Bool {
 }
 
 // Whether a bird with this taste has a partner, and would strictly rather have the other's dance.
-spec fn would_swap(flock: Colony, bird: Int, taste: Ranking, other: Int) -> Bool {
+pub spec fn would_swap(flock: Colony, bird: Int, taste: Ranking, other: Int) -> Bool {
   flock.partners[bird] is some(mate)
     and is_ahead(taste, flock.birds[other].dance, flock.birds[mate].dance)
 }
@@ -113,20 +113,25 @@ pub spec fn is_finished(flock: Colony, bird: Int) -> Bool {
   flock.partners[bird] is not none and flock.birds[bird].ranking.is_complete()
 }
 
-// The game is won by these rules alone, and not by matching a stored answer.
-pub fn is_settled(flock: Colony, glances: [Glance]) -> Bool {
-  spec size = flock.birds.size
-  spec is_filled_in = every bird in 0..size { is_finished(flock, bird) }
-
-  spec is_stable = every b in 0..size {
-    every a in 0..b {
+// Whether everyone is paired, every blank is filled, every glance fits and nobody would elope.
+pub spec fn keeps_the_rules(flock: Colony, glances: [Glance]) -> Bool {
+  size = flock.birds.size
+  is_stable = every a in 0..size {
+    every b in 0..size {
       not (side_by_side(flock, a, b)
         and would_swap(flock, a, flock.birds[a].ranking, b)
         and would_swap(flock, b, flock.birds[b].ranking, a))
     }
   }
 
-  claim result == (is_filled_in and is_stable and every glance in glances { fits(glance, flock) })
+  is_stable
+    and (every bird in 0..size { is_finished(flock, bird) })
+    and every glance in glances { fits(glance, flock) }
+}
+
+// The game is won by these rules alone, and not by matching a stored answer.
+pub fn is_settled(flock: Colony, glances: [Glance]) -> Bool {
+  claim result == keeps_the_rules(flock, glances)
 
   flock.partners.all(mate => mate is not none)
     and flock.birds.all(bird => bird.ranking.is_complete())
