@@ -1,8 +1,8 @@
 // Shows that two birds can't be a couple, by supposing that they are and following what happens.
-import ./board { Board }
-import ./colony { Colony, Pair }
+import ./board { Board, solves, wanting_lasts }
+import ./colony { Colony, Pair, are_paired, side_by_side }
 import ./demands
-import ./rules
+import ./rules { temptation_lasts }
 
 // The lover would leave any of its `choices`, and the colony has it with the first of them.
 pub type Elopement {
@@ -26,10 +26,23 @@ pub data Refutation { supposed: Pair, forced: List<Forced>, trouble: Trouble }
 
 // Follows at most `depth` forced couples, which is how far ahead a player has to look.
 pub fn refute(take position: Board, supposed: Pair, depth: Int) -> Refutation? {
+  claim if result is some(found) { found.supposed == supposed }
+  claim every answer: Colony {
+    if solves(answer, old position) and are_paired(answer, supposed.low, supposed.high) {
+      result is none
+    }
+  }
+
   var forced = List<Forced>()
   var paired: List<Int> = [supposed.low, supposed.high]
   position.flock.join(supposed.low, supposed.high)
   loop {
+    invariant every answer: Colony {
+      if solves(answer, old position) and are_paired(answer, supposed.low, supposed.high) {
+        solves(answer, position)
+      }
+    }
+
     if find_trouble(position, paired) is some(trouble) {
       return Refutation { supposed, forced, trouble }
     }
@@ -44,6 +57,13 @@ pub fn refute(take position: Board, supposed: Pair, depth: Int) -> Refutation? {
 }
 
 pub fn forced_among(position: Board, birds: [Int]) -> List<Forced> {
+  claim every it in result { side_by_side(position.flock, it.bird, it.mate) }
+  claim every answer: Colony {
+    if solves(answer, position) {
+      every it in result { are_paired(answer, it.bird, it.mate) }
+    }
+  }
+
   birds.filter_map(bird => {
     if position.flock.partners[bird] is not none { return none }
     [mate] = position.options(bird) else return none
@@ -59,6 +79,10 @@ fn singles_near(position: Board, birds: [Int]) -> List<Int> {
 }
 
 fn find_trouble(position: Board, paired: [Int]) -> Trouble? {
+  claim every answer: Colony {
+    if solves(answer, position) { result is none }
+  }
+
   for bird in paired {
     if find_elopement(position, bird) is some(found) { return :elopement(found) }
   }
@@ -71,15 +95,35 @@ fn find_trouble(position: Board, paired: [Int]) -> Trouble? {
   }
 
   for bird in singles_near(position, paired) {
-    if position.options(bird).is_empty() { return :stranded(bird) }
+    if position.options(bird).is_empty() {
+      prove every answer: Colony { not solves(answer, position) } by {
+        if solves(answer, position) and answer.partners[bird] is some(mate) {
+          prove are_paired(answer, bird, mate)
+        }
+      }
+
+      return :stranded(bird)
+    }
   }
 
   none
 }
 
 fn find_elopement(position: Board, bird: Int) -> Elopement? {
+  claim every answer: Colony {
+    if solves(answer, position) { result is none }
+  }
+
   for lover in position.flock.neighbors(bird) {
     if rules.is_tempted(position.flock, bird, lover) and position.is_sure_to_want(lover, bird) {
+      prove every answer: Colony { not solves(answer, position) } by {
+        if solves(answer, position) {
+          wanting_lasts(position, answer, lover, bird)
+          temptation_lasts(position.flock, answer, bird, lover)
+          prove side_by_side(answer, bird, lover)
+        }
+      }
+
       choices = position.options(lover)
       var flock = copy position.flock
       flock.join(lover, choices[0])

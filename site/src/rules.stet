@@ -24,6 +24,13 @@ pub spec fn would_swap(flock: Colony, bird: Int, taste: Ranking, other: Int) -> 
     and is_ahead(taste, flock.birds[other].dance, flock.birds[mate].dance)
 }
 
+pub proof fn temptation_lasts(flock: Colony, filled: Colony, bird: Int, other: Int) {
+  require side_by_side(flock, bird, other) and fills_in(filled, flock)
+  claim if is_tempted(flock, bird, other) {
+    would_swap(filled, bird, filled.birds[bird].ranking, other)
+  }
+}
+
 // Nobody is accused on a guess. Whatever the hidden places turn out to hold, both birds strictly
 // prefer each other's dance to their partner's.
 pub proof fn no_false_alarm(flock: Colony, a: Int, b: Int, a_taste: Ranking, b_taste: Ranking) {

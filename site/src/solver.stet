@@ -1,5 +1,6 @@
 // Solves a board as a person would, by steps that can be explained and without guessing.
-import ./board { Board }
+import ./board { Board, solves }
+import ./colony { Colony, are_paired, is_border }
 import ./demands { Demand }
 import ./ranking { Ranking }
 import ./refute { Forced, Refutation }
@@ -9,8 +10,27 @@ pub type Step =
   | fill(bird: Int, filled: Ranking, needs: List<Demand>)
   | rule_out(Refutation)
 
+// Whether what the step concludes is true of this answer.
+pub spec fn is_true_of(answer: Colony, step: Step) -> Bool {
+  match step {
+    :pair(forced) => are_paired(answer, forced.bird, forced.mate)
+    :fill(bird, filled, _) => answer.has(bird) and answer.birds[bird].ranking.agrees_with(filled)
+    :rule_out(found) => is_border(answer, found.supposed)
+      and not are_paired(answer, found.supposed.low, found.supposed.high)
+  }
+}
+
+// A step never guesses: it's true of every answer that the board allows.
+pub spec fn follows_from(position: Board, step: Step) -> Bool {
+  every answer: Colony {
+    if solves(answer, position) { is_true_of(answer, step) }
+  }
+}
+
 // Returns every step of the easiest kind that can be taken now.
 pub fn steps(position: Board) -> List<Step> {
+  claim every step in result { follows_from(position, step) }
+
   forced = refute.forced_among(position, position.flock.ids())
   if not forced.is_empty() { return forced.map(it => Step.pair(it)) }
 
@@ -24,6 +44,8 @@ pub fn steps(position: Board) -> List<Step> {
 }
 
 fn fill(position: Board, bird: Int) -> Step? {
+  claim if result is some(step) { follows_from(position, step) }
+
   known = position.flock.birds[bird].ranking
   if position.flock.partners[bird] is none or known.is_complete() { return none }
 
@@ -34,6 +56,10 @@ fn fill(position: Board, bird: Int) -> Step? {
 }
 
 pub fn apply(edit position: Board, step: Step) {
+  claim every answer: Colony {
+    if solves(answer, old position) and is_true_of(answer, step) { solves(answer, position) }
+  }
+
   match step {
     :pair(forced) => position.flock.join(forced.bird, forced.mate)
     :fill(bird, filled, _) => position.flock.set_ranking(bird, filled)
@@ -43,8 +69,19 @@ pub fn apply(edit position: Board, step: Step) {
 
 // Takes the easiest steps, and returns them.
 pub fn advance(edit position: Board) -> List<Step> {
+  claim every answer: Colony {
+    if solves(answer, old position) { solves(answer, position) }
+  }
+
   found = steps(position)
-  for step in found { apply(edit position, step) }
+  for step in found {
+    invariant every answer: Colony {
+      if solves(answer, old position) { solves(answer, position) }
+    }
+
+    apply(edit position, step)
+  }
+
   found
 }
 
