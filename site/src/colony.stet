@@ -141,4 +141,13 @@ pub spec fn fills_in(filled: Colony, flock: Colony) -> Bool {
   }
 }
 
+pub proof fn nothing_to_fill_in(filled: Colony, flock: Colony) {
+  require fills_in(filled, flock)
+  require every id in 0..flock.birds.size {
+    flock.partners[id] is not none and flock.birds[id].ranking.is_complete()
+  }
+
+  claim filled == flock
+}
+
 pub fn Colony.set_ranking(edit self, bird: Int, ranking: Ranking) { @birds[bird].ranking = ranking }

@@ -1,8 +1,8 @@
 // Makes puzzles. It settles a colony at random, and then takes clues away for as long as the solver
 // can still reason its way back.
 import random { Rng }
-import ./board { Board }
-import ./colony { Bird, Colony }
+import ./board { Board, solves }
+import ./colony { Bird, Colony, nothing_to_fill_in }
 import ./dance { Dance }
 import ./demands
 import ./hex
@@ -13,7 +13,40 @@ import ./solver
 
 const fewest_glances = 2
 
-pub data Puzzle { start: Board, answer: Colony }
+pub type Puzzle { pub readonly start: Board, pub readonly answer: Colony }
+  // Nothing is marked at the start.
+  claim @start.ruled_out.is_empty() and every mate in @start.flock.partners { mate is none }
+  // There's exactly one way to settle the colony.
+  claim solves(@answer, @start)
+  claim every other: Colony {
+    if solves(other, @start) { other == @answer }
+  }
+
+// The random search needs no proof, since whatever it finds has to get past this.
+fn Puzzle.checked(birds: [Bird], glances: [Glance], take answer: Colony) -> Puzzle? {
+  start = Board { flock: Colony(birds), glances }
+  if solver.solved(copy start).flock != answer or not rules.is_settled(answer, glances) {
+    return none
+  }
+
+  if birds.size != answer.birds.size { return none }
+  for id, bird in birds {
+    full = answer.birds[id]
+    if full.cell != bird.cell
+        or full.dance != bird.dance
+        or not full.ranking.agrees_with(bird.ranking) {
+      return none
+    }
+  }
+
+  prove every other: Colony {
+    if solves(other, start) { other == answer }
+  } by {
+    nothing_to_fill_in(other, answer)
+  }
+
+  Puzzle { start, answer }
+}
 
 // The same shore and number always give the same puzzle. Saved marks rely on that from one version
 // to the next, which published.tests checks.
@@ -29,7 +62,10 @@ pub fn puzzle(level: Shore, number: Int) -> Puzzle {
     drop_glances(edit start, answer.birds.size / 2)
     hide_places(edit rng, edit start, answer, level)
     drop_glances(edit start, fewest_glances)
-    if is_worth_playing(start, level) { return Puzzle { start, answer } }
+    if is_worth_playing(start, level) {
+      return Puzzle.checked(start.flock.birds, start.glances, answer)
+        else panic("a clue only goes if the solver can do without it")
+    }
   }
 }
 

@@ -97,3 +97,15 @@ expect Shore.all.map(level => hex.cells_of(level.map).size) == [8, 14, 18, 22]
 
 // Two pairings, and two ways to fill in the first bird, show that the model can count past one.
 expect count_answers(Board { flock: samples.diamond("C:CB?? C:CBWS C:CBWS C:CBWS") }) == 4
+
+test "a puzzle is refused if it has two answers, or comes with a wrong one" {
+  var twins = samples.diamond("C:CBWS C:CBWS C:CBWS C:CBWS")
+  twins.join(0, 1)
+  twins.join(2, 3)
+  expect rules.is_settled(twins, []) and Puzzle.checked(twins.birds, [], twins) is none
+
+  made = puzzle(:sandbar, 1)
+  (birds, glances) = (made.start.flock.birds, made.start.glances)
+  expect Puzzle.checked(birds, glances, made.answer) == made
+  expect Puzzle.checked(birds, glances, puzzle(:sandbar, 2).answer) is none
+}

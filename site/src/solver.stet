@@ -85,7 +85,19 @@ pub fn advance(edit position: Board) -> List<Step> {
   found
 }
 
-pub fn can_solve(take position: Board) -> Bool {
-  while not advance(edit position).is_empty() {}
-  position.is_settled()
+// Takes steps until there are none left, which loses no answer.
+pub fn solved(take position: Board) -> Board {
+  claim every answer: Colony {
+    if solves(answer, old position) { solves(answer, result) }
+  }
+
+  while not advance(edit position).is_empty() {
+    invariant every answer: Colony {
+      if solves(answer, old position) { solves(answer, position) }
+    }
+  }
+
+  position
 }
+
+pub fn can_solve(take position: Board) -> Bool { solved(position).is_settled() }
