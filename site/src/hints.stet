@@ -1,8 +1,8 @@
 // Chooses what to show a player who is stuck: a mistake if there is one, and otherwise a next step.
-import ./board { Board }
-import ./colony { Colony, Pair }
+import ./board { Board, solves }
+import ./colony { Colony, Pair, are_paired, is_border }
 import ./demands { Demand }
-import ./game { Game, Move }
+import ./game { Game, Move, is_marked }
 import ./generate { Puzzle }
 import ./ranking { Ranking }
 import ./refute { Forced, Refutation }
@@ -11,16 +11,56 @@ import ./scenes { Beat }
 import ./solver
 import ./words { both, name, ordinal }
 
+part proofs/hints
+
 // A longer chain of forced couples than this is too much to follow.
 const longest_chain = 4
 
 // `advice` says in a few words what the moves do.
 pub data Hint { beats: List<Beat>, advice: Text, moves: List<Move> }
 
+// Whether the move makes a couple, a cross or a guess that the answer bears out.
+spec fn is_borne_out(move: Move, answer: Colony) -> Bool {
+  match move {
+    :link(_, :open) => false
+    :link(pair, :couple) => are_paired(answer, pair.low, pair.high)
+    :link(pair, :ruled_out) =>
+      is_border(answer, pair) and not are_paired(answer, pair.low, pair.high)
+    :guess(bird, place, dance) =>
+      answer.has(bird) and dance is not none and answer.birds[bird].ranking.places[place] == dance
+  }
+}
+
+// Whether the move takes away a mark that the answer doesn't bear out.
+spec fn erases_a_mistake(move: Move, current: Game, answer: Colony) -> Bool {
+  any mark: Move {
+    is_marked(current, mark) and not is_borne_out(mark, answer) and move == eraser(mark)
+  }
+}
+
+spec fn eraser(mark: Move) -> Move {
+  match mark {
+    :link(pair, _) => :link(pair, :open)
+    :guess(bird, place, _) => :guess(bird, place, none)
+  }
+}
+
+spec fn is_game_of(puzzle: Puzzle, current: Game) -> Bool {
+  current.given.birds == puzzle.start.flock.birds
+    and current.position.glances == puzzle.start.glances
+}
+
 // Returns none for a colony that's settled.
 pub fn hint(puzzle: Puzzle, current: Game) -> Hint? {
+  // A hint never adds a wrong mark, or erases a right one.
+  claim if is_game_of(puzzle, current) and result is some(found) {
+    every move in found.moves {
+      is_borne_out(move, puzzle.answer) or erases_a_mistake(move, current, puzzle.answer)
+    }
+  }
+
   position = current.position
-  mistakes = current.marks().filter(mark => not is_right(mark, puzzle.answer))
+  mistakes = wrong_marks(puzzle, current)
   first = mistakes.first() else return next_step(position)
 
   if rules.elopements(position.flock).first() is some(lovers) {
@@ -40,6 +80,22 @@ pub fn hint(puzzle: Puzzle, current: Game) -> Hint? {
   correction(position, :link(best.supposed, :couple), scenes.refutation(sound, best))
 }
 
+fn wrong_marks(puzzle: Puzzle, current: Game) -> List<Move> {
+  claim if is_game_of(puzzle, current) {
+    every mark in result {
+      is_marked(current, mark) and not is_borne_out(mark, puzzle.answer)
+    }
+  }
+
+  claim if is_game_of(puzzle, current) and result.is_empty() {
+    solves(puzzle.answer, current.position)
+  } by {
+    right_marks_keep_the_answer(puzzle, current)
+  }
+
+  current.marks().filter(mark => not is_right(mark, puzzle.answer))
+}
+
 fn is_right(mark: Move, answer: Colony) -> Bool {
   match mark {
     :link(pair, link) => answer.is_couple(pair) == (link == :couple)
@@ -55,6 +111,8 @@ fn bears_on(mark: Move, lovers: Pair) -> Bool {
 }
 
 fn correction(position: Board, mistake: Move, take story: List<Beat>) -> Hint {
+  claim result.moves == [eraser(mistake)]
+
   match mistake {
     :link(pair, link) => {
       (line, advice) = if link == :couple {
@@ -78,6 +136,12 @@ fn correction(position: Board, mistake: Move, take story: List<Beat>) -> Hint {
 }
 
 fn next_step(position: Board) -> Hint? {
+  claim every answer: Colony {
+    if solves(answer, position) and result is some(found) {
+      every move in found.moves { is_borne_out(move, answer) }
+    }
+  }
+
   steps = solver.steps(position)
   match try steps.first() {
     :pair(forced) => pairing(position, forced)
@@ -127,6 +191,10 @@ fn ruling_out(position: Board, found: Refutation) -> Hint {
 }
 
 fn filling(position: Board, bird: Int, filled: Ranking, needs: [Demand]) -> Hint {
+  claim every move in result.moves {
+    move is :guess(id, place, some(dance)) and id == bird and filled.places[place] == dance
+  }
+
   known = position.flock.birds[bird].ranking
   var moves = List<Move>(), findings = List<Text>()
   for place, dance in filled.places {

@@ -1,7 +1,8 @@
 // The examples are from the first colony on the Sandbar, which playing.tests draws.
-import random
+import random { Rng }
 import ./dance { Dance }
 import ./game { Link }
+import ./logbook { Number }
 import ./shore { Shore }
 
 fn script(moves: [Move]) -> List<Text> {
@@ -10,13 +11,54 @@ fn script(moves: [Move]) -> List<Text> {
   found.beats.map(beat => beat.line) + [found.advice]
 }
 
-// Takes each hint's advice until there's no more.
+// Counts the couples, crosses and places on the board that match the answer, and those that don't.
+fn right_and_wrong(puzzle: Puzzle, current: Game) -> (Int, Int) {
+  (flock, answer) = (current.position.flock, puzzle.answer)
+  var verdicts = current.position.ruled_out.map(pair => answer.partners[pair.low] != pair.high)
+  for id, bird in flock.birds {
+    if flock.partners[id] is some(mate) and id < mate { verdicts.push(answer.partners[id] == mate) }
+    for place, dance in bird.ranking.places {
+      if dance is not none {
+        verdicts.push(answer.birds[id].ranking.places[place] == dance)
+      }
+    }
+  }
+
+  (verdicts.count(it => it), verdicts.count(it => not it))
+}
+
+// Takes each hint's advice until there's no more. Each move has to erase one mistake while there
+// are any, and after that, add one right mark.
 fn follow_hints(puzzle: Puzzle, edit current: Game) {
   for _ in 0..200 {
     found = hint(puzzle, current) else return
     expect found.beats.last()?.position == current.position
-    for move in found.moves { current.play(move) }
+    expect not found.moves.is_empty()
+    for move in found.moves {
+      (right, wrong) = right_and_wrong(puzzle, current)
+      current.play(move)
+      expect right_and_wrong(puzzle, current)
+        == if wrong > 0 { (right, wrong - 1) } else { (right + 1, 0) }
+    }
   }
+}
+
+// Makes some right marks in no sensible order, as a lucky guesser would, and then some random ones.
+pub fn half_played(edit rng: Rng, puzzle: Puzzle, lucky: Int, scribbles: Int) -> Game {
+  var current = Game(puzzle.start)
+  for turn in 0..lucky + scribbles {
+    pair = rng.choice(puzzle.answer.neighbor_pairs()) else panic("birds have neighbors")
+    if turn < lucky {
+      place = rng.below(4)
+      current.play(:link(pair, if puzzle.answer.is_couple(pair) { :couple } else { :ruled_out }))
+      current.play(:guess(pair.high, place, puzzle.answer.birds[pair.high].ranking.places[place]))
+    } else {
+      current.play(:link(pair, Link.all[rng.below(3)]))
+      current.play(:guess(pair.low, rng.below(4), rng.choice(Dance.all)))
+    }
+  }
+
+  current
 }
 
 test "hints lead to the answer from a fresh board, and from a scribbled one" {
@@ -25,16 +67,27 @@ test "hints lead to the answer from a fresh board, and from a scribbled one" {
   puzzle = generate.puzzle(each(Shore.all), number)
   var rng = random.new(number)
   for scribbles in [0, 3, 30] {
-    var current = Game(puzzle.start)
-    for _ in 0..scribbles {
-      pair = rng.choice(puzzle.answer.neighbor_pairs()) else panic("birds have neighbors")
-      current.play(:link(pair, Link.all[rng.below(3)]))
-      current.play(:guess(pair.low, rng.below(4), rng.choice(Dance.all)))
-    }
-
+    var current = half_played(edit rng, puzzle, 0, scribbles)
     follow_hints(puzzle, edit current)
     expect current.position.flock == puzzle.answer and hint(puzzle, current) is none
   }
+}
+
+type Turns = Int where 0 <= it <= 30
+
+test "hints lead to the answer from any board" (
+  level: Shore,
+  number: Number,
+  seed: u32,
+  lucky: Turns,
+  scribbles: Turns,
+) {
+  set_time_limit(120s)
+  puzzle = generate.puzzle(level, number)
+  var rng = random.new(seed)
+  var current = half_played(edit rng, puzzle, lucky, scribbles)
+  follow_hints(puzzle, edit current)
+  expect current.position.flock == puzzle.answer
 }
 
 expect script([]) == [
