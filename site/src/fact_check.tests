@@ -1,0 +1,306 @@
+// Reads each sentence of a hint as a player would, and checks it against the board on show. It
+// works from the words alone, and shares no reasoning with the solver or the scenes.
+import random
+import ./board { Board }
+import ./colony { Colony, Pair }
+import ./dance { Dance }
+import ./game { Game, Move }
+import ./generate { Puzzle }
+import ./hints { Hint }
+import ./ranking { Ranking }
+import ./scenes { Act, Beat }
+import ./shore { Shore }
+import ./words { name }
+
+// All that a hint can say. X stands for a bird, D for a dance and N for a place.
+table Form       | pattern: Str {
+  suppose        | "Suppose that X and X are a couple."
+  forced         | "Then X has nobody left but X."
+  stranded       | "Then X has nobody left at all."
+  longs          | "X would rather have X’s D than X’s D."
+  left_with_one  | "X is left with X’s D, but would rather have X’s D."
+  left_with_some | "X is left with X’s D or X’s D, but would rather have X’s D."
+  flight         | "So X and X elope, and leave X and X behind."
+  glances        | "X glances at X, and so must rank X’s D above X’s D."
+  glanced_at     | "X doesn’t return X’s glance, and so must rank X’s D above X’s D."
+  leaves_one     | "X would leave X for X. They’d elope, unless X ranks X’s D above X’s D."
+  leaves_some    | "X would leave X or X for X. They’d elope, unless X ranks X’s D above X’s D."
+  pining         | "But a glance passes between them, and no bird pines for its own partner."
+  same_dance     | "But those are the same dance."
+  no_room        | "But X’s ranking has no room for that."
+  pair           | "X has nobody left but X."
+  rule_out       | "X and X can’t be a couple."
+  fill_one       | "X has to rank the D N."
+  fill_some      | "X has to rank the D N and the D N."
+  wrong_couple   | "X and X don’t belong together."
+  wrong_cross    | "X and X were ruled out too soon."
+  wrong_guess    | "You’ve guessed X’s N place wrong."
+}
+
+data Sentence { form: Form, birds: List<Int>, dances: List<Dance>, places: List<Int> }
+
+// Also checks that each "Ada’s Bow" is the dance that Ada does.
+fn parse(line: Str, flock: Colony) -> Sentence {
+  names = flock.ids().map(name)
+  var pattern = List<u8>(), birds = List<Int>(), dances = List<Dance>(), places = List<Int>()
+  var rest = line.bytes
+  while not rest.is_empty() {
+    if names.find_where(it => rest.starts_with(it)) is some(bird) {
+      birds.push(bird)
+      pattern.push('X')
+      rest = rest[names[bird].size..]
+    } else if Dance.all.first_where(it => rest.starts_with(it.label)) is some(dance) {
+      if pattern.ends_with("X’s ") { expect flock.birds[birds[birds.size - 1]].dance == dance }
+      dances.push(dance)
+      pattern.push('D')
+      rest = rest[dance.label.size..]
+    } else if ["1st", "2nd", "3rd", "4th"].find_where(it => rest.starts_with(it)) is some(place) {
+      places.push(place)
+      pattern.push('N')
+      rest = rest[3..]
+    } else {
+      pattern.push(rest[0])
+      rest = rest[1..]
+    }
+
+    // A list of three or more has the same form as a list of two.
+    for item in [" or X", " or X’s D", " and the D N"] {
+      if pattern.ends_with(item.repeat(2)) { pattern.truncate(pattern.size - item.size) }
+    }
+  }
+
+  form = Form.all.first_where(it => it.pattern.bytes == pattern) else panic("unknown form: {line}")
+  Sentence { form, birds, dances, places }
+}
+
+fn could_get(shown: Board, bird: Int) -> List<Int> {
+  if shown.flock.partners[bird] is some(mate) { return [mate] }
+  shown.flock.neighbors(bird).filter(other => {
+    shown.flock.partners[other] is none
+      and not shown.ruled_out.has(Pair(bird, other))
+      and not glances_at(shown, bird, other)
+      and not glances_at(shown, other, bird)
+  })
+}
+
+fn glances_at(shown: Board, bird: Int, other: Int) -> Bool {
+  shown.glances.any(it => it.admirer == bird and it.admired == other)
+}
+
+// The judge ranks the dance of `liked` above that of `other`.
+data Preference { judge: Int, liked: Int, other: Int }
+
+fn Preference.holds_in(self, full: Ranking, flock: Colony) -> Bool {
+  (better, worse) = (flock.birds[@liked].dance, flock.birds[@other].dance)
+  full.places.filter(it => it == better or it == worse) == [some(better), some(worse)]
+}
+
+// Whether the bird has to prefer this neighbor to anyone that it could end up with.
+fn would_leave_for(shown: Board, judge: Int, liked: Int) -> Bool {
+  tastes = shown.flock.birds[judge].ranking.completions()
+  shown.flock.are_neighbors(judge, liked) and could_get(shown, judge).all(other => {
+    tastes.all(full => Preference { judge, liked, other }.holds_in(full, shown.flock))
+  })
+}
+
+// What a player has been told so far. `shown` is the board that those words describe.
+data Reader {
+  shown: Board,
+  supposed: List<Pair> = [],
+  musts: List<Preference> = [],
+  has_seen_trouble: Bool = false,
+}
+
+// The ways to fill in the bird's ranking that meet all that the story has asked of it.
+fn Reader.tastes_left(self, bird: Int) -> List<Ranking> {
+  @shown.flock.birds[bird].ranking.completions().filter(full => {
+    @musts.all(it => it.judge != bird or it.holds_in(full, @shown.flock))
+  })
+}
+
+fn Reader.suppose(edit self, a: Int, b: Int) {
+  expect @shown.flock.partners[a] is none and @shown.flock.partners[b] is none
+  @shown.flock.join(a, b)
+  @supposed.push(Pair(a, b))
+}
+
+// Checks a sentence that leads up to the conclusion, and returns what the birds should act out.
+fn Reader.hear(edit self, said: Sentence) -> Act {
+  flock = copy @shown.flock
+  @has_seen_trouble = said.form is :stranded | :flight | :pining | :same_dance | :no_room
+  match (said.form, said.birds[..]) {
+    (:suppose, [a, b]) => @suppose(a, b)
+    (:forced, [bird, mate]) => {
+      expect could_get(@shown, bird) == [mate]
+      @suppose(bird, mate)
+    }
+    (:stranded, [bird]) => expect could_get(@shown, bird).is_empty()
+    (:longs, [bird, other, mate]) => {
+      expect flock.partners[bird] == mate and would_leave_for(@shown, bird, other)
+      return :longing(bird, other)
+    }
+    (:left_with_one | :left_with_some, [bird, first, .., other]) => {
+      expect could_get(@shown, bird) == said.birds[1..said.birds.size - 1]
+      expect would_leave_for(@shown, bird, other)
+      @suppose(bird, first)
+      return :longing(bird, other)
+    }
+    (:flight, [a, b, c, d]) => {
+      expect would_leave_for(@shown, a, b) and would_leave_for(@shown, b, a)
+      expect [a, b].filter_map(bird => flock.partners[bird]).sorted() == [c, d]
+      return :eloping(a, b)
+    }
+    (:glances, [judge, admired, liked, other]) => {
+      expect glances_at(@shown, judge, admired)
+        and liked == admired
+        and flock.partners[judge] == other
+      @musts.push(Preference { judge, liked, other })
+      return :longing(judge, admired)
+    }
+    (:glanced_at, [judge, admirer, liked, other]) => {
+      expect glances_at(@shown, admirer, judge)
+        and flock.partners[judge] == liked
+        and other == admirer
+      @musts.push(Preference { judge, liked, other })
+      return :longing(admirer, judge)
+    }
+    (:leaves_one | :leaves_some, [suitor, .., wanted, judge, liked, other]) => {
+      expect could_get(@shown, suitor) == said.birds[1..said.birds.size - 4]
+      expect would_leave_for(@shown, suitor, wanted)
+      expect judge == wanted and flock.partners[judge] == liked and other == suitor
+      expect flock.birds[liked].dance != flock.birds[other].dance
+      @musts.push(Preference { judge, liked, other })
+      return :longing(suitor, wanted)
+    }
+    (:pining, []) => {
+      couple = @supposed[@supposed.size - 1]
+      expect glances_at(@shown, couple.low, couple.high)
+        or glances_at(@shown, couple.high, couple.low)
+    }
+    (:same_dance, []) => {
+      must = @musts[@musts.size - 1]
+      expect flock.birds[must.liked].dance == flock.birds[must.other].dance
+    }
+    (:no_room, [bird]) => expect @tastes_left(bird).is_empty()
+    else => panic("a conclusion comes last")
+  }
+
+  :still
+}
+
+// Checks a hint's last sentence, and returns the button and the moves that should go with it.
+fn Reader.conclude(self, said: Sentence, real: Board, answer: Colony) -> (Text, List<Move>) {
+  both = said.birds.sorted().map(name).join(" and ")
+  match (said.form, said.birds[..]) {
+    (:pair, [bird, mate]) => {
+      expect could_get(real, bird) == [mate]
+      ("Pair {both}", [:link(Pair(bird, mate), :couple)])
+    }
+    (:rule_out, [a, b]) => {
+      expect @supposed[0] == Pair(a, b) and @has_seen_trouble
+      ("Rule out {both}", [:link(Pair(a, b), :ruled_out)])
+    }
+    (:fill_one | :fill_some, [bird]) => {
+      var moves = List<Move>()
+      for at, place in said.places {
+        expect Set.of(@tastes_left(bird).map(full => full.places[place]))
+          == Set.of([some(said.dances[at])])
+        moves.push(:guess(bird, place, said.dances[at]))
+      }
+
+      ("Write that down", moves)
+    }
+    (:wrong_couple, [a, b]) => {
+      expect real.flock.partners[a] == b and answer.partners[a] != b
+      if @supposed.first() is some(couple) { expect couple == Pair(a, b) and @has_seen_trouble }
+      ("Part {both}", [:link(Pair(a, b), :open)])
+    }
+    (:wrong_cross, [a, b]) => {
+      expect real.ruled_out.has(Pair(a, b)) and answer.partners[a] == b
+      ("Give {both} a chance", [:link(Pair(a, b), :open)])
+    }
+    (:wrong_guess, [bird]) => {
+      place = said.places[0]
+      guess = real.flock.birds[bird].ranking.places[place]
+      expect guess is not none and guess != answer.birds[bird].ranking.places[place]
+      ("Erase that guess", [:guess(bird, place, none)])
+    }
+    else => panic("a hint ends with a conclusion")
+  }
+}
+
+fn without_mistakes(take real: Board, answer: Colony) -> Board {
+  real.ruled_out.retain(pair => not answer.is_couple(pair))
+  for id, bird in answer.birds {
+    if real.flock.partners[id] != answer.partners[id] { real.flock.part(id) }
+    for place, dance in bird.ranking.places {
+      var known = copy real.flock.birds[id].ranking
+      if known.places[place] != dance { known.set(place, none) }
+      real.flock.set_ranking(id, known)
+    }
+  }
+
+  real
+}
+
+// Returns the forms that the hint used.
+fn check_hint(found: Hint, real: Board, answer: Colony) -> List<Form> {
+  story = found.beats.map(beat => parse(beat.line, answer))
+  last = story.size - 1
+
+  // An argument from a supposed couple mustn't lean on the player's other mistakes.
+  var reader = Reader { shown: real }
+  if story[0].form == :suppose { reader.shown = without_mistakes(real, answer) }
+  for at, beat in found.beats[..last] {
+    expect reader.hear(story[at]) == in_order(beat.act)
+    expect beat.position == reader.shown
+  }
+
+  expect reader.conclude(story[last], real, answer) == (found.advice, found.moves)
+  expect found.beats[last].position == real and found.beats[last].act == :still
+
+  // The bird that a sentence is about is never dimmed.
+  for at, beat in found.beats {
+    if story[at].birds.first() is some(subject) { expect beat.cast.has(subject) }
+  }
+
+  story.map(said => said.form)
+}
+
+fn in_order(act: Act) -> Act {
+  if act is :eloping(a, b) { :eloping(min(a, b), max(a, b)) } else { act }
+}
+
+// Follows the hints from a fresh board and from two half-played ones.
+fn forms_heard(level: Shore, number: Int) -> List<Form> {
+  puzzle = generate.puzzle(level, number)
+  var rng = random.new(number), heard = List<Form>()
+  for (lucky, scribbles) in [(0, 0), (0, 12), (12, 3)] {
+    var current = hints.half_played(edit rng, puzzle, lucky, scribbles)
+    while hints.hint(puzzle, current) is some(found) {
+      heard.append(check_hint(found, current.position, puzzle.answer))
+      for move in found.moves { current.play(move) }
+    }
+
+    expect current.position.flock == puzzle.answer
+  }
+
+  heard
+}
+
+// slow/every_colony.sh calls this for all the numbers that the page offers.
+fn are_hints_true(level: Shore, first: Int, count: Int) -> Bool {
+  List.filled_by(count, i => first + i).all(number => not forms_heard(level, number).is_empty())
+}
+
+expect are_hints_true(:sandbar, 990, 10)
+
+test "every sentence of every hint is true, and every form of sentence is heard" {
+  set_time_limit(120s)
+  var heard = List<Form>()
+  for level in Shore.all {
+    for number in 1..=25 { heard.append(forms_heard(level, number)) }
+  }
+
+  expect Form.all.filter(form => not heard.has(form)) == []
+}
