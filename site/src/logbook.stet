@@ -24,13 +24,43 @@ pub fn Logbook.settled_count(self, level: Shore) -> Int {
   @visits.count(it => it.level == level and it.is_settled)
 }
 
+spec fn is_to(visit: Visit, level: Shore, number: Number) -> Bool {
+  visit.level == level and visit.number == number
+}
+
+// Every colony but this one has the marks that it had before.
+spec fn keeps_the_rest(before: Logbook, after: Logbook, level: Shore, number: Number) -> Bool {
+  every visit: Visit {
+    is_to(visit, level, number)
+      or visit.marks.is_empty()
+      or after.visits.has(visit) == before.visits.has(visit)
+  }
+}
+
 pub fn Logbook.open(edit self, level: Shore, number: Number) {
+  // A colony opens as it was left, or else with no marks.
+  claim is_to(@current(), level, number)
+  claim if any visit in old @visits { is_to(visit, level, number) } {
+    (old @visits).has(@current())
+  } else {
+    @current().marks.is_empty()
+  }
+
+  claim keeps_the_rest(old self, self, level, number)
+
   earlier = copy @visits.first_where(it => it.level == level and it.number == number)
   @write(earlier else Visit { level, number })
 }
 
 // A colony with no marks is forgotten once the player moves on to another on its shore.
 pub fn Logbook.write(edit self, take visit: Visit) {
+  claim @current() == visit
+  claim every it in @visits {
+    if is_to(it, visit.level, visit.number) { it == visit }
+  }
+
+  claim keeps_the_rest(old self, self, visit.level, visit.number)
+
   @visits.retain(
     it => it.level != visit.level or (it.number != visit.number and not it.marks.is_empty())
   )
