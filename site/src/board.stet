@@ -65,4 +65,8 @@ pub proof fn wanting_lasts(position: Board, answer: Colony, suitor: Int, bird: I
   }
 }
 
-pub fn Board.is_settled(self) -> Bool { rules.is_settled(@flock, @glances) }
+pub fn Board.is_settled(self) -> Bool {
+  claim result == keeps_the_rules(@flock, @glances)
+
+  rules.is_settled(@flock, @glances)
+}

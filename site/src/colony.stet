@@ -8,7 +8,11 @@ pub data Bird { cell: Cell, dance: Dance, ranking: Ranking }
 // Two birds, in no particular order.
 pub data Pair { low: Int, high: Int }
 
-pub fn Pair.new(a: Int, b: Int) -> Pair { Pair { low: min(a, b), high: max(a, b) } }
+pub fn Pair.new(a: Int, b: Int) -> Pair {
+  claim (result.low, result.high) == (if a <= b { (a, b) } else { (b, a) })
+
+  Pair { low: min(a, b), high: max(a, b) }
+}
 
 pub fn Pair.has(self, bird: Int) -> Bool { bird == @low or bird == @high }
 
