@@ -52,12 +52,25 @@ pub fn elopements(flock: Colony) -> List<Pair> {
 
   var found = List<Pair>()
   for high in 0..flock.birds.size {
+    invariant is_flagged_up_to(flock, found, high, 0)
+
     for low in 0..high {
+      invariant is_flagged_up_to(flock, found, high, low)
+
       if would_elope(flock, low, high) { found.push(Pair { low, high }) }
     }
   }
 
   found
+}
+
+// Whether the list has just the eloping pairs that come before this one.
+spec fn is_flagged_up_to(flock: Colony, found: [Pair], high: Int, low: Int) -> Bool {
+  every pair: Pair {
+    is_done = pair.high < high or (pair.high == high and pair.low < low)
+    found.has(pair)
+      == (is_done and pair.low < pair.high and would_elope(flock, pair.low, pair.high))
+  }
 }
 
 // A clue. Once the colony is settled, the admirer is tempted by the admired, who is happier with
