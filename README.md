@@ -19,7 +19,7 @@ been tried in Chromium.
     stet test               # runs the tests
     stet prove              # proves the claims
     stet release            # writes the site to site/dist
-    slow/every_colony.sh    # checks all 3,996 puzzles, which takes a minute or two
+    slow/every_colony.sh    # checks all 3,996 puzzles, which takes a few minutes
 
 ## The rules
 
@@ -38,35 +38,69 @@ The brief left some things open, and these are the choices made here.
 - A single bird doesn't elope, since it has no partner to leave. Nor is a bird tempted by the dance
   that its partner does too.
 - Only some of the true glances are shown, so the lack of one says nothing.
-- A colony is made afresh from its shore and number, and only the marks are saved. So a change to
-  the generator or the solver can put different birds under marks that someone has saved.
+- A colony is made afresh from its shore and number, and only the marks are saved. So a shore and a
+  number must always give the same birds and clues. published.tests holds their checksums. Run
+  slow/every_colony.sh after any change to the generator or the solver, or to Stet's version.
 
 ## What's proved
 
-- A bird never has more than one partner, and that partner is a neighbor who has it in return. Which
-  hexagons count as neighbors is only tested.
+The proofs are about calls that return. None says that a call ends, or that it doesn't panic.
+
+**The rules**
+
+- Two birds are neighbors exactly when they stand across one of a hexagon's six sides. A bird never
+  has more than one partner, and that partner is a neighbor who has it in return.
 - No ranking holds a dance twice, and a complete one puts any two dances in exactly one order.
-- If the rules flag two birds, then both strictly prefer each other's dance to their partner's,
-  whatever their blanks turn out to hold.
-- A colony counts as settled exactly when rule 4 holds. Whether a glance fits is only tested.
-- No move changes a bird's nest, its dance, or a place that the puzzle gave. That a legal move takes
-  effect is only tested.
+- If the rules flag two birds, then they're neighbors and both strictly prefer each other's dance to
+  their partner's, whatever their blanks turn out to hold.
+- If the rules call a glance met, then rule 3 holds of it, however the blanks are filled and the
+  single birds are paired. If they call it broken, then it fails in all of those ways. Once both
+  birds are paired and have no blanks, it's called one or the other.
+- A colony counts as settled exactly when rule 4 holds.
+
+**Moves and marks**
+
+- No move changes a bird's nest, its dance, a glance, or a place that the puzzle gave.
+- A legal move makes or erases its mark. It changes nothing else, except that a new couple leaves
+  its former partners single, and a guessed dance leaves its former place. Any other move does
+  nothing.
+- A game that's rebuilt from its marks has the same couples, crosses and rankings.
+- Writing a colony in the logbook, or opening one, leaves every other colony's marks alone. One
+  that's in the logbook opens as it was written.
+
+**Hints**
+
+- Each couple, cross or place that the solver concludes holds in every answer that the board allows.
+- Each move that a hint offers either makes a mark that's in the answer, or erases one that isn't.
 - A hint's scene has two birds fly off only if the rules would flag them on the board that it shows.
+
+## What's checked on every call
+
+- Each colony has exactly one answer, and it's the one that the hints use. The generator's search
+  isn't proved. It ends with a check that's proved to pass no other colony, and panics if that fails.
 
 ## What's only tested
 
-- Each colony has exactly one answer. A brute-force search checks 42 colonies in the tests, and all
-  of them in slow/every_colony.sh. The generator keeps only those that the solver can finish without
-  guessing.
-- A partly hidden ranking shows every preference that it implies. The test tries all rankings.
-- Following the hints leads to the answer, from a fresh board or a scribbled one, and their words
-  match examples that were checked by hand.
-- All that the page draws and does: clicks, drags, keys, undo, saving, two tabs and a phone's width.
-  The animations have no tests.
+slow/every_colony.sh checks the first three for all 3,996 colonies, and `stet test` for a sample.
+
+- The generator does give a colony, and a brute-force search agrees that it has one answer. The
+  sample is 42 colonies.
+- Each colony is the one that was published. The sample is 324, so a change to just a few colonies
+  could get past it. The browser's build is compared on one colony from each shore.
+- There's a hint until the colony is settled, each of its sentences is true of the board that it's
+  about, its reasons lead to its conclusion, and its button does what it says. fact_check.tests reads
+  the words back to check that, from a fresh board and two half-played ones. The sample is 110.
+- Each move of a hint erases one mistake while there are any, and after that adds one right mark.
+- Birds that still have blanks are flagged, and their glances judged, as early as they could be. The
+  test that a ranking shows every preference that it implies tries all rankings. The rest are
+  examples.
+- All that the page draws and does, and so that it shows what the rules say: clicks, drags, keys,
+  undo, the browser's storage, two tabs and a phone's width. Neighbors are drawn side by side on
+  every shore. The animations have no tests.
 
 ## The code
 
-It's all in site/src.
+It's all in site/src. The longer lemmas are in site/src/proofs.
 
 | Part | Files |
 |-|-|
