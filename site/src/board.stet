@@ -49,13 +49,9 @@ pub proof fn wanting_lasts(position: Board, answer: Colony, suitor: Int, bird: I
   require solves(answer, position) and position.is_sure_to_want(suitor, bird)
   claim would_swap(answer, suitor, answer.birds[suitor].ranking, bird)
 
-  prove answer.partners[suitor] is not none
-
   if answer.partners[suitor] is some(mate) {
     birds = position.flock.birds
     prove are_paired(answer, suitor, mate)
-    prove position.options(suitor).has(mate)
-    prove birds[suitor].ranking.shows_preference(birds[bird].dance, birds[mate].dance)
     preference_lasts(
       birds[suitor].ranking,
       answer.birds[suitor].ranking,

@@ -70,10 +70,6 @@ pub fn Colony.neighbor_pairs(self) -> List<Pair> {
 
   var pairs = List<Pair>()
   for low in 0..@birds.size {
-    invariant every pair: Pair {
-      pairs.has(pair) == (is_border(self, pair) and pair.low < low)
-    }
-
     for high in low + 1..@birds.size {
       invariant every pair: Pair {
         is_done = pair.low < low or (pair.low == low and pair.high < high)

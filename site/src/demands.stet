@@ -43,17 +43,12 @@ pub fn from_suitors(position: Board, bird: Int) -> List<Demand> {
 
   var found = List<Demand>()
   for suitor in position.flock.neighbors(bird) {
-    invariant every answer: Colony {
-      if solves(answer, position) { meets(answer.birds[bird].ranking, found) }
-    }
-
     if not position.is_sure_to_want(suitor, bird) { continue }
     need = demand(position, bird, :wanted_by, suitor)
     if need.liked == need.other { continue }
     prove every answer: Colony {
       if solves(answer, position) { is_ahead(answer.birds[bird].ranking, need.liked, need.other) }
     } by {
-      prove side_by_side(answer, bird, suitor)
       wanting_lasts(position, answer, suitor, bird)
       has_no_ties(answer.birds[bird].ranking, need.liked, need.other)
     }

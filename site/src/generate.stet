@@ -39,6 +39,7 @@ fn Puzzle.checked(birds: [Bird], glances: [Glance], take answer: Colony) -> Puzz
     }
   }
 
+  // The solver loses no answer, and it ended on a colony that leaves nothing to choose.
   prove every other: Colony {
     if solves(other, start) { other == answer }
   } by {

@@ -117,10 +117,10 @@ fn find_elopement(position: Board, bird: Int) -> Elopement? {
   for lover in position.flock.neighbors(bird) {
     if rules.is_tempted(position.flock, bird, lover) and position.is_sure_to_want(lover, bird) {
       prove every answer: Colony { not solves(answer, position) } by {
+        // In any answer each would still want the other, so the two would elope.
         if solves(answer, position) {
           wanting_lasts(position, answer, lover, bird)
           temptation_lasts(position.flock, answer, bird, lover)
-          prove side_by_side(answer, bird, lover)
         }
       }
 

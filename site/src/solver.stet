@@ -74,13 +74,7 @@ pub fn advance(edit position: Board) -> List<Step> {
   }
 
   found = steps(position)
-  for step in found {
-    invariant every answer: Colony {
-      if solves(answer, old position) { solves(answer, position) }
-    }
-
-    apply(edit position, step)
-  }
+  for step in found { apply(edit position, step) }
 
   found
 }
@@ -91,11 +85,7 @@ pub fn solved(take position: Board) -> Board {
     if solves(answer, old position) { solves(answer, result) }
   }
 
-  while not advance(edit position).is_empty() {
-    invariant every answer: Colony {
-      if solves(answer, old position) { solves(answer, position) }
-    }
-  }
+  while not advance(edit position).is_empty() {}
 
   position
 }
