@@ -127,6 +127,25 @@ test "an elopement between two right couples is blamed on the guess" {
   ]
 }
 
+// Dot's favorite is Eli's Strut, which the puzzle gives. Eli only wants Dot by a wrong guess.
+const eli_wants_dot: List<Move> = [:link(Pair(0, 3), :couple), :guess(4, 0, :sky_call)]
+
+test "an elopement isn't blamed on a wrong guess that has no part in it" {
+  expect script(eli_wants_dot + [:link(Pair(4, 7), :couple), :guess(3, 1, :sky_call)])[2..] == [
+    "So Dot and Eli elope, and leave Ada and Hana behind.",
+    "You’ve guessed Eli’s 1st place wrong.",
+    "Erase that guess",
+  ]
+}
+
+test "an elopement that rests on a wrong guess isn't held against a couple" {
+  expect script(eli_wants_dot + [:link(Pair(2, 4), :couple)])[2..] == [
+    "So Dot and Eli elope, and leave Ada and Cleo behind.",
+    "You’ve guessed Eli’s 1st place wrong.",
+    "Erase that guess",
+  ]
+}
+
 expect script([:link(Pair(0, 3), :ruled_out)])[0] == "Ada and Dot were ruled out too soon."
 
 test "blanks are explained by glances and by suitors" {
