@@ -7,6 +7,7 @@ import ./dance { Dance }
 import ./game { Game, Move }
 import ./generate { Puzzle }
 import ./hints { Hint }
+import ./logbook { Number }
 import ./ranking { Ranking }
 import ./scenes { Act, Beat }
 import ./shore { Shore }
@@ -95,6 +96,29 @@ fn Preference.holds_in(self, full: Ranking, flock: Colony) -> Bool {
   full.places.filter(it => it == better or it == worse) == [some(better), some(worse)]
 }
 
+fn Preference.is_true(self, answer: Colony) -> Bool {
+  @holds_in(answer.birds[@judge].ranking, answer)
+}
+
+// Whether the guess in this place, alone or with other wrong ones, is what shows the preference.
+fn Preference.rests_on(self, place: Int, real: Colony, answer: Colony) -> Bool {
+  (guessed, truth) = (real.birds[@judge].ranking.places, answer.birds[@judge].ranking.places)
+  for kept in 0..16 {
+    known = Ranking(List.filled_by(4, at => {
+      if guessed[at] == truth[at] or (kept >> at) & 1 == 1 { guessed[at] } else { none }
+    }))
+
+    var without = copy known
+    without.set(place, none)
+    if known.completions().all(full => @holds_in(full, real))
+        and not without.completions().all(full => @holds_in(full, real)) {
+      return true
+    }
+  }
+
+  false
+}
+
 // Whether the bird has to prefer this neighbor to anyone that it could end up with.
 fn would_leave_for(shown: Board, judge: Int, liked: Int) -> Bool {
   tastes = shown.flock.birds[judge].ranking.completions()
@@ -107,6 +131,7 @@ fn would_leave_for(shown: Board, judge: Int, liked: Int) -> Bool {
 data Reader {
   shown: Board,
   supposed: List<Pair> = [],
+  wants: List<Preference> = [],
   musts: List<Preference> = [],
   has_seen_trouble: Bool = false,
 }
@@ -137,6 +162,7 @@ fn Reader.hear(edit self, said: Sentence) -> Act {
     (:stranded, [bird]) => expect could_get(@shown, bird).is_empty()
     (:longs, [bird, other, mate]) => {
       expect flock.partners[bird] == mate and would_leave_for(@shown, bird, other)
+      @wants.push(Preference { judge: bird, liked: other, other: mate })
       return :longing(bird, other)
     }
     (:left_with_one | :left_with_some, [bird, first, .., other]) => {
@@ -191,6 +217,10 @@ fn Reader.hear(edit self, said: Sentence) -> Act {
 // Checks a hint's last sentence, and returns the button and the moves that should go with it.
 fn Reader.conclude(self, said: Sentence, real: Board, answer: Colony) -> (Text, List<Move>) {
   both = said.birds.sorted().map(name).join(" and ")
+
+  // A liking that the bird doesn't really have can only show that a guess is wrong.
+  false_wants = @wants.filter(it => not it.is_true(answer))
+  expect said.form == :wrong_guess or false_wants.is_empty()
   match (said.form, said.birds[..]) {
     (:pair, [bird, mate]) => {
       expect could_get(real, bird) == [mate]
@@ -212,17 +242,24 @@ fn Reader.conclude(self, said: Sentence, real: Board, answer: Colony) -> (Text, 
     }
     (:wrong_couple, [a, b]) => {
       expect real.flock.partners[a] == b and answer.partners[a] != b
-      if @supposed.first() is some(couple) { expect couple == Pair(a, b) and @has_seen_trouble }
+      if @supposed.first() is some(couple) {
+        expect couple == Pair(a, b) and @has_seen_trouble
+      } else {
+        expect @wants.is_empty() or @wants.any(it => Pair(it.judge, it.other) == Pair(a, b))
+      }
+
       ("Part {both}", [:link(Pair(a, b), :open)])
     }
     (:wrong_cross, [a, b]) => {
-      expect real.ruled_out.has(Pair(a, b)) and answer.partners[a] == b
+      expect real.ruled_out.has(Pair(a, b)) and answer.partners[a] == b and @wants.is_empty()
       ("Give {both} a chance", [:link(Pair(a, b), :open)])
     }
     (:wrong_guess, [bird]) => {
       place = said.places[0]
       guess = real.flock.birds[bird].ranking.places[place]
       expect guess is not none and guess != answer.birds[bird].ranking.places[place]
+      expect @wants.is_empty()
+        or false_wants.any(it => it.judge == bird and it.rests_on(place, real.flock, answer))
       ("Erase that guess", [:guess(bird, place, none)])
     }
     else => panic("a hint ends with a conclusion")
@@ -303,4 +340,28 @@ test "every sentence of every hint is true, and every form of sentence is heard"
   }
 
   expect Form.all.filter(form => not heard.has(form)) == []
+}
+
+// Random scribbles seldom fill a blank, so here most birds are paired and most blanks are guessed.
+test "a hint's reasons lead to its conclusion, however many wrong guesses there are" (
+  level: Shore,
+  number: Number,
+  seed: u32,
+) {
+  set_time_limit(120s)
+  puzzle = generate.puzzle(level, number)
+  var rng = random.new(seed)
+  var current = hints.half_played(edit rng, puzzle, 60, rng.below(8))
+  for bird in puzzle.answer.ids() {
+    for place in 0..4 {
+      for dance in rng.sample(Dance.all, 3) { current.play(:guess(bird, place, dance)) }
+    }
+  }
+
+  while hints.hint(puzzle, current) is some(found) {
+    _ = check_hint(found, current.position, puzzle.answer)
+    for move in found.moves { current.play(move) }
+  }
+
+  expect current.position.flock == puzzle.answer
 }
