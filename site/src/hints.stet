@@ -64,8 +64,7 @@ pub fn hint(puzzle: Puzzle, current: Game) -> Hint? {
   first = mistakes.first() else return next_step(position)
 
   if rules.elopements(position.flock).first() is some(lovers) {
-    cause =
-      mistakes.first_where(mark => bears_on(mark, lovers)) else panic("nobody elopes in the answer")
+    cause = cause_of(lovers, position.flock, puzzle.answer, mistakes)
     return correction(position, cause, scenes.elopement(position, lovers.low, lovers.high))
   }
 
@@ -103,11 +102,43 @@ fn is_right(mark: Move, answer: Colony) -> Bool {
   }
 }
 
-fn bears_on(mark: Move, lovers: Pair) -> Bool {
-  match mark {
-    :link(pair, link) => link == :couple and (lovers.has(pair.low) or lovers.has(pair.high))
-    :guess(bird, _, _) => lovers.has(bird)
+// The mistake that an elopement points to. It only counts against a couple if both lovers really do
+// want each other.
+fn cause_of(lovers: Pair, flock: Colony, answer: Colony, mistakes: [Move]) -> Move {
+  claim mistakes.has(result)
+
+  misleading_guess(flock, answer, mistakes, lovers.low, lovers.high)
+    else misleading_guess(flock, answer, mistakes, lovers.high, lovers.low)
+    else mistakes.first_where(
+      mark => mark is :link(pair, :couple) and (lovers.has(pair.low) or lovers.has(pair.high))
+    )
+    else panic("nobody elopes in the answer")
+}
+
+// Returns none if the bird really is tempted by the other. Otherwise this erases its wrong guesses
+// in turn, and returns the one that the temptation goes with.
+fn misleading_guess(
+  take flock: Colony,
+  answer: Colony,
+  mistakes: [Move],
+  bird: Int,
+  other: Int,
+) -> Move? {
+  claim if result is some(guess) { mistakes.has(guess) }
+
+  var known = copy flock.birds[bird].ranking
+  flock.set_ranking(bird, answer.birds[bird].ranking)
+  if rules.is_tempted(flock, bird, other) { return none }
+
+  for mark in mistakes {
+    if mark is :guess(id, place, _) and id == bird {
+      known.set(place, none)
+      flock.set_ranking(bird, known)
+      if not rules.is_tempted(flock, bird, other) { return mark }
+    }
   }
+
+  panic("right guesses only show what's true")
 }
 
 fn correction(position: Board, mistake: Move, take story: List<Beat>) -> Hint {
