@@ -1,5 +1,5 @@
-import test_tabs { css, open_tab, role }
-import ./playing { click_between, click_place, link_shown, nest_of, tally }
+import test_tabs { BrowserTab, css, open_tab, role }
+import ./playing { Who, click_between, click_place, link_shown, nest_of, tally }
 
 with test_tabs
 
@@ -48,4 +48,22 @@ test "the game can be played when what's saved is garbled, or nothing can be sav
   click_between(tab, :ada, :dot)
   click_between(tab, :ben, :cleo)
   expect tally(tab)[0] == "2 of 4"
+}
+
+// Has another tab pair these two while this one hears nothing, as a frozen tab doesn't.
+fn pair_unheard(tab: BrowserTab, a: Who, b: Who) {
+  other = open_tab("/", browser: "stand-in")
+  other.store(:local, "albatross-reunion", tab.stored(:local, "albatross-reunion"))
+  click_between(other, a, b)
+  tab.store(:local, "albatross-reunion", other.stored(:local, "albatross-reunion"), is_heard: false)
+  other.close()
+}
+
+test "a tab that slept through another's move doesn't save over it" {
+  tab = open_tab("/")
+  click_between(tab, :ada, :dot)
+  pair_unheard(tab, :ben, :cleo)
+  expect link_shown(tab, :ben, :cleo) == "open"
+  click_between(tab, :finn, :gus)
+  expect link_shown(tab, :ben, :cleo) == "couple"
 }
