@@ -49,18 +49,35 @@ pub fn Logbook.open(edit self, level: Shore, number: Number) {
   claim keeps_the_rest(old self, self, level, number)
 
   earlier = copy @visits.first_where(it => it.level == level and it.number == number)
-  @write(earlier else Visit { level, number })
+  @put(earlier else Visit { level, number })
 }
 
-// A colony with no marks is forgotten once the player moves on to another on its shore.
-pub fn Logbook.write(edit self, take visit: Visit) {
-  claim @current() == visit
+// `seen` is what the player had on the screen before this change. Returns whether it was written.
+pub fn Logbook.write(edit self, seen: [Move], take visit: Visit) -> Bool {
+  // The only marks that ever go are ones that the player was looking at.
+  claim every earlier in old @visits {
+    earlier.marks.is_empty()
+      or @visits.has(earlier)
+      or (is_to(earlier, visit.level, visit.number) and earlier.marks == seen)
+  }
+
+  claim result == every earlier in old @visits {
+    if is_to(earlier, visit.level, visit.number) { earlier.marks == seen }
+  }
+
+  claim if result { @current() == visit } else { self == old self }
   claim every it in @visits {
-    if is_to(it, visit.level, visit.number) { it == visit }
+    if result and is_to(it, visit.level, visit.number) { it == visit }
   }
 
   claim keeps_the_rest(old self, self, visit.level, visit.number)
 
+  @put(visit)
+  true
+}
+
+// A colony with no marks is forgotten once the player moves on to another on its shore.
+fn Logbook.put(edit self, take visit: Visit) {
   @visits.retain(
     it => it.level != visit.level or (it.number != visit.number and not it.marks.is_empty())
   )

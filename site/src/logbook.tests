@@ -2,7 +2,7 @@ import ./colony { Pair }
 
 test "leafing through colonies keeps only those with marks, and each shore's latest" {
   var book = Logbook {}
-  book.write(Visit { level: :dunes, number: 1, marks: [:link(Pair(0, 1), :couple)] })
+  expect book.write([], Visit { level: :dunes, number: 1, marks: [:link(Pair(0, 1), :couple)] })
   for number in 1..=5 { book.open(:dunes, number) }
   book.open(:lagoon, 1)
   expect book.visits.map(it => (it.level, it.number, it.marks.size))

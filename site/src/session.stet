@@ -78,7 +78,8 @@ pub fn step_forward() {
 fn keep(changed: [Move]) {
   is_settled = Game(@puzzle.start, changed).position.is_settled()
   visit = Visit { level: @level, number: @number, marks: changed, is_settled }
-  @saved.change(it => it.write(visit))
+  seen = copy @marks
+  _ = @saved.change(it => it.write(seen, visit))
   theater.close()
 }
 

@@ -1,4 +1,4 @@
-import test_tabs { BrowserTab, css, open_tab, role }
+import test_tabs { BrowserTab, css, open_tab, role, wait }
 import ./playing { Who, click_between, click_place, link_shown, nest_of, tally }
 
 with test_tabs
@@ -59,11 +59,21 @@ fn pair_unheard(tab: BrowserTab, a: Who, b: Who) {
   other.close()
 }
 
-test "a tab that slept through another's move doesn't save over it" {
+test "a tab that slept through another's move catches up, and doesn't save over it" {
+  set_time_limit(120s)
   tab = open_tab("/")
   click_between(tab, :ada, :dot)
+  click_between(tab, :eli, :hana)
+  tab.click("Undo")
+  tab.press("h")
+  wait(20s)
   pair_unheard(tab, :ben, :cleo)
   expect link_shown(tab, :ben, :cleo) == "open"
+  tab.click(each(css("#border-5-6"), css("#advice"), "Undo", "Redo", "Start over"))
+  expect link_shown(tab, :ben, :cleo) == "couple" and tally(tab)[0] == "2 of 4"
+  expect tab.is_disabled("Undo") and tab.is_disabled("Redo") and tab.count(css("#hint")) == 0
+
   click_between(tab, :finn, :gus)
-  expect link_shown(tab, :ben, :cleo) == "couple"
+  tab.reload()
+  expect tally(tab)[0] == "3 of 4"
 }
