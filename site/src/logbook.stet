@@ -72,6 +72,12 @@ pub fn Logbook.write(edit self, seen: [Move], take visit: Visit) -> Bool {
 
   claim keeps_the_rest(old self, self, visit.level, visit.number)
 
+  for earlier in @visits {
+    if earlier.level == visit.level and earlier.number == visit.number and earlier.marks != seen {
+      return false
+    }
+  }
+
   @put(visit)
   true
 }

@@ -79,7 +79,9 @@ fn keep(changed: [Move]) {
   is_settled = Game(@puzzle.start, changed).position.is_settled()
   visit = Visit { level: @level, number: @number, marks: changed, is_settled }
   seen = copy @marks
-  _ = @saved.change(it => it.write(seen, visit))
+
+  // A tab that was frozen may have missed another's moves. It then shows those, and drops its own.
+  if not @saved.change(it => it.write(seen, visit)) { forget_steps() }
   theater.close()
 }
 

@@ -1,4 +1,5 @@
-import test_tabs { BrowserTab, css, open_tab, role, wait }
+import json
+import test_tabs { BrowserTab, css, open_tab, role }
 import ./playing { Who, click_between, click_place, link_shown, nest_of, tally }
 
 with test_tabs
@@ -50,13 +51,11 @@ test "the game can be played when what's saved is garbled, or nothing can be sav
   expect tally(tab)[0] == "2 of 4"
 }
 
-// Has another tab pair these two while this one hears nothing, as a frozen tab doesn't.
+// Saves a couple as another tab would, while this one hears nothing, as a frozen tab doesn't.
 fn pair_unheard(tab: BrowserTab, a: Who, b: Who) {
-  other = open_tab("/", browser: "stand-in")
-  other.store(:local, "albatross-reunion", tab.stored(:local, "albatross-reunion"))
-  click_between(other, a, b)
-  tab.store(:local, "albatross-reunion", other.stored(:local, "albatross-reunion"), is_heard: false)
-  other.close()
+  var newer = json.decode<Logbook>(tab.stored(:local, "albatross-reunion") else "")
+  newer.visits[0].marks.push(:link(Pair(Int(a), Int(b)), :couple))
+  tab.store(:local, "albatross-reunion", json.encode(newer), is_heard: false)
 }
 
 test "a tab that slept through another's move catches up, and doesn't save over it" {
@@ -64,9 +63,9 @@ test "a tab that slept through another's move catches up, and doesn't save over 
   tab = open_tab("/")
   click_between(tab, :ada, :dot)
   click_between(tab, :eli, :hana)
-  tab.click("Undo")
+  tab.press("ctrl+z")
   tab.press("h")
-  wait(20s)
+  tab.click(css("#hint li:last-child button"))
   pair_unheard(tab, :ben, :cleo)
   expect link_shown(tab, :ben, :cleo) == "open"
   tab.click(each(css("#border-5-6"), css("#advice"), "Undo", "Redo", "Start over"))
