@@ -71,3 +71,22 @@ test "taking every hint's advice settles the colony" {
 
   expect tab.is_visible("The colony is settled")
 }
+
+// Presses Tab until the hint's advice has the focus. The hint has to stay open all the way.
+fn tab_to_advice(tab: BrowserTab) {
+  for _ in 0..20 {
+    expect tab.count(css("#hint")) == 1
+    if tab.is_focused(css("#advice")) { return }
+    tab.press("tab")
+  }
+
+  expect tab.is_focused(css("#advice"))
+}
+
+test "a hint that's asked for by its key can be taken by keyboard" {
+  tab = open_tab("/")
+  tab.press("h")
+  tab_to_advice(tab)
+  tab.press("enter")
+  expect link_shown(tab, :ada, :ben) == "ruled_out"
+}
