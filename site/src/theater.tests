@@ -90,3 +90,19 @@ test "a hint that's asked for by its key can be taken by keyboard" {
   tab.press("enter")
   expect link_shown(tab, :ada, :ben) == "ruled_out"
 }
+
+test "wherever the focus is or goes, the hint stays, and Tab leads on to its advice" {
+  set_time_limit(120s)
+  tab = open_tab("/")
+  tab.focus(css("#bird-4"))
+  for key in each("enter tab", "shift+tab shift+tab", "down").split(' ') { tab.press(key) }
+  tab.press("h")
+  tab_to_advice(tab)
+  tab.press("enter")
+  tab.press("h")
+  tab_to_advice(tab)
+  for _ in 0..20 {
+    tab.press("shift+tab")
+    expect tab.count(css("#hint")) == 1
+  }
+}
