@@ -31,7 +31,7 @@ pub view Nest(flock: Colony, id: Int, given: Ranking, on.grab: PointerEvent) {
       tabindex={if id == (session.selected else 0) { 0 } else { -1 }}
       aria-label={words.description(flock, id)}
       aria-pressed={session.selected == id}
-      on.focus={session.select(id)}
+      on.focus={session.follow_focus(id)}
       on.click={session.select(id)}
       on.keydown={press_key(event, flock, id)}
       on.pointerdown={on.grab(event)}
@@ -75,14 +75,19 @@ fn press_key(event: KeyEvent, flock: Colony, id: Int) {
 
   cells = flock.birds.map(bird => bird.cell)
   match event.key {
-    "ArrowLeft" => Window.focus("bird-{max(id - 1, 0)}")
-    "ArrowRight" => Window.focus("bird-{min(id + 1, cells.size - 1)}")
-    "ArrowUp" => Window.focus("bird-{hex.step_rows(cells, id, -1)}")
-    "ArrowDown" => Window.focus("bird-{hex.step_rows(cells, id, 1)}")
+    "ArrowLeft" => go_to(max(id - 1, 0))
+    "ArrowRight" => go_to(min(id + 1, cells.size - 1))
+    "ArrowUp" => go_to(hex.step_rows(cells, id, -1))
+    "ArrowDown" => go_to(hex.step_rows(cells, id, 1))
     "1" | "2" | "3" | "4" => session.cycle(id, event.key[0] - '1')
     "Enter" | " " => Window.focus("profile")
     else => return
   }
 
   event.prevent_default()
+}
+
+fn go_to(bird: Int) {
+  session.select(bird)
+  Window.focus("bird-{bird}")
 }

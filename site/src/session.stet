@@ -40,6 +40,9 @@ fn forget_steps() {
   theater.close()
 }
 
+// Tab passes a bird on its way to a hint's buttons, so this leaves the hint open.
+pub fn follow_focus(bird: Int) { @selected = bird }
+
 pub fn select(bird: Int) {
   @selected = bird
   theater.close()

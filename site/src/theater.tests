@@ -106,3 +106,12 @@ test "wherever the focus is or goes, the hint stays, and Tab leads on to its adv
     expect tab.count(css("#hint")) == 1
   }
 }
+
+test "choosing a bird, by a click or an arrow key, closes the hint" {
+  tab = open_tab("/")
+  tab.focus(css("#bird-0"))
+  tab.press("h")
+  tab.click(css("#hint li:last-child button"))
+  if each(true, false) { tab.click(css("#bird-1")) } else { tab.press_in(css("#bird-0"), "right") }
+  expect tab.count(css("#hint")) == 0 and tab.texts(css("#profile h2")) == ["Ben"]
+}
