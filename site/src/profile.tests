@@ -52,3 +52,11 @@ test "the keyboard moves among the birds, fills blanks and reaches the card" {
   tab.press("escape")
   expect tab.is_focused(css("#bird-6"))
 }
+
+test "Enter goes to a bird's card while a hint is on" {
+  tab = open_tab("/")
+  tab.focus(css("#bird-0"))
+  tab.press("h")
+  tab.press("enter")
+  expect tab.texts(css("#profile:focus h2")) == ["Ada"]
+}
