@@ -4,7 +4,12 @@
 //     Ada C:CSBW     Ben W:WSCB     Cleo W:CWBS
 //            Dot C:S?B?     Eli S:?W?S
 //     Finn S:BSCW    Gus B:?SC?     Hana B:BSWC
+import json
 import test_tabs { BrowserTab, css }
+import ./colony { Pair }
+import ./game { Move }
+import ./logbook { Logbook, Number, Visit }
+import ./shore { Shore }
 
 pub type Who = ada | ben | cleo | dot | eli | finn | gus | hana
 
@@ -44,3 +49,22 @@ pub fn choose(tab: BrowserTab, bird: Who, choices: [Str]) {
   tab.click(css(nest_of(bird)))
   for choice in choices { tab.click(choice) }
 }
+
+// Opens a colony with these marks, as another tab might.
+pub fn store_marks(tab: BrowserTab, level: Shore, number: Number, marks: [Move]) {
+  book = Logbook { visits: [Visit { level, number, marks }] }
+  tab.store(:local, "albatross-reunion", json.encode(book))
+}
+
+pub const winning_marks: List<Move> = [
+  :link(Pair(0, 3), :couple),
+  :link(Pair(1, 2), :couple),
+  :link(Pair(4, 7), :couple),
+  :link(Pair(5, 6), :couple),
+  :guess(3, 1, :wing_fan),
+  :guess(3, 3, :sky_call),
+  :guess(4, 0, :bow),
+  :guess(4, 2, :sky_call),
+  :guess(6, 0, :wing_fan),
+  :guess(6, 3, :bow),
+]

@@ -1,5 +1,5 @@
 import test_tabs { css, open_tab }
-import ./playing { link_shown, nest_of, ranking_shown }
+import ./playing { link_shown, nest_of, ranking_shown, store_marks, winning_marks }
 
 with test_tabs
 
@@ -53,10 +53,24 @@ test "the keyboard moves among the birds, fills blanks and reaches the card" {
   expect tab.is_focused(css("#bird-6"))
 }
 
-test "Enter goes to a bird's card while a hint is on" {
+type Scene = playing | hint | changed_elsewhere | settled
+
+test "whatever is beside the island, a click or Enter on a bird gives its card" {
+  set_time_limit(120s)
   tab = open_tab("/")
   tab.focus(css("#bird-0"))
-  tab.press("h")
+  match each(Scene.all) {
+    :playing => {}
+    :hint => tab.press("h")
+    :changed_elsewhere => store_marks(tab, :sandbar, 1, [:link(Pair(0, 3), :couple)])
+    :settled => {
+      store_marks(tab, :sandbar, 1, winning_marks)
+      expect tab.is_visible("The colony is settled")
+    }
+  }
+
   tab.press("enter")
   expect tab.texts(css("#profile:focus h2")) == ["Ada"]
+  tab.click(css("#bird-4"))
+  expect tab.texts(css("#profile h2")) == ["Eli"]
 }
