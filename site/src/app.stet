@@ -65,11 +65,12 @@ view Puzzle() {
     if is_settled {
       <Victory/>
       <Flypast/>
-    } else if theater.hint is some(hint) {
+    }
+    if theater.hint is some(hint) {
       <Captions hint={hint}/>
     } else if session.selected is some(id) {
       <Profile current={current} id={id}/>
-    } else {
+    } else if not is_settled {
       <section id="guide" class="leaf" aria-label="The rules"><Guide/></section>
     }
 

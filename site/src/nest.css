@@ -8,6 +8,6 @@
 .fillable { cursor: pointer }
 .partners-dance { fill: var(--love); stroke: #fff; stroke-width: 3 }
 
-.bird[aria-pressed="true"] .halo { stroke: light-dark(#25324d, #fff); stroke-width: 3 }
+.bird:is([aria-pressed="true"], :focus-visible) .halo { stroke: light-dark(#25324d, #fff); stroke-width: 3 }
 .bird:focus { outline: none }
 .bird:focus-visible .halo { stroke-width: 6 }

@@ -80,7 +80,10 @@ fn press_key(event: KeyEvent, flock: Colony, id: Int) {
     "ArrowUp" => go_to(hex.step_rows(cells, id, -1))
     "ArrowDown" => go_to(hex.step_rows(cells, id, 1))
     "1" | "2" | "3" | "4" => session.cycle(id, event.key[0] - '1')
-    "Enter" | " " => Window.focus("profile")
+    "Enter" | " " => {
+      session.select(id)
+      Window.focus("profile")
+    }
     else => return
   }
 

@@ -86,6 +86,9 @@ fn keep(changed: [Move]) {
   // A tab that was frozen may have missed another's moves. It then shows those, and drops its own.
   if not @saved.change(it => it.write(seen, visit)) { forget_steps() }
   theater.close()
+
+  // A card would push the news of a win off a small screen.
+  if is_settled { @selected = none }
 }
 
 // Makes the mark, or takes it away if it's there already.

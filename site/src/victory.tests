@@ -18,6 +18,7 @@ test "a full board wins only when nobody would elope" {
 
   choose(tab, :gus, ["Wing Fan 1st", "Bow 4th"])
   expect tab.is_visible("The colony is settled") and tab.has_text(css("#victory"), "All 4 couples")
+  expect tab.count(css("#profile, #guide")) == 0
   tab.click("Try the Dunes")
   expect tally(tab)[0] == "0 of 7" and tab.texts(css(".settled")) == ["♥1 settled"]
 }
