@@ -83,3 +83,12 @@ test "a click on a glance explains it, and pairs nobody" {
   click_between(tab, :dot, :ben)
   expect tab.texts(css("#profile h2")) == ["Dot"] and tally(tab)[0] == "0 of 4"
 }
+
+test "a cross shows between two birds that would elope" {
+  tab = open_tab("/")
+  tab.right_click(css(border_of(:ben, :cleo)))
+  click_between(tab, :ada, :ben)
+  click_between(tab, :cleo, :eli)
+  expect tab.count(css("{border_of(:ben, :cleo)} .elopement")) == 1
+  expect tab.count(css("{border_of(:ben, :cleo)} .cross")) == 1
+}
