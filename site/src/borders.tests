@@ -1,6 +1,11 @@
-import test_tabs { css, open_tab }
+import random
+import test_tabs { BrowserTab, css, open_tab }
+import ./generate
+import ./hints
+import ./shore { Shore }
 import ./playing {
-  border_of, click_between, click_place, link_shown, nest_of, ranking_shown, tally, troubles,
+  border_of, click_between, click_place, link_shown, nest_of, ranking_shown, store_marks, tally,
+  troubles,
 }
 
 with test_tabs
@@ -91,4 +96,27 @@ test "a cross shows between two birds that would elope" {
   click_between(tab, :cleo, :eli)
   expect tab.count(css("{border_of(:ben, :cleo)} .elopement")) == 1
   expect tab.count(css("{border_of(:ben, :cleo)} .cross")) == 1
+}
+
+// Expects the selector to find something on each of these borders, and nowhere else.
+fn expect_drawn(tab: BrowserTab, selector: Str, pairs: [Pair]) {
+  on_borders = pairs.map(pair => "#border-{pair.low}-{pair.high} {selector}")
+  if not pairs.is_empty() { expect tab.count(css(on_borders.join(", "))) == pairs.size }
+  expect tab.count(css(".border {selector}")) == pairs.size
+}
+
+test "the island shows every mark, every elopement and nothing more" (level: Shore, seed: u32) {
+  set_time_limit(120s)
+  tab = open_tab("/")
+  puzzle = generate.puzzle(level, 1)
+  var rng = random.new(seed)
+  for _ in 0..5 {
+    current = hints.half_played(edit rng, puzzle, rng.below(30), rng.below(60))
+    flock = current.position.flock
+    store_marks(tab, level, 1, current.marks())
+    expect_drawn(tab, ".cross", current.position.ruled_out)
+    expect_drawn(tab, ".elopement", rules.elopements(flock))
+    expect tab.count(css(".shared-nest")) == flock.couples().size
+    expect tab.count(css("#island .guess")) == current.marks().count(it => it is :guess(_, _, _))
+  }
 }
