@@ -38,6 +38,7 @@ pub view Borders(position: Board) {
 view Border(position: Board, pair: Pair, is_eloping: Bool) {
   link = game.link_between(position, pair)
   is_taken = [pair.low, pair.high].any(bird => position.flock.partners[bird] is not none)
+  clue = position.glances.first_where(it => it.pair() == pair)
 
   <g
     id="border-{pair.low}-{pair.high}"
@@ -52,16 +53,26 @@ view Border(position: Board, pair: Pair, is_eloping: Bool) {
     <circle class="reach" r="20"/>
     if is_eloping {
       <ElopementFlag flock={position.flock} pair={pair}/>
-    } else if position.glances.first_where(it => it.pair() == pair) is some(glance) {
+    } else if clue is some(glance) {
       <Eye flock={position.flock} glance={glance}/>
     } else {
       match link {
         :couple => <path class="heart" d={heart}/>
-        :ruled_out => <path class="cross" class.moot={is_taken} d="M-7-7L7 7M7-7L-7 7"/>
+        :ruled_out => <Cross is_moot={is_taken}/>
         :open => <circle class="pebble" class.spare={is_taken} r="6.5"/>
       }
     }
+
+    // A flag or an eye takes the middle, so a cross moves along the border.
+    if link == :ruled_out and (is_eloping or clue is not none) {
+      turn = layout.bearing(position.flock, pair.low, pair.high)
+      <g transform="rotate({turn}) translate(0 -28) rotate({-turn}) scale(0.75)"><Cross/></g>
+    }
   </g>
+}
+
+view Cross(is_moot: Bool = false) {
+  <path class="cross" class.moot={is_moot} d="M-7-7L7 7M7-7L-7 7"/>
 }
 
 // A click takes away a mark that's there. On a glance, it opens the card that explains the glance.

@@ -105,12 +105,13 @@ fn expect_drawn(tab: BrowserTab, selector: Str, pairs: [Pair]) {
   expect tab.count(css(".border {selector}")) == pairs.size
 }
 
-test "the island shows every mark, every elopement and nothing more" (level: Shore, seed: u32) {
+test "the island shows every mark, every elopement and nothing more" {
   set_time_limit(120s)
+  level = each(Shore.all)
   tab = open_tab("/")
   puzzle = generate.puzzle(level, 1)
-  var rng = random.new(seed)
-  for _ in 0..5 {
+  var rng = random.new(Int(level))
+  for _ in 0..12 {
     current = hints.half_played(edit rng, puzzle, rng.below(30), rng.below(60))
     flock = current.position.flock
     store_marks(tab, level, 1, current.marks())
