@@ -39,3 +39,14 @@ test "with Rule out chosen, a click and a drag both make crosses" {
   click_between(tab, :ada, :dot)
   expect tally(tab)[0] == "1 of 4"
 }
+
+test "crossing a couple off again isn't a step, and leaves Redo alone" {
+  tab = open_tab("/")
+  tab.click("Rule out")
+  click_between(tab, :ada, :ben)
+  click_between(tab, :gus, :hana)
+  click_between(tab, :finn, :gus)
+  tab.press("ctrl+z")
+  tab.drag(css(nest_of(:ada)), css(nest_of(:ben)))
+  expect tab.count(css(".cross")) == 2 and tab.is_enabled("Redo")
+}
