@@ -48,9 +48,10 @@ spec fn is_linked(before: Board, after: Board, pair: Pair, link: Link) -> Bool {
   is_border(before.flock, pair)
     and after.flock.birds == before.flock.birds
     and (after.flock.partners[pair.low] == pair.high) == (link == :couple)
-    and after.ruled_out
-      == before.ruled_out.filter(other => other != pair)
-        + (if link == :ruled_out { [pair] } else { [] })
+    and after.ruled_out.has(pair) == (link == :ruled_out)
+    and (every other: Pair {
+      other == pair or after.ruled_out.has(other) == before.ruled_out.has(other)
+    })
     and every bird in 0..before.flock.birds.size {
       mate = before.flock.partners[bird]
       is_left = (mate == pair.low or mate == pair.high) and (link == :couple or pair.has(bird))
@@ -117,6 +118,9 @@ pub fn Game.play(edit self, move: Move) {
   claim @given == old @given and @position.glances == old @position.glances
   claim if not is_legal(@given, move) { @position == old @position }
   claim if is_legal(@given, move) { is_played(old @position, @position, move) }
+
+  // A move that doesn't show changes nothing at all, so it's never a step to undo.
+  claim if is_same_board(old @position, @position) { self == old self }
 
   match move {
     :link(pair, link) => @set_link(Pair(pair.low, pair.high), link)
