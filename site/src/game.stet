@@ -132,6 +132,7 @@ fn Game.set_link(edit self, pair: Pair, link: Link) {
   proved require pair.low <= pair.high
 
   if not @position.flock.are_neighbors(pair.low, pair.high) { return }
+  if link_between(@position, pair) == link { return }
 
   @position.ruled_out.retain(other => other != pair)
   if @position.flock.is_couple(pair) { @position.flock.part(pair.low) }
