@@ -1,4 +1,8 @@
-import test_tabs { css, open_tab, role }
+import json
+import test_tabs { BrowserTab, css, open_tab, role }
+import ./game { Move }
+import ./logbook { Logbook, Visit }
+import ./shore { Shore }
 import ./playing { nest_of, ranking_shown }
 
 with test_tabs
@@ -33,6 +37,24 @@ test "on a phone, every nest and card of the largest colony is within the screen
     box = tab.bounding_box(css(part))
     expect box.x >= 0.0 and box.x + box.width <= 360.0
   }
+}
+
+// Saves this many wins on each shore, and then opens the last colony with these marks.
+fn store_wins(tab: BrowserTab, wins: Int, marks: [Move] = []) {
+  var visits = Shore.all.flat_map(level => {
+    List.filled_by(wins, i => Visit { level, number: i + 1, is_settled: true })
+  })
+
+  visits.push(Visit { level: :headland, number: 999, marks })
+  tab.store(:local, "albatross-reunion", json.encode(Logbook { visits }))
+}
+
+test "on a phone, the island still fits once there are wins on every shore" {
+  tab = open_tab("/")
+  tab.resize(360, 740)
+  store_wins(tab, 12)
+  box = tab.bounding_box(css("#nest-8"))
+  expect box.x + box.width <= 360.0
 }
 
 test "random clicks and keys break nothing" {
