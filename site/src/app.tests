@@ -57,6 +57,24 @@ test "on a phone, the island still fits once there are wins on every shore" {
   expect box.x + box.width <= 360.0
 }
 
+// The narrowest phone, a common one, a phone on its side, a tablet and a small laptop.
+const screens: List<(Int, Int)> = [(320, 568), (390, 800), (844, 390), (768, 1024), (1366, 650)]
+
+test "on any screen, with any number of wins, nothing is cut off at the sides" {
+  set_time_limit(120s)
+  tab = open_tab("/")
+  store_wins(tab, each(0, 1, 998))
+  tab.click(css("#bird-10"))
+  for (width, height) in screens {
+    tab.resize(width, height)
+    for box in tab.bounding_boxes(css("h1, button, .nest, .leaf")) {
+      expect box.x >= 0.0 and box.x + box.width <= F64(width)
+    }
+
+    expect not tab.overflows_horizontally(css("[role='tablist'], [role='tab'], .leaf"))
+  }
+}
+
 test "random clicks and keys break nothing" {
   set_time_limit(180s)
   open_tab("/").run_random_steps(60)
