@@ -1,6 +1,6 @@
 .reunion {
   display: grid;
-  grid-template-rows: auto 1fr;
+  grid-template: auto 1fr / minmax(0, 1fr);
   min-height: 100dvh;
   overflow: clip;
   background: radial-gradient(circle at 38% 55%, var(--sea) 30%, var(--deep-sea));
