@@ -1,9 +1,10 @@
 import json
 import test_tabs { BrowserTab, css, open_tab, role }
+import ./colony { Pair }
 import ./game { Move }
 import ./logbook { Logbook, Visit }
 import ./shore { Shore }
-import ./playing { nest_of, ranking_shown }
+import ./playing { nest_of, ranking_shown, store_marks, troubles }
 
 with test_tabs
 
@@ -39,13 +40,13 @@ test "on a phone, every nest and card of the largest colony is within the screen
   }
 }
 
-// Saves this many wins on each shore, and then opens the last colony with these marks.
-fn store_wins(tab: BrowserTab, wins: Int, marks: [Move] = []) {
+// Saves this many wins on each shore, and opens the last colony.
+fn store_wins(tab: BrowserTab, wins: Int) {
   var visits = Shore.all.flat_map(level => {
     List.filled_by(wins, i => Visit { level, number: i + 1, is_settled: true })
   })
 
-  visits.push(Visit { level: :headland, number: 999, marks })
+  visits.push(Visit { level: :headland, number: 999 })
   tab.store(:local, "albatross-reunion", json.encode(Logbook { visits }))
 }
 
@@ -73,6 +74,26 @@ test "on any screen, with any number of wins, nothing is cut off at the sides" {
 
     expect not tab.overflows_horizontally(css("[role='tablist'], [role='tab'], .leaf"))
   }
+}
+
+// Pairs all the birds of the Headland's first colony, very badly.
+fn store_a_muddle(tab: BrowserTab) {
+  couples = [
+    (0, 1), (2, 6), (3, 8), (4, 5), (7, 11), (9, 10), (12, 17), (13, 18), (14, 19), (15, 16),
+    (20, 21),
+  ]
+
+  store_marks(tab, :headland, 1, couples.map(((a, b)) => Move.link(Pair(a, b), :couple)))
+  expect troubles(tab).size == 7
+}
+
+test "a long list of troubles doesn't cover a hint's advice" {
+  tab = open_tab("/")
+  tab.resize(1366, 650)
+  store_a_muddle(tab)
+  tab.press("h")
+  tab.focus(css("#advice"))
+  expect not tab.bounding_box(css("#troubles")).overlaps(tab.bounding_box(css("#advice")))
 }
 
 test "random clicks and keys break nothing" {
