@@ -96,6 +96,18 @@ test "a long list of troubles doesn't cover a hint's advice" {
   expect not tab.bounding_box(css("#troubles")).overlaps(tab.bounding_box(css("#advice")))
 }
 
+test "on any screen, no card or list covers another, or the island" {
+  set_time_limit(120s)
+  tab = open_tab("/")
+  store_a_muddle(tab)
+  if each(none, some(css("#bird-10")), some("Act out a hint")) is some(target) { tab.click(target) }
+  for (width, height) in screens {
+    tab.resize(width, height)
+    boxes = tab.bounding_boxes(css(".masthead, #island, .notebook > *"))
+    for at, box in boxes { expect not boxes[..at].any(other => other.overlaps(box)) }
+  }
+}
+
 test "random clicks and keys break nothing" {
   set_time_limit(180s)
   open_tab("/").run_random_steps(60)
