@@ -18,8 +18,6 @@
 }
 
 #troubles {
-  position: sticky;
-  bottom: 0;
   margin: 0;
   padding: 0.6rem 1rem;
   border-radius: 16px;
@@ -29,8 +27,4 @@
 
   /* It stays in the page while it's empty, so that a screen reader hears its first item. */
   &:not(:has(li)) { position: absolute; padding: 0 }
-}
-
-@media (width < 52rem) {
-  #troubles { position: static }
 }
