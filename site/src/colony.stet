@@ -35,7 +35,11 @@ pub fn Colony.new(take birds: List<Bird>) -> Colony {
 
 pub fn Colony.ids(self) -> List<Int> { List.filled_by(@birds.size, id => id) }
 
-pub fn Colony.has(self, bird: Int) -> Bool { 0 <= bird < @birds.size }
+pub fn Colony.has(self, bird: Int) -> Bool {
+  claim result == (@birds.get(bird) is not none)
+
+  0 <= bird < @birds.size
+}
 
 // Whether both are birds of the colony, on adjacent hexagons.
 pub spec fn side_by_side(flock: Colony, a: Int, b: Int) -> Bool {

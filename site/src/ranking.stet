@@ -1,6 +1,8 @@
 // What's known of one bird's taste, and what follows from that.
 import ./dance { Dance }
 
+part proofs/ranking
+
 pub const place_count = 4
 
 // Place 0 holds the favorite dance.
@@ -79,6 +81,22 @@ pub fn Ranking.shows_preference(self, liked: Dance, other: Dance) -> Bool {
 pub proof fn preference_lasts(known: Ranking, full: Ranking, liked: Dance, other: Dance) {
   require full.is_complete() and full.agrees_with(known)
   claim if known.shows_preference(liked, other) { is_ahead(full, liked, other) }
+}
+
+// Whether `liked` is strictly ahead in every way of filling in the ranking.
+pub spec fn is_always_ahead(known: Ranking, liked: Dance, other: Dance) -> Bool {
+  every full: Ranking {
+    if full.is_complete() and full.agrees_with(known) { is_ahead(full, liked, other) }
+  }
+}
+
+// A ranking shows a preference as soon as its blanks can't take that away.
+pub proof fn preference_shows(known: Ranking, liked: Dance, other: Dance) {
+  claim known.shows_preference(liked, other) == is_always_ahead(known, liked, other)
+
+  full = worst_case(known, liked, other)
+  prove full.is_complete() and full.agrees_with(known)
+  prove if is_ahead(full, liked, other) { known.shows_preference(liked, other) }
 }
 
 // A complete ranking puts any two different dances in exactly one order.

@@ -1,6 +1,6 @@
 // Who would elope, what a glance means, and when a colony is settled.
 import ./colony { Colony, Pair, fills_in, side_by_side }
-import ./ranking { Ranking, is_ahead }
+import ./ranking { Ranking, is_ahead, is_always_ahead, preference_shows }
 
 // Whether the bird's known ranking puts the other's dance strictly ahead of its partner's.
 pub fn is_tempted(flock: Colony, bird: Int, other: Int) -> Bool {
@@ -39,6 +39,26 @@ pub proof fn no_false_alarm(flock: Colony, a: Int, b: Int, a_taste: Ranking, b_t
   require b_taste.is_complete() and b_taste.agrees_with(flock.birds[b].ranking)
   claim side_by_side(flock, a, b)
   claim would_swap(flock, a, a_taste, b) and would_swap(flock, b, b_taste, a)
+}
+
+// Whether the bird has a partner, and would rather have the other's dance whatever its blanks hold.
+spec fn is_bound_to_swap(flock: Colony, bird: Int, other: Int) -> Bool {
+  flock.partners[bird] is some(mate)
+    and is_always_ahead(
+      flock.birds[bird].ranking,
+      flock.birds[other].dance,
+      flock.birds[mate].dance,
+    )
+}
+
+// Nor does a flag wait for blanks that can make no difference.
+pub proof fn no_missed_alarm(flock: Colony, a: Int, b: Int) {
+  require side_by_side(flock, a, b)
+  require is_bound_to_swap(flock, a, b) and is_bound_to_swap(flock, b, a)
+  claim would_elope(flock, a, b)
+
+  both_orders_show(flock, a, b)
+  both_orders_show(flock, b, a)
 }
 
 // The pairs that the page flags.
@@ -127,6 +147,46 @@ pub proof fn verdict_comes(glance: Glance, flock: Colony) {
   require is_finished(flock, glance.admirer) and is_finished(flock, glance.admired)
   claim glance.is_met(flock) == fits(glance, flock)
   claim glance.is_broken(flock) == not fits(glance, flock)
+}
+
+// Whether the bird has a partner, and prefers that partner's dance whatever its blanks hold.
+spec fn is_bound_to_stay(flock: Colony, bird: Int, other: Int) -> Bool {
+  flock.partners[bird] is some(mate)
+    and is_always_ahead(
+      flock.birds[bird].ranking,
+      flock.birds[mate].dance,
+      flock.birds[other].dance,
+    )
+}
+
+// A verdict doesn't wait for blanks that can make no difference.
+pub proof fn verdict_is_prompt(glance: Glance, flock: Colony) {
+  require side_by_side(flock, glance.admirer, glance.admired)
+
+  spec admirer = glance.admirer
+  spec admired = glance.admired
+  claim if is_bound_to_swap(flock, admirer, admired) and is_bound_to_stay(flock, admired, admirer) {
+    glance.is_met(flock)
+  }
+
+  claim if is_bound_to_stay(flock, admirer, admired) or is_bound_to_swap(flock, admired, admirer) {
+    glance.is_broken(flock)
+  }
+
+  both_orders_show(flock, admirer, admired)
+  both_orders_show(flock, admired, admirer)
+}
+
+proof fn both_orders_show(flock: Colony, bird: Int, other: Int) {
+  require side_by_side(flock, bird, other)
+  claim is_tempted(flock, bird, other) == is_bound_to_swap(flock, bird, other)
+  claim is_happier(flock, bird, other) == is_bound_to_stay(flock, bird, other)
+
+  if flock.partners[bird] is some(mate) {
+    (home, away) = (flock.birds[mate].dance, flock.birds[other].dance)
+    preference_shows(flock.birds[bird].ranking, away, home)
+    preference_shows(flock.birds[bird].ranking, home, away)
+  }
 }
 
 pub spec fn is_finished(flock: Colony, bird: Int) -> Bool {
