@@ -50,8 +50,10 @@ spec fn is_game_of(puzzle: Puzzle, current: Game) -> Bool {
     and current.position.glances == puzzle.start.glances
 }
 
-// Returns none for a colony that's settled.
 pub fn hint(puzzle: Puzzle, current: Game) -> Hint? {
+  // A player who hasn't won is never left without a hint.
+  claim (result is none) == rules.keeps_the_rules(current.position.flock, current.position.glances)
+
   // A hint never adds a wrong mark, or erases a right one.
   claim if is_game_of(puzzle, current) and result is some(found) {
     every move in found.moves {
@@ -60,6 +62,8 @@ pub fn hint(puzzle: Puzzle, current: Game) -> Hint? {
   }
 
   position = current.position
+  if position.is_settled() { return none }
+
   mistakes = wrong_marks(puzzle, current)
   first = mistakes.first() else return next_step(position)
 
@@ -166,20 +170,21 @@ fn correction(position: Board, mistake: Move, take story: List<Beat>) -> Hint {
   }
 }
 
-fn next_step(position: Board) -> Hint? {
+fn next_step(position: Board) -> Hint {
   claim every answer: Colony {
-    if solves(answer, position) and result is some(found) {
-      every move in found.moves { is_borne_out(move, answer) }
+    if solves(answer, position) {
+      every move in result.moves { is_borne_out(move, answer) }
     }
   }
 
   steps = solver.steps(position)
-  match try steps.first() {
+  first = steps.first() else panic("right marks never stop the solver")
+  match first {
     :pair(forced) => pairing(position, forced)
     :fill(bird, filled, needs) => filling(position, bird, filled, needs)
     :rule_out(_) => {
       found = steps.filter_map(step => if step is :rule_out(it) { some(it) } else { none })
-      ruling_out(position, try most_useful(position, found))
+      ruling_out(position, most_useful(position, found) else panic("the first step is among them"))
     }
   }
 }

@@ -127,7 +127,8 @@ fn find_elopement(position: Board, bird: Int) -> Elopement? {
       choices = position.options(lover)
       var flock = copy position.flock
       flock.join(lover, choices[0])
-      if rules.would_elope(flock, bird, lover) { return Elopement { flock, bird, lover, choices } }
+      if not rules.would_elope(flock, bird, lover) { panic("the lover would leave any choice") }
+      return Elopement { flock, bird, lover, choices }
     }
   }
 
