@@ -12,5 +12,7 @@ check() {
 }
 
 check generate.stet 'ambiguous_among(each(Shore.all), 1 + 27 * each(0..37), 27)' '[]'
-check published.tests 'is_unchanged(each(Shore.all), each(0..37))' true
 check fact_check.tests 'are_hints_true(each(Shore.all), 1 + 27 * each(0..37), 27)' true
+
+# The page runs as JavaScript, and has to make the same colonies as the native tests do.
+stet test --js --only 'every colony is the one that was published'

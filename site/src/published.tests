@@ -67,18 +67,16 @@ fn checksum(level: Shore, batch: Int) -> Text {
   crc.crc32(0, colonies.join("\n\n")).hex(8)
 }
 
-// slow/every_colony.sh calls this for every batch.
 fn is_unchanged(level: Shore, batch: Int) -> Bool {
   checksum(level, batch) == checksums.lines()[batch].split(' ').list()[Int(level)]
 }
 
-expect checksums.lines().size * batch_size == logbook.last_number
+expect checksums.lines().size == 37 and 37 * batch_size == logbook.last_number
 
-test "the first and last colonies on each shore are the ones that were published" {
+// slow/every_colony.sh runs this as JavaScript too, and finds it by its title.
+test "every colony is the one that was published" {
   set_time_limit(120s)
-  for level in Shore.all {
-    for batch in [0, 1, 36] { expect is_unchanged(level, batch) }
-  }
+  expect is_unchanged(each(Shore.all), each(0..37))
 }
 
 // This is the colony that playing.tests draws.
