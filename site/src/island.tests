@@ -55,3 +55,12 @@ test "a drag that turns into a pinch pairs nobody" {
   tab.finger_up()
   expect tally(tab)[0] == "0 of 4" and tab.count(css(".supposed, .courting")) == 0
 }
+
+test "a drag that the browser cancels pairs nobody, then or at the next touch" {
+  tab = hold_ada_over_dot()
+  expect tab.count(css(".supposed, .courting")) == 2
+  tab.cancel_touch()
+  expect tab.count(css(".supposed, .courting")) == 0
+  tab.tap(css(nest_of(:dot)))
+  expect tally(tab)[0] == "0 of 4"
+}

@@ -115,3 +115,16 @@ test "choosing a bird, by a click or an arrow key, closes the hint" {
   if each(true, false) { tab.click(css("#bird-1")) } else { tab.press_in(css("#bird-0"), "right") }
   expect tab.count(css("#hint")) == 0 and tab.texts(css("#profile h2")) == ["Ben"]
 }
+
+// A page test sees each animation at its end.
+test "the lovers fly off the island, or with reduced motion stay where they meet" {
+  is_reduced = each(false, true)
+  tab = open_tab("/")
+  tab.set_reduced_motion(is_reduced)
+  tab.press("h")
+  tab.click("So Ben and Cleo elope, and leave Ada and Eli behind.")
+  wait(5s)
+  (island, tryst) = (tab.bounding_box(css("#island")), tab.bounding_box(css("#border-1-2")))
+  lovers = tab.bounding_box(css(".lovers"))
+  expect lovers.overlaps(tryst) == is_reduced and lovers.overlaps(island) == is_reduced
+}
