@@ -21,6 +21,7 @@ test "each bird stands on the grid with its name, its dance and what's known of 
 test "the rules are on the first screen, and in a dialog afterward" {
   tab = open_tab("/")
   expect tab.count(css("#guide .rule")) == 4
+  expect tab.has_text(css("#guide"), "Not every glance is shown.")
   tab.click(css(nest_of(:ada)))
   expect tab.count(css(".rule")) == 0
   tab.click("How to play")

@@ -42,7 +42,7 @@ pub view Guide() {
   </Rule>
   <Rule
     lead="Glances."
-    text="An eye points from an admirer to a neighbor. In the answer, the admirer prefers that neighbor’s dance to its partner’s, but the neighbor prefers its own partner’s to the admirer’s."
+    text="An eye points from an admirer to a neighbor. In the answer, the admirer prefers that neighbor’s dance to its partner’s, but the neighbor prefers its own partner’s to the admirer’s. Not every glance is shown."
   >
     <GlanceSign bearing={0.0}/>
   </Rule>
