@@ -7,8 +7,8 @@ blanks, so that no two neighbors would both rather dance with each other than wi
 - **Pair** two birds by dragging one to the other, or by clicking between them. A right click, or
   the Rule out tool, crosses a couple off.
 - **Fill a blank** by clicking it. Click a bird for a card that has the same moves as buttons.
-- **Ask for a hint,** and the birds act out what a wrong couple would lead to. Hints also point out
-  mistakes, and explain the blanks.
+- **Ask for a hint,** and the birds act out what a wrong couple would lead to, where a few steps
+  show it. Hints also point out mistakes, and explain the blanks.
 - There are four shores, of 8 to 22 birds, with 999 colonies on each. The browser saves your marks.
   It can all be played by keyboard, and `?` lists the keys.
 
@@ -20,6 +20,21 @@ been tried in Chromium.
     stet prove              # proves the claims
     stet release            # writes the site to site/dist
     slow/every_colony.sh    # checks all 3,996 puzzles, which takes a few minutes
+
+## Questions for the owner
+
+- **Should every wrong couple get a scene?** On a fresh board past the Sandbar, about three wrong
+  couples in ten force no trouble until other deductions are made. The hint then only says that the
+  two don't belong together. It could act out those deductions first, and be much longer.
+- **Should two tabs be able to show different colonies?** They share one, so opening a colony in one
+  tab opens it in the other.
+- **Should Start over ask first?** It can be undone only until the player opens another colony or
+  reloads. After that, the marks and the colony's win are gone.
+- **How safe should saves be?** They're one value in the browser's local storage, and a browser
+  that's killed can lose the last minute. If any of that value can't be read, the page starts afresh
+  without a word, and keeps the text under "albatross-reunion.unread". Settling every colony by its
+  hints would fill about 4.2 MB of the 5 MB there is. A record for each colony would mend all three,
+  but the old saves would have to be moved.
 
 ## The rules
 
@@ -38,6 +53,10 @@ The brief left some things open, and these are the choices made here.
 - A single bird doesn't elope, since it has no partner to leave. Nor is a bird tempted by the dance
   that its partner does too.
 - Only some of the true glances are shown, so the lack of one says nothing.
+- When a hint shows two birds eloping on the player's board, it blames a guess that gave one of them
+  a false liking. It blames a couple only if both likings are real.
+- A tab that has missed another's moves in a colony, as a frozen tab does, catches up at its next
+  move, and doesn't make that move.
 - A colony is made afresh from its shore and number, and only the marks are saved. So a shore and a
   number must always give the same birds and clues. published.tests holds their checksums. Run
   slow/every_colony.sh after any change to the generator or the solver, or to Stet's version.
@@ -51,11 +70,13 @@ The proofs are about calls that return. None says that a call ends, or that it d
 - Two birds are neighbors exactly when they stand across one of a hexagon's six sides. A bird never
   has more than one partner, and that partner is a neighbor who has it in return.
 - No ranking holds a dance twice, and a complete one puts any two dances in exactly one order.
-- If the rules flag two birds, then they're neighbors and both strictly prefer each other's dance to
-  their partner's, whatever their blanks turn out to hold.
+- The rules flag two birds exactly when they're neighbors and both strictly prefer each other's
+  dance to their partner's, whatever their blanks turn out to hold.
 - If the rules call a glance met, then rule 3 holds of it, however the blanks are filled and the
-  single birds are paired. If they call it broken, then it fails in all of those ways. Once both
-  birds are paired and have no blanks, it's called one or the other.
+  single birds are paired. If they call it broken, then it fails in all of those ways. It's called met
+  as soon as both birds are paired and sure to feel as rule 3 says, and broken as soon as one is
+  paired and sure to feel the opposite. Once both are paired and have no blanks, it's one or the
+  other.
 - A colony counts as settled exactly when rule 4 holds.
 
 **Moves and marks**
@@ -63,10 +84,12 @@ The proofs are about calls that return. None says that a call ends, or that it d
 - No move changes a bird's nest, its dance, a glance, or a place that the puzzle gave.
 - A legal move makes or erases its mark. It changes nothing else, except that a new couple leaves
   its former partners single, and a guessed dance leaves its former place. Any other move does
-  nothing.
+  nothing, and nor does one that repeats a mark.
 - A game that's rebuilt from its marks has the same couples, crosses and rankings.
 - Writing a colony in the logbook, or opening one, leaves every other colony's marks alone. One
   that's in the logbook opens as it was written.
+- A write is refused, and changes nothing, exactly when the logbook has that colony with marks other
+  than those that the caller says it saw. That the page passes the marks on its screen is only tested.
 
 **Hints**
 
@@ -78,25 +101,25 @@ The proofs are about calls that return. None says that a call ends, or that it d
 
 - Each colony has exactly one answer, and it's the one that the hints use. The generator's search
   isn't proved. It ends with a check that's proved to pass no other colony, and panics if that fails.
+- There's a hint unless the colony is settled. If the solver found no step, asking would panic.
 
 ## What's only tested
 
-slow/every_colony.sh checks the first three for all 3,996 colonies, and `stet test` for a sample.
+slow/every_colony.sh checks the first three for all 3,996 colonies.
 
-- The generator does give a colony, and a brute-force search agrees that it has one answer. The
-  sample is 42 colonies.
-- Each colony is the one that was published. The sample is 324, so a change to just a few colonies
-  could get past it. The browser's build is compared on one colony from each shore.
-- There's a hint until the colony is settled, each of its sentences is true of the board that it's
-  about, its reasons lead to its conclusion, and its button does what it says. fact_check.tests reads
-  the words back to check that, from a fresh board and two half-played ones. The sample is 110.
+- The generator does give a colony, and a brute-force search agrees that it has one answer. `stet test`
+  runs that search on 42 colonies.
+- Each colony is the one that was published. `stet test` checks them all as native code, and one from
+  each shore in the page. The script checks them all as JavaScript.
+- The solver always finds a step, each sentence of a hint is true of the board that it's about, its
+  reasons lead to its conclusion, and its button does what it says. fact_check.tests reads the words
+  back to check that, from a fresh board and two half-played ones. `stet test` tries 110 colonies
+  that way, and random boards that are full of wrong guesses.
 - Each move of a hint erases one mistake while there are any, and after that adds one right mark.
-- Birds that still have blanks are flagged, and their glances judged, as early as they could be. The
-  test that a ranking shows every preference that it implies tries all rankings. The rest are
-  examples.
+- A glance is called broken at once if one bird's partner dances as the other bird does.
 - All that the page draws and does, and so that it shows what the rules say: clicks, drags, keys,
-  undo, the browser's storage, two tabs and a phone's width. Neighbors are drawn side by side on
-  every shore. The animations have no tests.
+  undo, the browser's storage, two tabs and five sizes of screen. Neighbors are drawn side by side
+  on every shore. Of the animations, only the end of the lovers' flight is tested.
 
 ## The code
 
