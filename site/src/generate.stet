@@ -39,11 +39,11 @@ fn Puzzle.checked(birds: [Bird], glances: [Glance], take answer: Colony) -> Puzz
     }
   }
 
-  // The solver loses no answer, and it ended on a colony that leaves nothing to choose.
+  // The solver loses no answer.
   prove every other: Colony {
     if solves(other, start) { other == answer }
   } by {
-    nothing_to_fill_in(other, answer)
+    nothing_to_fill_in(other, answer)  // It ended on a colony that leaves nothing to choose.
   }
 
   Puzzle { start, answer }

@@ -57,8 +57,8 @@ pub proof fn no_missed_alarm(flock: Colony, a: Int, b: Int) {
   require is_bound_to_swap(flock, a, b) and is_bound_to_swap(flock, b, a)
   claim would_elope(flock, a, b)
 
-  both_orders_show(flock, a, b)
-  both_orders_show(flock, b, a)
+  both_orders_show(flock, a, b)  // The first is tempted,
+  both_orders_show(flock, b, a)  // and so is the second.
 }
 
 // The pairs that the page flags.
@@ -173,8 +173,8 @@ pub proof fn verdict_is_prompt(glance: Glance, flock: Colony) {
     glance.is_broken(flock)
   }
 
-  both_orders_show(flock, admirer, admired)
-  both_orders_show(flock, admired, admirer)
+  both_orders_show(flock, admirer, admired)  // How the admirer feels is on show,
+  both_orders_show(flock, admired, admirer)  // and so is how the admired does.
 }
 
 proof fn both_orders_show(flock: Colony, bird: Int, other: Int) {
@@ -184,8 +184,8 @@ proof fn both_orders_show(flock: Colony, bird: Int, other: Int) {
 
   if flock.partners[bird] is some(mate) {
     (home, away) = (flock.birds[mate].dance, flock.birds[other].dance)
-    preference_shows(flock.birds[bird].ranking, away, home)
-    preference_shows(flock.birds[bird].ranking, home, away)
+    preference_shows(flock.birds[bird].ranking, away, home)  // This is for a swap,
+    preference_shows(flock.birds[bird].ranking, home, away)  // and this for staying.
   }
 }
 
