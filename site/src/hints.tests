@@ -5,8 +5,8 @@ import ./game { Link }
 import ./logbook { Number }
 import ./shore { Shore }
 
-fn script(moves: [Move]) -> List<Text> {
-  puzzle = generate.puzzle(:sandbar, 1)
+fn script(moves: [Move], level: Shore = :sandbar) -> List<Text> {
+  puzzle = generate.puzzle(level, 1)
   found = hint(puzzle, Game(puzzle.start, moves)) else return []
   found.beats.map(beat => beat.line) + [found.advice]
 }
@@ -115,6 +115,26 @@ test "a wrong couple is followed to the trouble that it would cause" {
   ]
   expect script([:link(Pair(1, 4), :couple)])[1] == "Then Cleo has nobody left at all."
   expect script([:link(Pair(3, 4), :couple)])[1].starts_with("But a glance passes between them")
+}
+
+const eli_and_juno: List<Text> = [
+  "Suppose that Eli and Juno are a couple.",
+  "Then Ada has nobody left but Finn.",
+  "Juno would rather have Finn’s Strut than Eli’s Bow.",
+  "Finn would rather have Juno’s Strut than Ada’s Sky Call.",
+  "So Finn and Juno elope, and leave Ada and Eli behind.",
+  "Eli and Juno don’t belong together.",
+  "Part Eli and Juno",
+]
+
+test "a couple's scene needs nothing before it once the player has made the deduction" {
+  expect script([:link(Pair(0, 1), :ruled_out), :link(Pair(4, 9), :couple)], level: :headland)
+    == eli_and_juno
+}
+
+test "a couple whose trouble only shows after another deduction is told that first" {
+  expect script([:link(Pair(4, 9), :couple)], level: :headland)
+    == ["Ada and Ben can’t be a couple, since Ada and Eli would elope."] + eli_and_juno
 }
 
 test "an elopement between two right couples is blamed on the guess" {
