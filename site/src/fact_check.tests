@@ -242,10 +242,11 @@ fn Reader.conclude(self, said: Sentence, real: Board, answer: Colony) -> (Text, 
     }
     (:wrong_couple, [a, b]) => {
       expect real.flock.partners[a] == b and answer.partners[a] != b
+      expect @has_seen_trouble
       if @supposed.first() is some(couple) {
-        expect couple == Pair(a, b) and @has_seen_trouble
+        expect couple == Pair(a, b)
       } else {
-        expect @wants.is_empty() or @wants.any(it => Pair(it.judge, it.other) == Pair(a, b))
+        expect @wants.any(it => Pair(it.judge, it.other) == Pair(a, b))
       }
 
       ("Part {both}", [:link(Pair(a, b), :open)])
@@ -308,10 +309,17 @@ fn in_order(act: Act) -> Act {
   if act is :eloping(a, b) { :eloping(min(a, b), max(a, b)) } else { act }
 }
 
-// Follows the hints from a fresh board and from two half-played ones.
+// Asks about each wrong couple by itself, and then follows the hints from a fresh board and from
+// two half-played ones.
 fn forms_heard(level: Shore, number: Int) -> List<Form> {
   puzzle = generate.puzzle(level, number)
   var rng = random.new(number), heard = List<Form>()
+  for pair in puzzle.answer.neighbor_pairs().filter(it => not puzzle.answer.is_couple(it)) {
+    current = Game(puzzle.start, [:link(pair, :couple)])
+    found = hints.hint(puzzle, current) else panic("one couple settles nothing")
+    heard.append(check_hint(found, current.position, puzzle.answer))
+  }
+
   for (lucky, scribbles) in [(0, 0), (0, 12), (12, 3)] {
     var current = hints.half_played(edit rng, puzzle, lucky, scribbles)
     while hints.hint(puzzle, current) is some(found) {

@@ -61,6 +61,15 @@ pub fn hint(puzzle: Puzzle, current: Game) -> Hint? {
     }
   }
 
+  // It never parts a couple with nothing but a verdict.
+  claim if result is some(found) {
+    every move in found.moves {
+      if move is :link(pair, :open) and is_marked(current, :link(pair, :couple)) {
+        found.beats.size > 1
+      }
+    }
+  }
+
   position = current.position
   if position.is_settled() { return none }
 
