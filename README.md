@@ -7,8 +7,8 @@ blanks, so that no two neighbors would both rather dance with each other than wi
 - **Pair** two birds by dragging one to the other, or by clicking between them. A right click, or
   the Rule out tool, crosses a couple off.
 - **Fill a blank** by clicking it. Click a bird for a card that has the same moves as buttons.
-- **Ask for a hint,** and the birds act out what a wrong couple would lead to, where a few steps
-  show it. Hints also point out mistakes, and explain the blanks.
+- **Ask for a hint,** and the birds act out what a wrong couple would lead to. Hints also point out
+  other mistakes, and explain the blanks.
 - There are four shores, of 8 to 22 birds, with 999 colonies on each. The browser saves your marks.
   It can all be played by keyboard, and `?` lists the keys.
 
@@ -23,9 +23,6 @@ been tried in Chromium.
 
 ## Questions for the owner
 
-- **Should every wrong couple get a scene?** On a fresh board past the Sandbar, about three wrong
-  couples in ten force no trouble until other deductions are made. The hint then only says that the
-  two don't belong together. It could act out those deductions first, and be much longer.
 - **Should two tabs be able to show different colonies?** They share one, so opening a colony in one
   tab opens it in the other.
 - **Should Start over ask first?** It can be undone only until the player opens another colony or
@@ -55,6 +52,13 @@ The brief left some things open, and these are the choices made here.
 - Only some of the true glances are shown, so the lack of one says nothing.
 - When a hint shows two birds eloping on the player's board, it blames a guess that gave one of them
   a false liking. It blames a couple only if both likings are real.
+- A hint that parts a couple always tells a story that ends in trouble: an elopement, a glance that
+  can't fit, or a bird with nobody left. If that only shows after other deductions, they come first,
+  a line each, starting from the clues and the player's right marks. They show on the island, but
+  the button only parts the couple.
+- Such a story has no deduction that it could do without, though there may be a shorter story. It
+  doesn't spend a line on saying that two birds with a glance between them can't be a couple, since
+  the island shows an eye there, and every hint takes that as read.
 - A tab that has missed another's moves in a colony, as a frozen tab does, catches up at its next
   move, and doesn't make that move.
 - A colony is made afresh from its shore and number, and only the marks are saved. So a shore and a
@@ -95,6 +99,8 @@ The proofs are about calls that return. None says that a call ends, or that it d
 
 - Each couple, cross or place that the solver concludes holds in every answer that the board allows.
 - Each move that a hint offers either makes a mark that's in the answer, or erases one that isn't.
+- A hint never parts a couple with its verdict alone, and each deduction that's found for a story
+  holds in every answer that the board allows. That the story ends in trouble is only tested.
 - A hint's scene has two birds fly off only if the rules would flag them on the board that it shows.
 
 ## What's checked on every call
@@ -112,9 +118,11 @@ slow/every_colony.sh checks the first three for all 3,996 colonies.
 - Each colony is the one that was published. `stet test` checks them all as native code, and one from
   each shore in the page. The script checks them all as JavaScript.
 - The solver always finds a step, each sentence of a hint is true of the board that it's about, its
-  reasons lead to its conclusion, and its button does what it says. fact_check.tests reads the words
-  back to check that, from a fresh board and two half-played ones. `stet test` tries 110 colonies
-  that way, and random boards that are full of wrong guesses.
+  reasons lead to its conclusion, and its button does what it says. A story that parts a couple ends
+  in trouble, and falls apart without any one of its earlier deductions. fact_check.tests reads the
+  words back to check all that, for each wrong couple by itself, and from a fresh board and two
+  half-played ones. `stet test` tries 110 colonies that way, and random boards that are full of
+  wrong guesses.
 - Each move of a hint erases one mistake while there are any, and after that adds one right mark.
 - A glance is called broken at once if one bird's partner dances as the other bird does.
 - All that the page draws and does, and so that it shows what the rules say: clicks, drags, keys,
@@ -128,7 +136,7 @@ It's all in site/src. The longer lemmas are in site/src/proofs.
 | Part | Files |
 |-|-|
 | The rules | dance, ranking, hex, colony, rules, board, game |
-| Reasoning, puzzles and hints | demands, refute, solver, shore, generate, hints, scenes, words |
+| Reasoning, puzzles and hints | demands, refute, solver, argument, shore, generate, hints, scenes, words |
 | State | logbook, session, theater |
 | The island | layout, island, ground, nest, albatross, token, borders, acting |
 | Around it | app, chart, toolbar, status, profile, captions, guide, victory |

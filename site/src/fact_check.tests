@@ -36,12 +36,31 @@ table Form       | pattern: Str {
   wrong_couple   | "X and X don’t belong together."
   wrong_cross    | "X and X were ruled out too soon."
   wrong_guess    | "You’ve guessed X’s N place wrong."
+  must_pair      | "X and X must be a couple."
+  nobody_else    | "X has nobody else left"
+  would_strand   | "X would have nobody left"
+  would_elope    | "X and X would elope"
+  would_not_fit  | "X’s glance at X wouldn’t fit"
 }
 
-data Sentence { form: Form, birds: List<Int>, dances: List<Dance>, places: List<Int> }
+// A deduction that's told in one line has `reasons`, which are the clauses after its "since".
+data Sentence {
+  form: Form,
+  birds: List<Int>,
+  dances: List<Dance>,
+  places: List<Int>,
+  reasons: List<Sentence> = [],
+}
 
 // Also checks that each "Ada’s Bow" is the dance that Ada does.
 fn parse(line: Str, flock: Colony) -> Sentence {
+  if line.cut_text(", since ") is (finding, some(why)) {
+    said = parse("{finding}.", flock)
+    expect why.starts_with("otherwise ") == (said.form is :fill_one | :fill_some)
+    clauses = why.trim_prefix("otherwise ").trim_suffix(".").split_text(", or ")
+    return Sentence { ..said, reasons: clauses.map(clause => parse(clause, flock)) }
+  }
+
   names = flock.ids().map(name)
   var pattern = List<u8>(), birds = List<Int>(), dances = List<Dance>(), places = List<Int>()
   var rest = line.bytes
@@ -127,6 +146,98 @@ fn would_leave_for(shown: Board, judge: Int, liked: Int) -> Bool {
   })
 }
 
+// What the judge has to prefer to keep clear of this trouble, or none if there's no such threat.
+fn way_round(shown: Board, judge: Int, reason: Sentence) -> Preference? {
+  mate = try shown.flock.partners[judge]
+  [first, second] = reason.birds else return none
+  if judge != first and judge != second { return none }
+
+  other = if judge == first { second } else { first }
+  is_real = match reason.form {
+    :would_not_fit => glances_at(shown, first, second)
+    :would_elope => not could_get(shown, other).is_empty()
+      and would_leave_for(shown, other, judge)
+      and shown.flock.birds[other].dance != shown.flock.birds[mate].dance
+    else => false
+  }
+
+  if not is_real { return none }
+  if reason.form == :would_not_fit and judge == first {
+    return Preference { judge, liked: other, other: mate }
+  }
+
+  Preference { judge, liked: mate, other }
+}
+
+// The ways to fill in the judge's ranking that keep clear of all these troubles.
+fn safe_tastes(shown: Board, judge: Int, reasons: [Sentence]) -> List<Ranking>? {
+  musts = reasons.filter_map(reason => way_round(shown, judge, reason))
+  if musts.size < reasons.size { return none }
+  shown.flock.birds[judge].ranking.completions()
+    .filter(full => musts.all(it => it.holds_in(full, shown.flock)))
+}
+
+// The board with a deduction marked on it, or none if that doesn't follow from its reasons.
+fn deduced(take shown: Board, said: Sentence) -> Board? {
+  reason = said.reasons[0]
+  match (said.form, said.birds[..]) {
+    (:must_pair, [a, b]) => {
+      (:nobody_else, [bird]) = (reason.form, reason.birds[..]) else return none
+      if could_get(shown, bird).map(mate => Pair(bird, mate)) != [Pair(a, b)] { return none }
+      shown.flock.join(a, b)
+    }
+    (:rule_out, [a, b]) => {
+      var supposed = copy shown
+      supposed.flock.join(a, b)
+      is_doomed = if reason.form == :would_strand {
+        could_get(supposed, reason.birds[0]).is_empty()
+      } else {
+        [a, b].any(judge => safe_tastes(supposed, judge, said.reasons)?.size == 0)
+      }
+
+      if not is_doomed or not could_get(shown, a).has(b) { return none }
+      shown.ruled_out.push(Pair(a, b))
+    }
+    (:fill_one | :fill_some, [bird]) => {
+      tastes = try safe_tastes(shown, bird, said.reasons)
+      var known = copy shown.flock.birds[bird].ranking
+      for at, place in said.places {
+        if tastes.any(full => full.places[place] != said.dances[at]) { return none }
+        known.set(place, said.dances[at])
+      }
+
+      shown.flock.set_ranking(bird, known)
+    }
+    else => panic("only a deduction has reasons")
+  }
+
+  shown
+}
+
+// Whether a story still reaches its trouble on this board, without the deductions that don't
+// follow.
+fn holds_up(take shown: Board, story: [Sentence]) -> Bool {
+  for said in story {
+    if not said.reasons.is_empty() {
+      if deduced(shown, said) is some(next) { shown = next }
+      continue
+    }
+
+    match (said.form, said.birds[..]) {
+      (:suppose, [a, b]) => shown.flock.join(a, b)
+      (:forced, [bird, mate]) => {
+        if could_get(shown, bird) != [mate] { return false }
+        shown.flock.join(bird, mate)
+      }
+      (:stranded, [bird]) => return could_get(shown, bird).is_empty()
+      (:flight, [a, b, ..]) => return would_leave_for(shown, a, b) and would_leave_for(shown, b, a)
+      else => {}
+    }
+  }
+
+  true
+}
+
 // What a player has been told so far. `shown` is the board that those words describe.
 data Reader {
   shown: Board,
@@ -153,6 +264,12 @@ fn Reader.suppose(edit self, a: Int, b: Int) {
 fn Reader.hear(edit self, said: Sentence) -> Act {
   flock = copy @shown.flock
   @has_seen_trouble = said.form is :stranded | :flight | :pining | :same_dance | :no_room
+  if not said.reasons.is_empty() {
+    expect @supposed.is_empty()
+    @shown = deduced(@shown, said) else panic("a deduction follows from its reasons")
+    return :still
+  }
+
   match (said.form, said.birds[..]) {
     (:suppose, [a, b]) => @suppose(a, b)
     (:forced, [bird, mate]) => {
@@ -288,7 +405,17 @@ fn check_hint(found: Hint, real: Board, answer: Colony) -> List<Form> {
 
   // An argument from a supposed couple mustn't lean on the player's other mistakes.
   var reader = Reader { shown: real }
-  if story[0].form == :suppose { reader.shown = without_mistakes(real, answer) }
+  if story.any(said => said.form == :suppose) { reader.shown = without_mistakes(real, answer) }
+
+  // It can't do without any of its earlier deductions, and each lights every bird that it names.
+  for at, said in story {
+    if said.reasons.is_empty() { continue }
+    expect story[last].form == :wrong_couple and holds_up(reader.shown, story)
+    expect not holds_up(reader.shown, story[..at] + story[at + 1..])
+    named = said.birds + said.reasons.flat_map(reason => reason.birds)
+    expect named.all(bird => found.beats[at].cast.has(bird))
+  }
+
   for at, beat in found.beats[..last] {
     expect reader.hear(story[at]) == in_order(beat.act)
     expect beat.position == reader.shown
@@ -302,7 +429,7 @@ fn check_hint(found: Hint, real: Board, answer: Colony) -> List<Form> {
     if story[at].birds.first() is some(subject) { expect beat.cast.has(subject) }
   }
 
-  story.map(said => said.form)
+  (story + story.flat_map(said => said.reasons)).map(said => said.form)
 }
 
 fn in_order(act: Act) -> Act {

@@ -1,4 +1,5 @@
 // Chooses what to show a player who is stuck: a mistake if there is one, and otherwise a next step.
+import ./argument
 import ./board { Board, solves }
 import ./colony { Colony, Pair, are_paired, is_border }
 import ./demands { Demand }
@@ -13,7 +14,7 @@ import ./words { both, name, ordinal }
 
 part proofs/hints
 
-// A longer chain of forced couples than this is too much to follow.
+// A wrong couple whose trouble shows within this many forced couples is parted before any other.
 const longest_chain = 4
 
 // `advice` says in a few words what the moves do.
@@ -87,9 +88,12 @@ pub fn hint(puzzle: Puzzle, current: Game) -> Hint? {
     refute.refute(sound, pair, longest_chain)
   })
 
-  best = refutations.min_by(it => (it.trouble is not :elopement(_), it.forced.size))
-    else return correction(position, first, [])
-  correction(position, :link(best.supposed, :couple), scenes.refutation(sound, best))
+  if refutations.min_by(it => (it.trouble is not :elopement(_), it.forced.size)) is some(best) {
+    return correction(position, :link(best.supposed, :couple), scenes.refutation(sound, best))
+  }
+
+  :link(couple, :couple) = first else return correction(position, first, [])
+  correction(position, first, scenes.argument(sound, argument.against(sound, couple)))
 }
 
 fn wrong_marks(puzzle: Puzzle, current: Game) -> List<Move> {
@@ -241,15 +245,14 @@ fn filling(position: Board, bird: Int, filled: Ranking, needs: [Demand]) -> Hint
   }
 
   known = position.flock.birds[bird].ranking
-  var moves = List<Move>(), findings = List<Text>()
+  var moves = List<Move>()
   for place, dance in filled.places {
     if dance is some(found) and known.places[place] is none {
       moves.push(:guess(bird, place, found))
-      findings.push("the {found.label} {ordinal(place)}")
     }
   }
 
   var beats = demands.essential(known, needs).map(need => scenes.demand(position, bird, need))
-  beats.push(scenes.still("{name(bird)} has to rank {findings.join(" and ")}.", position, [bird]))
+  beats.push(scenes.still("{words.finding(bird, known, filled)}.", position, [bird]))
   Hint { beats, advice: "Write that down", moves }
 }

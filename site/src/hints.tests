@@ -137,6 +137,20 @@ test "a couple whose trouble only shows after another deduction is told that fir
     == ["Ada and Ben can’t be a couple, since Ada and Eli would elope."] + eli_and_juno
 }
 
+test "a story leaves out the forced couples that have no part in its trouble" {
+  // Gus and Kai would also leave Cleo with only Ben.
+  expect script([:link(Pair(6, 10), :couple)], level: :dunes) == [
+    "Juno and Nia can’t be a couple, since Kai and Nia would elope.",
+    "Suppose that Gus and Kai are a couple.",
+    "Then Nia has nobody left but Milo.",
+    "Then Juno has nobody left but Finn.",
+    "Juno glances at Ivy, and so must rank Ivy’s Sky Call above Finn’s Sky Call.",
+    "But those are the same dance.",
+    "Gus and Kai don’t belong together.",
+    "Part Gus and Kai",
+  ]
+}
+
 test "an elopement between two right couples is blamed on the guess" {
   expect script([:link(Pair(5, 6), :couple), :link(Pair(4, 7), :couple), :guess(6, 0, :bow)]) == [
     "Gus would rather have Hana’s Bow than Finn’s Strut.",

@@ -24,8 +24,14 @@ pub fn Forced.pair(self) -> Pair { Pair(@bird, @mate) }
 // Supposing one couple forces these others, in order, and ends in trouble.
 pub data Refutation { supposed: Pair, forced: List<Forced>, trouble: Trouble }
 
-// Follows at most `depth` forced couples, which is how far ahead a player has to look.
-pub fn refute(take position: Board, supposed: Pair, depth: Int) -> Refutation? {
+// Follows at most `depth` forced couples, which is how far ahead a player has to look. It doesn't
+// ask whether an `ignored` bird is forced.
+pub fn refute(
+  take position: Board,
+  supposed: Pair,
+  depth: Int,
+  ignored: [Int] = [],
+) -> Refutation? {
   claim if result is some(found) { found.supposed == supposed }
   claim every answer: Colony {
     if solves(answer, old position) and are_paired(answer, supposed.low, supposed.high) {
@@ -49,7 +55,8 @@ pub fn refute(take position: Board, supposed: Pair, depth: Int) -> Refutation? {
 
     if forced.size >= depth { return none }
 
-    next = copy try forced_among(position, singles_near(position, paired)).first()
+    singles = singles_near(position, paired).filter(bird => not ignored.has(bird))
+    next = copy try forced_among(position, singles).first()
     position.flock.join(next.bird, next.mate)
     paired.extend([next.bird, next.mate])
     forced.push(next)

@@ -1,9 +1,11 @@
 // Turns the solver's reasoning into scenes: sentences, each with a board for the birds to act on.
+import ./argument { Argument }
 import ./board { Board }
 import ./colony { Colony, Pair }
 import ./demands { Demand }
 import ./refute { Elopement, Refutation }
 import ./rules
+import ./solver { Step }
 import ./words { both, name }
 
 pub type Act = still | longing(bird: Int, other: Int) | eloping(bird: Int, lover: Int)
@@ -27,7 +29,64 @@ pub fn elopement(position: Board, bird: Int, lover: Int) -> List<Beat> {
   [longing(position, bird, lover), longing(position, lover, bird), flight(position, bird, lover)]
 }
 
+pub fn argument(take position: Board, found: Argument) -> List<Beat> {
+  claim not result.is_empty()
+
+  var beats = List<Beat>()
+  for step in found.earlier {
+    (line, cast) = deduction(position, step)
+    solver.apply(edit position, step)
+    beats.push(still(line, position, cast))
+  }
+
+  beats + refutation(position, found.refutation)
+}
+
+// Says in one line what follows and why, and returns that with the birds that have a part in it.
+fn deduction(position: Board, step: Step) -> (Text, List<Int>) {
+  match step {
+    :pair(forced) => (
+      "{both(forced.pair())} must be a couple, since {name(forced.bird)} has nobody else left.",
+      [forced.bird, forced.mate],
+    )
+    :fill(bird, filled, needs) => {
+      known = position.flock.birds[bird].ranking
+      (reason, cast) = unmet(position, bird, needs)
+      ("{words.finding(bird, known, filled)}, since otherwise {reason}.", cast)
+    }
+    :rule_out(found) => {
+      pair = found.supposed
+      (reason, cast) = outcome(position, found)
+      ("{both(pair)} can’t be a couple, since {reason}.", cast + [pair.low, pair.high])
+    }
+  }
+}
+
+// The trouble that a couple would cause at once.
+fn outcome(take position: Board, found: Refutation) -> (Text, List<Int>) {
+  position.flock.join(found.supposed.low, found.supposed.high)
+  match found.trouble {
+    :elopement(it) => ("{both(Pair(it.bird, it.lover))} would elope", [it.bird, it.lover])
+    :broken_glance(bird) => unmet(position, bird, demands.from_glances(position, bird))
+    :stranded(bird) => ("{name(bird)} would have nobody left", [bird])
+  }
+}
+
+// What would go wrong if the bird's ranking didn't meet these demands.
+fn unmet(position: Board, bird: Int, all_needs: [Demand]) -> (Text, List<Int>) {
+  needs = demands.essential(position.flock.birds[bird].ranking, all_needs)
+  troubles = needs.map(need => match need.cause {
+    :glances_at => "{name(bird)}’s glance at {name(need.neighbor)} wouldn’t fit"
+    :glanced_at_by => "{name(need.neighbor)}’s glance at {name(bird)} wouldn’t fit"
+    :wanted_by => "{both(Pair(bird, need.neighbor))} would elope"
+  })
+
+  (troubles.join(", or "), needs.map(need => need.neighbor) + [bird, mate_of(position.flock, bird)])
+}
+
 pub fn refutation(take position: Board, found: Refutation) -> List<Beat> {
+  claim not result.is_empty()
+
   pair = found.supposed
   position.flock.join(pair.low, pair.high)
   var cast: List<Int> = [pair.low, pair.high]

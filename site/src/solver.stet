@@ -1,6 +1,6 @@
 // Solves a board as a person would, by steps that can be explained and without guessing.
 import ./board { Board, solves }
-import ./colony { Colony, are_paired, is_border }
+import ./colony { Colony, Pair, are_paired, is_border }
 import ./demands { Demand }
 import ./ranking { Ranking }
 import ./refute { Forced, Refutation }
@@ -37,10 +37,14 @@ pub fn steps(position: Board) -> List<Step> {
   fills = position.flock.ids().filter_map(bird => fill(position, bird))
   if not fills.is_empty() { return fills }
 
-  position.flock.neighbor_pairs()
-    .filter(pair => position.is_open(pair))
-    .filter_map(pair => refute.refute(position, pair, 0))
-    .map(it => Step.rule_out(it))
+  position.flock.neighbor_pairs().filter_map(pair => rule_out(position, pair))
+}
+
+fn rule_out(position: Board, pair: Pair) -> Step? {
+  claim if is_border(position.flock, pair) and result is some(step) { follows_from(position, step) }
+
+  if not position.is_open(pair) { return none }
+  :rule_out(try refute.refute(position, pair, 0))
 }
 
 fn fill(position: Board, bird: Int) -> Step? {
@@ -77,6 +81,35 @@ pub fn advance(edit position: Board) -> List<Step> {
   for step in found { apply(edit position, step) }
 
   found
+}
+
+// Takes those of the steps that follow on this board, and returns them with the reasons that it
+// gives.
+pub fn retake(edit position: Board, wanted: [Step]) -> List<Step> {
+  claim every step in result { follows_from(old position, step) }
+  claim every answer: Colony {
+    if solves(answer, old position) { solves(answer, position) }
+  }
+
+  var taken = List<Step>()
+  for step in wanted {
+    found = again(position, step) else continue
+    apply(edit position, found)
+    taken.push(found)
+  }
+
+  taken
+}
+
+fn again(position: Board, step: Step) -> Step? {
+  claim if result is some(found) { follows_from(position, found) }
+
+  match step {
+    :pair(forced) =>
+      refute.forced_among(position, [forced.bird, forced.mate]).first().map(it => Step.pair(it))
+    :fill(bird, _, _) => fill(position, bird)
+    :rule_out(found) => rule_out(position, Pair(found.supposed.low, found.supposed.high))
+  }
 }
 
 // Takes steps until there are none left, which loses no answer.

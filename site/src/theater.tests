@@ -27,6 +27,21 @@ test "a hint acts out the elopement that a wrong couple would cause, and marks n
   expect tally(tab)[0] == "0 of 4" and tab.count(css("#hint, .offstage")) == 0
 }
 
+test "an earlier deduction shows on the island, but isn't written on the player's board" {
+  tab = open_tab("/")
+  tab.click(role(:tab, "Headland"))
+  tab.click(css("#border-4-9"))
+  tab.click("Act out a hint")
+  expect caption(tab) == ["Ada and Ben can’t be a couple, since Ada and Eli would elope."]
+  expect tab.texts(css(".nest:not(.offstage) .name")) == ["Ada", "Ben", "Eli"]
+  expect tab.count(css("#border-0-1 .cross")) == 1 and tab.count(css(".shared-nest")) == 0
+  wait(3s)
+  expect caption(tab) == ["Suppose that Eli and Juno are a couple."]
+  expect tab.count(css("#border-0-1 .cross")) == 1 and tab.count(css(".shared-nest")) == 1
+  tab.click("Part Eli and Juno")
+  expect tab.count(css(".cross, .shared-nest")) == 0 and tab.is_disabled("Start over")
+}
+
 test "choosing a line holds the scene there, and asking again starts it over" {
   tab = open_tab("/")
   tab.press("h")

@@ -1,5 +1,6 @@
 // Names, and the sentences that several parts of the page share.
 import ./colony { Colony, Pair }
+import ./ranking { Ranking }
 import ./rules { Glance }
 
 // The birds are named in alphabetical order along the rows, which makes a name easy to find.
@@ -20,6 +21,18 @@ pub fn glance(clue: Glance) -> Text {
 
 pub fn broken_glance(clue: Glance) -> Text {
   "{name(clue.admirer)}’s glance at {name(clue.admired)} doesn’t fit."
+}
+
+// Says what goes in the places that `filled` has and `known` hasn't, with no full stop.
+pub fn finding(bird: Int, known: Ranking, filled: Ranking) -> Text {
+  var places = List<Text>()
+  for place, dance in filled.places {
+    if dance is some(found) and known.places[place] is none {
+      places.push("the {found.label} {ordinal(place)}")
+    }
+  }
+
+  "{name(bird)} has to rank {places.join(" and ")}"
 }
 
 // All that a nest shows, for a screen reader.
