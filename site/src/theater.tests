@@ -1,4 +1,4 @@
-import test_tabs { BrowserTab, css, open_tab, role, wait }
+import test_tabs { BoundingBox, BrowserTab, css, open_tab, role, wait }
 import ./playing { click_between, link_shown, tally }
 
 with test_tabs
@@ -129,6 +129,45 @@ test "choosing a bird, by a click or an arrow key, closes the hint" {
   tab.click(css("#hint li:last-child button"))
   if each(true, false) { tab.click(css("#bird-1")) } else { tab.press_in(css("#bird-0"), "right") }
   expect tab.count(css("#hint")) == 0 and tab.texts(css("#profile h2")) == ["Ben"]
+}
+
+fn is_within(box: BoundingBox, frame: BoundingBox) -> Bool {
+  box.x > frame.x - 1.0
+    and box.y > frame.y - 1.0
+    and box.x + box.width < frame.x + frame.width + 1.0
+    and box.y + box.height < frame.y + frame.height + 1.0
+}
+
+// Nothing cuts off the line that's being acted, or the birds that it lights.
+fn expect_in_view(tab: BrowserTab, width: Int, height: Int) {
+  screen = BoundingBox { x: 0.0, y: 0.0, width: F64(width), height: F64(height) }
+  line = tab.bounding_box(css("#hint [aria-current='step']"))
+  expect is_within(line, screen)
+  expect tab.bounding_boxes(css("#hint ol, .notebook")).all(frame => is_within(line, frame))
+  expect tab.bounding_boxes(css(".nest:not(.offstage)")).all(nest => is_within(nest, screen))
+}
+
+// Lets the hint play to its end, and returns its lines.
+fn watch(tab: BrowserTab, width: Int, height: Int) -> List<Text> {
+  lines = tab.texts(css("#hint li"))
+  for line in lines {
+    expect caption(tab) == [line]
+    expect_in_view(tab, width, height)
+    wait(if line.starts_with("So ") { 4500ms } else { 2800ms })
+  }
+
+  lines
+}
+
+test "on a phone, each line of a long story is on the screen with its birds" {
+  set_time_limit(120s)
+  tab = open_tab("/")
+  tab.resize(390, 700)
+  tab.click(role(:tab, "Headland"))
+  tab.click(css("#border-19-20"))
+  tab.click("Act out a hint")
+  lines = watch(tab, 390, 700)
+  expect lines.size == 13 and lines[11] == "So Finn and Juno elope, and leave Kai and Nia behind."
 }
 
 // A page test sees each animation at its end.
