@@ -4,7 +4,7 @@ import ./colony { Pair }
 import ./game { Move }
 import ./logbook { Logbook, Visit }
 import ./shore { Shore }
-import ./playing { nest_of, ranking_shown, store_marks, troubles }
+import ./playing { nest_of, ranking_shown, screens, store_marks, troubles }
 
 with test_tabs
 
@@ -58,9 +58,6 @@ test "on a phone, the island still fits once there are wins on every shore" {
   box = tab.bounding_box(css("#nest-8"))
   expect box.x + box.width <= 360.0
 }
-
-// The narrowest phone, a common one, a phone on its side, a tablet and a small laptop.
-const screens: List<(Int, Int)> = [(320, 568), (390, 800), (844, 390), (768, 1024), (1366, 650)]
 
 test "on any screen, with any number of wins, nothing is cut off at the sides" {
   set_time_limit(120s)

@@ -13,6 +13,9 @@ import ./shore { Shore }
 
 pub type Who = ada | ben | cleo | dot | eli | finn | gus | hana
 
+// The narrowest phone, a common one, a phone on its side, a tablet and a small laptop.
+pub const screens: List<(Int, Int)> = [(320, 568), (390, 800), (844, 390), (768, 1024), (1366, 650)]
+
 pub fn nest_of(bird: Who) -> Text { "#nest-{Int(bird)}" }
 
 pub fn ranking_shown(tab: BrowserTab, bird: Who) -> List<Text> {

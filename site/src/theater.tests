@@ -1,5 +1,6 @@
 import test_tabs { BoundingBox, BrowserTab, css, open_tab, role, wait }
-import ./playing { click_between, link_shown, tally }
+import ./colony { Pair }
+import ./playing { click_between, link_shown, screens, store_marks, tally }
 
 with test_tabs
 
@@ -168,6 +169,30 @@ test "on a phone, each line of a long story is on the screen with its birds" {
   tab.click("Act out a hint")
   lines = watch(tab, 390, 700)
   expect lines.size == 13 and lines[11] == "So Finn and Juno elope, and leave Kai and Nia behind."
+}
+
+test "on any screen, however it was scrolled, the line that's acted is in view with its birds" {
+  set_time_limit(180s)
+
+  // The last is a small phone on its side, where the cards are still under the island.
+  (width, height) = each(screens + [(667, 375)])
+  tab = open_tab("/")
+  tab.set_frame_rate(4)
+  tab.resize(width, height)
+
+  // This is the longest story on any fresh board.
+  store_marks(tab, :headland, 230, [:link(Pair(2, 3), :couple)])
+  tab.scroll_by(css("#island"), 0.0, 2000.0)
+  tab.press("h")
+  expect watch(tab, width, height).size == 29
+
+  for line in [1, 15] {
+    tab.click(css("#hint li:nth-child({line}) button"))
+    expect_in_view(tab, width, height)
+  }
+
+  tab.click("Act out a hint")
+  expect_in_view(tab, width, height)
 }
 
 // A page test sees each animation at its end.
