@@ -59,6 +59,8 @@ The brief left some things open, and these are the choices made here.
 - Such a story has no deduction that it could do without, though there may be a shorter story. It
   doesn't spend a line on saying that two birds with a glance between them can't be a couple, since
   the island shows an eye there, and every hint takes that as read.
+- At each line of a hint, the page scrolls if it has to, so that the line and the island are on the
+  screen together.
 - A tab that has missed another's moves in a colony, as a frozen tab does, catches up at its next
   move, and doesn't make that move.
 - A colony is made afresh from its shore and number, and only the marks are saved. So a shore and a

@@ -20,4 +20,7 @@ main { display: grid }
 @media (width < 52rem) {
   h1 { font-size: 1.4rem }
   .sea { height: min(100vw, 85svh); margin-inline: -1.5rem }
+
+  /* On a phone that's on its side, the island makes room for a hint's line. */
+  .sea.staged { max-height: calc(100svh - 7rem) }
 }

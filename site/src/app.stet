@@ -50,7 +50,7 @@ view Puzzle() {
 
   is_settled = current.position.is_settled()
 
-  <div class="sea"><Island current={current}/></div>
+  <div class="sea" class.staged={theater.hint is not none}><Island current={current}/></div>
   <div class="notebook">
     <section class="leaf" aria-label="Progress">
       <Toolbar/>

@@ -1,4 +1,13 @@
-ol { margin: 0; padding: 0; list-style: none }
+/* A long story scrolls by itself, so that the island and the buttons can stay on the screen. */
+ol {
+  max-height: max(7rem, 100svh - 24rem);
+  margin: 0;
+  padding: 0;
+  overflow-y: auto;
+  scrollbar-width: thin;
+  list-style: none;
+}
+
 li { margin: 0 }
 
 li button {
@@ -10,6 +19,7 @@ li button {
   font: 1.0625rem / 1.3 var(--font-heading);
   text-align: start;
   white-space: normal;
+  outline-offset: -2px;
   opacity: 0.7;
   transition: opacity 0.3s, background 0.3s;
 
@@ -19,5 +29,13 @@ li button {
 /* On a phone, the words go right under the scene that they tell. */
 @media (width < 52rem) {
   #hint { order: -1 }
+  ol { max-height: max(5.5rem, 100svh - 100vw - 6.5rem) }
   li button { font-size: 1rem }
+}
+
+/* On a phone that's on its side, the buttons go beside the words. */
+@media (width < 52rem) and (height < 30rem) and (orientation: landscape) {
+  #hint { flex-direction: row; padding-block: 0.5rem }
+  ol { flex: 1 }
+  .row { flex-direction: column; gap: 0.25rem }
 }

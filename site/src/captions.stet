@@ -8,7 +8,7 @@ pub view Captions(hint: Hint) {
   <section id="hint" class="leaf" aria-label="The hint’s story">
     <ol>
       for index, beat in hint.beats key index {
-        <li>
+        <li id="line-{index}">
           <button
             class="plain"
             aria-current={if index == theater.cue { "step" } else { "false" }}

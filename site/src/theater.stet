@@ -18,14 +18,23 @@ action perform() {
 
   beats = @hint?.beats else return
   for index, shown in beats {
-    @cue = index
+    go_to(index)
     await sleep(if shown.act is :eloping(_, _) { flying_time } else { reading_time })
   }
 }
 
 pub fn hold_at(index: Int) {
   perform.stop()
+  go_to(index)
+}
+
+// The styles leave room for the island and the hint's card together. On a screen that's too small
+// even so, the island and the line matter most, and so they're scrolled to last.
+fn go_to(index: Int) {
   @cue = index
+  Window.scroll_into_view("hint")
+  Window.scroll_into_view("line-{index}")
+  Window.scroll_into_view("island")
 }
 
 pub fn close() {

@@ -185,6 +185,8 @@ test "on any screen, however it was scrolled, the line that's acted is in view w
   tab.scroll_by(css("#island"), 0.0, 2000.0)
   tab.press("h")
   expect watch(tab, width, height).size == 29
+  advice = tab.bounding_box(css("#advice"))
+  expect advice.y + advice.height <= F64(height)
 
   for line in [1, 15] {
     tab.click(css("#hint li:nth-child({line}) button"))
