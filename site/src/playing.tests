@@ -5,7 +5,7 @@
 //            Dot C:S?B?     Eli S:?W?S
 //     Finn S:BSCW    Gus B:?SC?     Hana B:BSWC
 import json
-import test_tabs { BrowserTab, css }
+import test_tabs { BrowserTab, css, open_blank_tab }
 import ./colony { Pair }
 import ./game { Move }
 import ./logbook { Logbook, Number, Visit }
@@ -71,3 +71,30 @@ pub const winning_marks: List<Move> = [
   :guess(6, 0, :wing_fan),
   :guess(6, 3, :bow),
 ]
+
+// These are the first version's own words for Sandbar 1 once it's settled.
+pub const settled_in_first_save = `{"level":"sandbar","number":1,"marks":[`
+  + `{"link":[{"low":0,"high":3},"couple"]},{"link":[{"low":1,"high":2},"couple"]},`
+  + `{"link":[{"low":4,"high":7},"couple"]},{"link":[{"low":5,"high":6},"couple"]},`
+  + `{"guess":[3,1,"wing_fan"]},{"guess":[3,3,"sky_call"]},{"guess":[4,0,"bow"]},`
+  + `{"guess":[4,2,"sky_call"]},{"guess":[6,0,"wing_fan"]},{"guess":[6,3,"bow"]}`
+  + `],"is_settled":true}`
+
+pub fn open_save(text: Str) -> BrowserTab {
+  tab = open_blank_tab()
+  tab.store(:local, "albatross-reunion", text)
+  tab.visit("/")
+  tab
+}
+
+// The count of wins on each shore that has any.
+pub fn hearts(tab: BrowserTab) -> List<Text> {
+  tab.texts(css(".settled")).map(count => count.trim_suffix(" settled"))
+}
+
+pub fn settle_by_hints(tab: BrowserTab) {
+  while tab.count(css("#victory")) == 0 {
+    tab.press("h")
+    tab.click(css("#advice"))
+  }
+}

@@ -1,5 +1,8 @@
 import test_tabs { css, open_tab }
-import ./playing { choose, pair_everyone, tally, troubles }
+import ./playing {
+  choose, click_between, hearts, open_save, pair_everyone, settle_by_hints, settled_in_first_save,
+  tally, troubles,
+}
 
 with test_tabs
 
@@ -21,4 +24,27 @@ test "a full board wins only when nobody would elope" {
   expect tab.count(css("#profile, #guide")) == 0
   tab.click("Try the Dunes")
   expect tally(tab)[0] == "0 of 7" and tab.texts(css(".settled")) == ["♥1 settled"]
+}
+
+test "a colony that's started over keeps its win, and isn't counted again" {
+  set_time_limit(120s)
+  tab = open_tab("/")
+  settle_by_hints(tab)
+  tab.click("Start over")
+  tab.click("Next colony")
+  tab.click("Previous colony")
+  tab.reload()
+  expect tally(tab) == ["0 of 4", "0 of 6"] and not tab.is_visible("The colony is settled")
+  expect hearts(tab) == ["♥1"]
+  settle_by_hints(tab)
+  expect hearts(tab) == ["♥1"]
+}
+
+test "a win that the first version saved outlasts a stray click" {
+  tab = open_save(`{"visits":[` + settled_in_first_save + "]}")
+  expect tab.is_visible("The colony is settled")
+  click_between(tab, :ada, :dot)
+  tab.reload()
+  expect tally(tab) == ["3 of 4", "6 of 6"] and not tab.is_visible("The colony is settled")
+  expect hearts(tab) == ["♥1"]
 }
