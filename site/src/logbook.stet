@@ -28,6 +28,10 @@ spec fn is_to(visit: Visit, level: Shore, number: Number) -> Bool {
   visit.level == level and visit.number == number
 }
 
+spec fn has_won(book: Logbook, level: Shore, number: Number) -> Bool {
+  any visit in book.visits { is_to(visit, level, number) and visit.is_settled }
+}
+
 // Every colony but this one has the marks that it had before.
 spec fn keeps_the_rest(before: Logbook, after: Logbook, level: Shore, number: Number) -> Bool {
   every visit: Visit {
@@ -47,6 +51,11 @@ pub fn Logbook.open(edit self, level: Shore, number: Number) {
   }
 
   claim keeps_the_rest(old self, self, level, number)
+
+  // No win is lost or gained.
+  claim every place: Shore {
+    every colony: Number { has_won(self, place, colony) == has_won(old self, place, colony) }
+  }
 
   earlier = copy @visits.first_where(it => it.level == level and it.number == number)
   @put(earlier else Visit { level, number })
@@ -71,6 +80,14 @@ pub fn Logbook.write(edit self, seen: [Move], take visit: Visit) -> Bool {
   }
 
   claim keeps_the_rest(old self, self, visit.level, visit.number)
+
+  // No win is lost, and the only one that's gained is the visit's own.
+  claim every level: Shore {
+    every number: Number {
+      is_earned = result and visit.is_settled and is_to(visit, level, number)
+      has_won(self, level, number) == (has_won(old self, level, number) or is_earned)
+    }
+  }
 
   for earlier in @visits {
     if earlier.level == visit.level and earlier.number == visit.number and earlier.marks != seen {

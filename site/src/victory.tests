@@ -1,4 +1,5 @@
-import test_tabs { css, open_tab }
+import random
+import test_tabs { BrowserTab, css, open_tab }
 import ./playing {
   choose, click_between, hearts, open_save, pair_everyone, settle_by_hints, settled_in_first_save,
   tally, troubles,
@@ -47,4 +48,35 @@ test "a win that the first version saved outlasts a stray click" {
   tab.reload()
   expect tally(tab) == ["3 of 4", "6 of 6"] and not tab.is_visible("The colony is settled")
   expect hearts(tab) == ["♥1"]
+}
+
+type Deed = settle | stray_click | undo | redo | start_over | other_colony | reload
+
+fn perform(tab: BrowserTab, deed: Deed) {
+  match deed {
+    :settle => settle_by_hints(tab)
+    :stray_click => tab.right_click(css("#border-0-3"))
+    :undo => tab.press("ctrl+z")
+    :redo => tab.press("ctrl+shift+z")
+    :start_over => if tab.is_enabled("Start over") { tab.click("Start over") }
+    :other_colony =>
+      tab.click(if tab.is_enabled("Previous colony") { "Previous colony" } else { "Next colony" })
+    :reload => tab.reload()
+  }
+}
+
+test "whatever is done in either of two tabs, the hearts count the colonies that were ever settled" {
+  set_time_limit(180s)
+  var rng = random.new(each(0..4)), won = Set<List<Text>>()
+  tabs = [open_tab("/"), open_tab("/")]
+  for _ in 0..30 {
+    tab = tabs[rng.below(2)]
+    perform(tab, Deed.all[rng.below(Deed.all.size)])
+    if tab.is_visible("The colony is settled") { won.add(tab.texts(css("#colony-number"))) }
+    for shown in tabs {
+      expect hearts(shown) == if won.is_empty() { [] } else { ["♥{won.size}"] }
+    }
+  }
+
+  expect not won.is_empty()
 }
