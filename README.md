@@ -25,8 +25,6 @@ been tried in Chromium.
 
 - **Should two tabs be able to show different colonies?** They share one, so opening a colony in one
   tab opens it in the other.
-- **Should Start over ask first?** It can be undone only until the player opens another colony or
-  reloads. After that, the marks and the colony's win are gone.
 - **How safe should saves be?** They're one value in the browser's local storage, and a browser
   that's killed can lose the last minute. If any of that value can't be read, the page starts afresh
   without a word, and keeps the text under "albatross-reunion.unread". Settling every colony by its
@@ -61,6 +59,9 @@ The brief left some things open, and these are the choices made here.
   the island shows an eye there, and every hint takes that as read.
 - At each line of a hint, the page scrolls if it has to, so that the line and the island are on the
   screen together.
+- A colony that has once been settled is won from then on, whatever happens to its marks, and adds
+  one to the ♥ on its shore's tab. "The colony is settled" shows only while the board is settled.
+- Start over doesn't ask first. It can be undone until the player opens another colony or reloads.
 - A tab that has missed another's moves in a colony, as a frozen tab does, catches up at its next
   move, and doesn't make that move.
 - A colony is made afresh from its shore and number, and only the marks are saved. So a shore and a
@@ -93,7 +94,9 @@ The proofs are about calls that return. None says that a call ends, or that it d
   nothing, and nor does one that repeats a mark.
 - A game that's rebuilt from its marks has the same couples, crosses and rankings.
 - Writing a colony in the logbook, or opening one, leaves every other colony's marks alone. One
-  that's in the logbook opens as it was written.
+  that's in the logbook opens with the marks that were written.
+- Neither takes away any colony's win, and the only win that's ever added is one that a write asks
+  for, for its own colony. That the page asks just when the board is settled is only tested.
 - A write is refused, and changes nothing, exactly when the logbook has that colony with marks other
   than those that the caller says it saw. That the page passes the marks on its screen is only tested.
 

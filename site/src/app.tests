@@ -44,7 +44,7 @@ test "on a phone, every nest and card of the largest colony is within the screen
 // Saves this many wins on each shore, and opens the last colony.
 fn store_wins(tab: BrowserTab, wins: Int) {
   var visits = Shore.all.flat_map(level => {
-    List.filled_by(wins, i => Visit { level, number: i + 1, is_settled: true })
+    List.filled_by(wins, i => Visit { level, number: i + 1, is_won: true })
   })
 
   visits.push(Visit { level: :headland, number: 999 })

@@ -16,9 +16,9 @@ pub view Chart() {
     >
       view label(level) {
         {level.label}
-        settled = session.book.settled_count(level)
-        if settled > 0 {
-          <span class="settled">" ♥{settled}"<span class="sr-only">" settled"</span></span>
+        wins = session.book.win_count(level)
+        if wins > 0 {
+          <span class="settled">" ♥{wins}"<span class="sr-only">" settled"</span></span>
         }
       }
     </tabs.Tabs>

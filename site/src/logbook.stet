@@ -1,4 +1,4 @@
-// What the browser saves: the marks in each colony, and which colony is open.
+// What the browser saves: the marks in each colony, which have been won, and which colony is open.
 import json { Json }
 import ./game { Move }
 import ./shore { Shore }
@@ -7,7 +7,10 @@ pub const last_number = 999
 
 pub type Number = Int where 1 <= it <= last_number
 
-pub data Visit { level: Shore, number: Number, marks: List<Move> = [], is_settled: Bool = false }
+// A colony is won once it has been settled, whatever its marks are now.
+pub data Visit { level: Shore, number: Number, marks: List<Move> = [], is_won: Bool = false }
+
+Visit is Json { is_won as "is_settled" }
 
 // The last visit is to the colony that's open.
 pub data Logbook { visits: List<Visit> = [] }
@@ -20,8 +23,8 @@ pub fn Logbook.latest_number(self, level: Shore) -> Number {
   @visits.last_where(it => it.level == level)?.number else 1
 }
 
-pub fn Logbook.settled_count(self, level: Shore) -> Int {
-  @visits.count(it => it.level == level and it.is_settled)
+pub fn Logbook.win_count(self, level: Shore) -> Int {
+  @visits.count(it => it.level == level and it.is_won)
 }
 
 spec fn is_to(visit: Visit, level: Shore, number: Number) -> Bool {
@@ -29,7 +32,7 @@ spec fn is_to(visit: Visit, level: Shore, number: Number) -> Bool {
 }
 
 spec fn has_won(book: Logbook, level: Shore, number: Number) -> Bool {
-  any visit in book.visits { is_to(visit, level, number) and visit.is_settled }
+  any visit in book.visits { is_to(visit, level, number) and visit.is_won }
 }
 
 // Every colony but this one has the marks that it had before.
@@ -45,7 +48,9 @@ pub fn Logbook.open(edit self, level: Shore, number: Number) {
   // A colony opens as it was left, or else with no marks.
   claim is_to(@current(), level, number)
   claim if any visit in old @visits { is_to(visit, level, number) } {
-    (old @visits).has(@current())
+    any visit in old @visits {
+      is_to(visit, level, number) and visit.marks == @current().marks
+    }
   } else {
     @current().marks.is_empty()
   }
@@ -54,7 +59,9 @@ pub fn Logbook.open(edit self, level: Shore, number: Number) {
 
   // No win is lost or gained.
   claim every place: Shore {
-    every colony: Number { has_won(self, place, colony) == has_won(old self, place, colony) }
+    every colony: Number {
+      has_won(self, place, colony) == has_won(old self, place, colony)
+    }
   }
 
   earlier = copy @visits.first_where(it => it.level == level and it.number == number)
@@ -74,9 +81,15 @@ pub fn Logbook.write(edit self, seen: [Move], take visit: Visit) -> Bool {
     if is_to(earlier, visit.level, visit.number) { earlier.marks == seen }
   }
 
-  claim if result { @current() == visit } else { self == old self }
-  claim every it in @visits {
-    if result and is_to(it, visit.level, visit.number) { it == visit }
+  claim if result {
+    is_to(@current(), visit.level, visit.number) and @current().marks == visit.marks
+  } else {
+    self == old self
+  }
+
+  // The colony is listed once, so its win is counted once.
+  claim if result {
+    @visits.count(it => is_to(it, visit.level, visit.number)) == 1
   }
 
   claim keeps_the_rest(old self, self, visit.level, visit.number)
@@ -84,7 +97,7 @@ pub fn Logbook.write(edit self, seen: [Move], take visit: Visit) -> Bool {
   // No win is lost, and the only one that's gained is the visit's own.
   claim every level: Shore {
     every number: Number {
-      is_earned = result and visit.is_settled and is_to(visit, level, number)
+      is_earned = result and visit.is_won and is_to(visit, level, number)
       has_won(self, level, number) == (has_won(old self, level, number) or is_earned)
     }
   }
@@ -99,10 +112,16 @@ pub fn Logbook.write(edit self, seen: [Move], take visit: Visit) -> Bool {
   true
 }
 
-// A colony with no marks is forgotten once the player moves on to another on its shore.
+// A colony with no marks and no win is forgotten once the player moves on to another on its shore.
 fn Logbook.put(edit self, take visit: Visit) {
-  @visits.retain(
-    it => it.level != visit.level or (it.number != visit.number and not it.marks.is_empty())
-  )
+  if @visits.any(it => it.level == visit.level and it.number == visit.number and it.is_won) {
+    visit.is_won = true
+  }
+
+  @visits.retain(it => {
+    it.level != visit.level
+      or (it.number != visit.number and (it.is_won or not it.marks.is_empty()))
+  })
+
   @visits.push(visit)
 }

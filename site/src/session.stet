@@ -80,7 +80,7 @@ pub fn step_forward() {
 
 fn keep(changed: [Move]) {
   is_settled = Game(@puzzle.start, changed).position.is_settled()
-  visit = Visit { level: @level, number: @number, marks: changed, is_settled }
+  visit = Visit { level: @level, number: @number, marks: changed, is_won: is_settled }
   seen = copy @marks
 
   // A tab that was frozen may have missed another's moves. It then shows those, and drops its own.
