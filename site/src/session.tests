@@ -1,6 +1,9 @@
 import json
 import test_tabs { BrowserTab, css, open_tab, role }
-import ./playing { Who, click_between, click_place, link_shown, nest_of, tally }
+import ./playing {
+  Who, click_between, click_place, hearts, link_shown, nest_of, open_save, settled_in_first_save,
+  tally,
+}
 
 with test_tabs
 
@@ -75,4 +78,51 @@ test "a tab that slept through another's move catches up, and doesn't save over 
   click_between(tab, :finn, :gus)
   tab.reload()
   expect tally(tab)[0] == "3 of 4"
+}
+
+const warning = "saved progress couldn’t be read"
+
+fn is_warning(tab: BrowserTab) -> Bool { tab.has_text(css("main"), warning) }
+
+// Sandbar 1 is settled, and Sandbar 2 is open with Ada and Ben paired.
+const first_save = `{"visits":[`
+  + settled_in_first_save
+  + `,{"level":"sandbar","number":2,`
+  + `"marks":[{"link":[{"low":0,"high":1},"couple"]}],"is_settled":false}]}`
+
+const misspelled_save = first_save.replace(`"high":1},"couple"`, `"high":1},"cuple"`)
+
+test "the first version's save opens with all its marks and wins, and no warning" {
+  tab = open_save(first_save)
+  expect link_shown(tab, :ada, :ben) == "couple" and hearts(tab) == ["♥1"] and not is_warning(tab)
+  tab.click("Previous colony")
+  expect tab.is_visible("The colony is settled")
+  expect tab.stored_keys(:local) == ["albatross-reunion"]
+}
+
+test "a damaged mark costs only its own colony's marks, and the page says so" {
+  tab = open_save(misspelled_save)
+  expect hearts(tab) == ["♥1"] and tab.is_visible("Colony 2") and tally(tab)[0] == "0 of 4"
+  expect is_warning(tab)
+  tab.click("Previous colony")
+  expect tab.is_visible("The colony is settled") and is_warning(tab)
+  tab.click("Next colony")
+  click_between(tab, :ada, :ben)
+  expect not is_warning(tab)
+  tab.reload()
+  expect link_shown(tab, :ada, :ben) == "couple" and hearts(tab) == ["♥1"] and not is_warning(tab)
+  expect tab.stored(:local, "albatross-reunion.unread") == misspelled_save
+}
+
+test "a save that can't be read at all starts afresh, and the page says so" {
+  tab = open_save("[squawk")
+  expect tab.is_visible("Colony 1") and tally(tab) == ["0 of 4", "0 of 6"] and hearts(tab) == []
+  expect is_warning(tab)
+  tab.click("Dismiss")
+  expect not is_warning(tab)
+  click_between(tab, :ada, :dot)
+  expect not is_warning(tab)
+  tab.reload()
+  expect tally(tab)[0] == "1 of 4" and not is_warning(tab)
+  expect tab.stored(:local, "albatross-reunion.unread") == "[squawk"
 }
