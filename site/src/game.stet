@@ -1,4 +1,5 @@
 // A puzzle that's being played, and the moves that change it.
+import json { Json }
 import ./board { Board }
 import ./colony { Colony, Pair, is_border, side_by_side }
 import ./dance { Dance }
@@ -10,6 +11,8 @@ part proofs/game
 pub type Link = open | couple | ruled_out
 
 pub type Move = link(pair: Pair, link: Link) | guess(bird: Int, place: Place, dance: Dance?)
+
+Move is Json
 
 pub type Game { pub readonly given: Colony, pub readonly position: Board }
   claim @position.flock.birds.size == @given.birds.size

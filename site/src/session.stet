@@ -7,10 +7,11 @@ import ./generate
 import ./hints
 import ./logbook { Logbook, Number, Visit }
 import ./ranking { Place }
+import ./salvage
 import ./shore { Shore }
 import ./theater
 
-live saved = storage.slot("albatross-reunion", Logbook {}, on.outside_change: forget_steps())
+live saved = storage.slot("albatross-reunion", Logbook {}, from_text: salvage.read_logbook, on.outside_change: forget_steps())
 
 pub live book = @saved.value
 pub live level = @book.current().level
