@@ -21,15 +21,13 @@ been tried in Chromium.
     stet release            # writes the site to site/dist
     slow/every_colony.sh    # checks all 3,996 puzzles, which takes a few minutes
 
-## Questions for the owner
+## Limits
 
-- **Should two tabs be able to show different colonies?** They share one, so opening a colony in one
-  tab opens it in the other.
-- **How safe should saves be?** They're one value in the browser's local storage, and a browser
-  that's killed can lose the last minute. If any of that value can't be read, the page starts afresh
-  without a word, and keeps the text under "albatross-reunion.unread". Settling every colony by its
-  hints would fill about 4.2 MB of the 5 MB there is. A record for each colony would mend all three,
-  but the old saves would have to be moved.
+- Two tabs share one colony, so opening a colony in one opens it in the other.
+- A browser that's killed may lose the last minute of play.
+- The save is one value in the browser's local storage. Settling every colony by its hints would fill
+  about 4.2 MB of the 5 MB there is. The copy of a damaged save is only kept if there's room for it.
+- Damage that still spells a possible save, such as one bird's number for another's, isn't noticed.
 
 ## The rules
 
@@ -64,6 +62,11 @@ The brief left some things open, and these are the choices made here.
 - Start over doesn't ask first. It can be undone until the player opens another colony or reloads.
 - A tab that has missed another's moves in a colony, as a frozen tab does, catches up at its next
   move, and doesn't make that move.
+- Damage within one colony's saved marks costs those marks at most. The other colonies keep theirs,
+  and every win that can be read is kept. If nothing can be read, the page starts afresh.
+- Either way, the page says that saved progress couldn't be read, until the player dismisses that or
+  makes a move. The text is kept under "albatross-reunion.unread". The first move, or opening another
+  colony, saves what could be read, and the message doesn't come back after that.
 - A colony is made afresh from its shore and number, and only the marks are saved. So a shore and a
   number must always give the same birds and clues. published.tests holds their checksums. Run
   slow/every_colony.sh after any change to the generator or the solver, or to Stet's version.
@@ -129,6 +132,9 @@ slow/every_colony.sh checks the first three for all 3,996 colonies.
   half-played ones. `stet test` tries 110 colonies that way, and random boards that are full of
   wrong guesses.
 - Each move of a hint erases one mistake while there are any, and after that adds one right mark.
+- Damage to one colony's saved marks costs nothing else. The tests slip and cut them at every place,
+  and put noise and other JSON there. If the damage breaks the JSON and also spells a colony's whole
+  heading, then the damaged colony's win goes to that one.
 - A glance is called broken at once if one bird's partner dances as the other bird does.
 - All that the page draws and does, and so that it shows what the rules say: clicks, drags, keys,
   undo, the browser's storage, two tabs and five sizes of screen. Neighbors are drawn side by side
@@ -142,11 +148,12 @@ It's all in site/src. The longer lemmas are in site/src/proofs.
 |-|-|
 | The rules | dance, ranking, hex, colony, rules, board, game |
 | Reasoning, puzzles and hints | demands, refute, solver, argument, shore, generate, hints, scenes, words |
-| State | logbook, session, theater |
+| State | logbook, salvage, session, theater |
 | The island | layout, island, ground, nest, albatross, token, borders, acting |
-| Around it | app, chart, toolbar, status, profile, captions, guide, victory |
+| Around it | app, chart, toolbar, status, profile, captions, guide, victory, damage |
 
 The page uses Stet's look, icons, tabs, dialog, tooltips, shortcuts and extra/undo. It leaves out
 extra/sortable, because a ranking has fixed places and empty ones, and so isn't a list to reorder.
 It leaves out extra/zoomable too, because that pans on a drag or an arrow key, and here those pair
-and choose birds. On a phone, the browser's own pinch zooms in.
+and choose birds. On a phone, the browser's own pinch zooms in. The message about a damaged save is a
+card and not one of widgets/toasts, since on a phone a toast would float over a hint's lines.

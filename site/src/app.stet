@@ -5,6 +5,7 @@ import widgets/tabs
 import widgets/tooltips
 import ./captions { Captions }
 import ./chart { Chart }
+import ./damage { DamageNotice }
 import ./guide { Guide, Help }
 import ./island { Island }
 import ./profile { Profile }
@@ -52,6 +53,7 @@ view Puzzle() {
 
   <div class="sea" class.staged={theater.hint is not none}><Island current={current}/></div>
   <div class="notebook">
+    if session.shows_damage { <DamageNotice/> }
     <section class="leaf" aria-label="Progress">
       <Toolbar/>
       <Tally current={current}/>

@@ -28,7 +28,7 @@ li button {
 
 /* On a phone, the words go right under the scene that they tell. */
 @media (width < 52rem) {
-  #hint { order: -1 }
+  #hint { order: -2 }
   ol { max-height: max(5.5rem, 100svh - 100vw - 6.5rem) }
   li button { font-size: 1rem }
 }

@@ -12,10 +12,10 @@ pub data Visit { level: Shore, number: Number, marks: List<Move> = [], is_won: B
 
 Visit is Json { is_won as "is_settled" }
 
-// The last visit is to the colony that's open.
-pub data Logbook { visits: List<Visit> = [] }
+// The last visit is to the colony that's open. If the save was damaged, `unread` has its text.
+pub data Logbook { visits: List<Visit> = [], unread: Text? = none }
 
-Logbook is Json
+Logbook is Json { skip unread }
 
 pub fn Logbook.current(self) -> Visit { @visits.last() else Visit { level: :sandbar, number: 1 } }
 

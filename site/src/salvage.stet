@@ -1,5 +1,92 @@
-// Reads the logbook back from the browser's storage.
+// Reads the logbook back from the browser's storage, a colony at a time if it's damaged.
 import json
-import ./logbook { Logbook }
+import ./game { Move }
+import ./hex { Cell }
+import ./logbook { Logbook, Number, Visit }
+import ./shore { Shore }
 
-pub fn read_logbook(text: Str) -> Logbook? { json.try_decode<Logbook>(text) }
+// The result is an optional only because a slot asks for one.
+pub fn read_logbook(text: Str) -> Logbook? {
+  // A lenient reader would skip a field whose name is damaged, and lose it without a word.
+  var book = json.decode_strict<Logbook>(text) catch _ {
+    visits = visits_in_json(text) catch _ { visits_in_text(text) }
+    Logbook { visits: merged(visits), unread: text }
+  }
+
+  for edit visit in book.visits {
+    (cells, size) = (hex.cells_of(visit.level.map), visit.marks.size)
+    visit.marks.retain(mark => has_a_place(mark, cells))
+    if visit.marks.size < size { book.unread = text }
+  }
+
+  book
+}
+
+// A mark with a damaged number may name a bird that isn't there, or two that aren't neighbors.
+fn has_a_place(mark: Move, cells: [Cell]) -> Bool {
+  match mark {
+    :link(pair, _) =>
+      cells.get(pair.low) is some(low) and cells.get(pair.high) is some(high) and low.touches(high)
+    :guess(bird, _, _) => cells.get(bird) is not none
+  }
+}
+
+fn visits_in_json(text: Str) -> List<Visit> {
+  doc = json.parse(text)
+  doc.at("visits").items().filter_map(node => some(Visit {
+    level: try Shore.from_name(try node.at("level").as_text()),
+    number: try Number.of(try node.at("number").as_int()),
+    marks: node.at("marks").decode<List<Move>>() catch _ { [] },
+    is_won: node.at("is_settled").as_bool() == true,
+  }))
+}
+
+// A colony's heading, and all the text from there to the next heading that can be read.
+data Entry { level: Shore, number: Number, body: Text }
+
+// A lost quote or bracket leaves no JSON to parse, so this goes by the names of the fields, in the
+// order that they're saved.
+fn visits_in_text(text: Str) -> List<Visit> {
+  var entries = List<Entry>()
+  for piece in text.words().list().join("").split_text(`{"level":"`) {
+    if entry_in(piece) is some(entry) {
+      entries.push(entry)
+    } else if not entries.is_empty() {
+      entries[entries.size - 1].body.add(piece)
+    }
+  }
+
+  entries.map(visit_in)
+}
+
+fn entry_in(piece: Str) -> Entry? {
+  (level, rest) = piece.cut_text(`","number":`)
+  (number, body) = (try rest).cut(',')
+  Entry {
+    level: try Shore.from_name(level),
+    number: try Number.of(try number.to_int()),
+    body: try body,
+  }
+}
+
+// The win comes right after marks that are whole. Damaged ones may hold anything, so after those
+// it's looked for from the far end.
+fn visit_in(entry: Entry) -> Visit {
+  (before, after) = entry.body.cut_text(`,"is_settled":`)
+  marks = json.try_decode<List<Move>>(before.trim_prefix(`"marks":`))
+  verdict = if marks is none { entry.body.cut_last_text(`"is_settled":`).1 } else { after }
+  is_won = verdict is some(word) and word.starts_with("true")
+  Visit { level: entry.level, number: entry.number, marks: marks else [], is_won }
+}
+
+// Damage can spell another colony's heading, which mustn't then lose its own marks or win.
+fn merged(take visits: List<Visit>) -> List<Visit> {
+  var colonies = Map<(Shore, Number), Visit>()
+  for visit in take visits {
+    edit kept = colonies.get_or_insert((visit.level, visit.number), visit)
+    if visit.marks.size > kept.marks.size { kept.marks = visit.marks }
+    if visit.is_won { kept.is_won = true }
+  }
+
+  colonies.values()
+}

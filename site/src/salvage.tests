@@ -1,5 +1,4 @@
 import ./colony { Pair }
-import ./game { Move }
 import ./logbook { Visit }
 import ./playing { winning_marks }
 
@@ -54,6 +53,11 @@ test "nor does any stretch of them that turns to noise" (
   expect_the_rest(victim, marks[..start] + noise.utf8_lossy() + marks[end..])
 }
 
+test "nor does noise that spells the name of a field" {
+  noise = each(`"is_settled":`, `,"is_settled":true}`, `,"is_settled":false}`, `{"level":"`)
+  expect_the_rest(each(0..5), "[" + noise + "]")
+}
+
 test "nor does other JSON in their place, even if it looks like the rest of the save" {
   value = each(
     "null",
@@ -64,4 +68,51 @@ test "nor does other JSON in their place, even if it looks like the rest of the 
     json.encode(visits),
   )
   expect_the_rest(each(0..5), each(value, "[{value}]"))
+}
+
+// Nothing tells this from a save that was cut, so the damaged colony's win goes with the heading.
+test "damage that spells another colony's whole heading takes nothing from that colony" {
+  (victim, other) = (each(0..5), visits[each(0..5)])
+  heading = `{"level":"` + other.level.name + `","number":` + "{other.number}" + `,"marks":[`
+  found = (read_logbook(save_with(victim, "[" + heading + "]")) else Logbook {}).visits
+  expect found.size == visits.size
+  for at, visit in visits {
+    kept = found.first_where(it => it.level == visit.level and it.number == visit.number)
+    expect at == victim
+      or (kept?.marks == visit.marks and (kept?.is_won == true or not visit.is_won))
+  }
+}
+
+test "a slip at any place in the save costs one colony at most, and earns no win" {
+  set_time_limit(120s)
+  (save, slip) = (json.encode(Logbook { visits }), each("", "x", "\""))
+  for at in 0..save.size {
+    text = save[..at] + slip + save[at + 1..]
+    book = read_logbook(text) else Logbook {}
+    expect visits.count(it => not book.visits.has(it)) <= 1
+    expect book.visits.count(it => it.is_won) <= 3 and book.win_count(:sandbar) <= 1
+
+    // Colony 12 or 999 is still a colony without one of its digits, so that can't be noticed.
+    is_shortened = slip == ""
+      and [`"number":12,`, `"number":999,`].any(it => not text.contains(it))
+      and save[at].is_digit()
+    expect book.unread == if text == save or is_shortened { none } else { some(text) }
+  }
+}
+
+test "a save that's cut short keeps the colonies before the cut" {
+  save = json.encode(Logbook { visits })
+  cut = save.cut_text(`"high":21`).0
+  expect read_logbook(cut)?.visits == visits[..3] + [Visit { level: :headland, number: 999 }]
+}
+
+test "a save that has been spaced out is read in the same way" {
+  spaced = save_with(4, "[squawk").replace(",", ",\n  ").replace(":", ": ")
+  expect read_logbook(spaced)?.visits == visits[..4] + [Visit { level: :sandbar, number: 2 }]
+}
+
+test "a mark that has no place on its shore counts as damage" {
+  mark = each(Move.link(Pair(0, 91), :couple), :link(Pair(0, 2), :couple), :guess(-1, 0, :bow))
+  text = save_with(4, json.encode(visits[4].marks + [mark]))
+  expect read_logbook(text) == Logbook { visits, unread: text }
 }

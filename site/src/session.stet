@@ -11,7 +11,12 @@ import ./salvage
 import ./shore { Shore }
 import ./theater
 
-live saved = storage.slot("albatross-reunion", Logbook {}, from_text: salvage.read_logbook, on.outside_change: forget_steps())
+live saved = storage.slot(
+  "albatross-reunion",
+  Logbook {},
+  from_text: salvage.read_logbook,
+  on.outside_change: forget_steps(),
+)
 
 pub live book = @saved.value
 pub live level = @book.current().level
@@ -23,10 +28,40 @@ pub live current = Game(@puzzle.start, @marks)
 pub var history = undo.History<List<Move>>.new()
 pub var tool = Link.couple
 pub var selected: Int? = none
+pub var shows_damage = false
+
+task notice_damage {
+  restart on @book.unread
+
+  if @book.unread is some(text) {
+    set_aside(text)
+    @shows_damage = true
+  }
+}
+
+pub fn dismiss_damage() { @shows_damage = false }
+
+// The game goes on even if there's no room for the copy.
+fn set_aside(text: Str) { _ = Storage.set(:local, "albatross-reunion.unread", text) }
+
+// Every change to the logbook goes through here. It replaces a damaged save with what could be
+// read.
+fn save<R: Owned>(change: pure fn(edit Logbook) -> R) -> R {
+  noticed = copy @book.unread
+  (outcome, unread) = @saved.change(it => (change(edit it), it.unread.take()))
+  if unread is some(text) {
+    set_aside(text)
+
+    // A tab that was frozen only comes across the damage now.
+    if unread != noticed { @shows_damage = true }
+  }
+
+  outcome
+}
 
 pub fn open(shore_to_open: Shore, colony_number: Number) {
   if shore_to_open == @level and colony_number == @number { return }
-  @saved.change(it => it.open(shore_to_open, colony_number))
+  save(it => it.open(shore_to_open, colony_number))
   forget_steps()
 }
 
@@ -83,9 +118,10 @@ fn keep(changed: [Move]) {
   is_settled = Game(@puzzle.start, changed).position.is_settled()
   visit = Visit { level: @level, number: @number, marks: changed, is_won: is_settled }
   seen = copy @marks
+  dismiss_damage()
 
   // A tab that was frozen may have missed another's moves. It then shows those, and drops its own.
-  if not @saved.change(it => it.write(seen, visit)) { forget_steps() }
+  if not save(it => it.write(seen, visit)) { forget_steps() }
   theater.close()
 
   // A card would push the news of a win off a small screen.

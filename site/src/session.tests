@@ -1,8 +1,8 @@
 import json
-import test_tabs { BrowserTab, css, open_tab, role }
+import test_tabs { BrowserTab, css, open_tab, role, wait }
 import ./playing {
-  Who, click_between, click_place, hearts, link_shown, nest_of, open_save, settled_in_first_save,
-  tally,
+  Who, click_between, click_place, hearts, link_shown, nest_of, open_save, screens,
+  settled_in_first_save, tally,
 }
 
 with test_tabs
@@ -125,4 +125,30 @@ test "a save that can't be read at all starts afresh, and the page says so" {
   tab.reload()
   expect tally(tab)[0] == "1 of 4" and not is_warning(tab)
   expect tab.stored(:local, "albatross-reunion.unread") == "[squawk"
+}
+
+test "a tab that's open when the save is damaged says so, even if it slept through that" {
+  is_heard = each(true, false)
+  damaged = each(misspelled_save, first_save.replace(`"high":1},"couple"]`, `"high":1},"cou`))
+  tab = open_save(first_save)
+  tab.store(:local, "albatross-reunion", damaged, is_heard: is_heard)
+  if not is_heard { tab.click("Start over") }
+  expect is_warning(tab) and hearts(tab) == ["♥1"] and tally(tab)[0] == "0 of 4"
+  expect tab.stored(:local, "albatross-reunion.unread") == damaged
+
+  click_between(tab, :ada, :ben)
+  tab.reload()
+  expect hearts(tab) == ["♥1"] and tally(tab)[0] == "1 of 4" and not is_warning(tab)
+}
+
+test "on any screen, the warning is in view when the page opens" {
+  set_time_limit(120s)
+  tab = open_save(misspelled_save)
+  for (width, height) in screens + [(667, 375)] {
+    tab.resize(width, height)
+    tab.reload()
+    wait(200ms)
+    box = tab.bounding_box(css("#damage"))
+    expect box.y >= 0.0 and box.y + box.height < F64(height + 1)
+  }
 }
