@@ -20,11 +20,12 @@ pub fn against(position: Board, couple: Pair) -> Argument {
   Argument { earlier, refutation: direct_refutation(after(position, earlier), couple) }
 }
 
-// The solver can't pair either bird, or cross the couple off, before this is true.
+// A chain of forced couples may be any length here, so that no step is told just to shorten one.
 fn is_refuted(position: Board, couple: Pair, ignored: [Int] = []) -> Bool {
   refute.refute(position, couple, position.flock.birds.size, ignored: ignored) is not none
 }
 
+// None of these steps pairs either bird or crosses the couple off, since it's refuted before then.
 fn steps_until_refuted(take position: Board, couple: Pair) -> List<Step> {
   claim all_follow(old position, result)
 
@@ -43,7 +44,7 @@ fn steps_until_refuted(take position: Board, couple: Pair) -> List<Step> {
   taken
 }
 
-// Leaves out steps until no more can go. Those that follow one are worked out again without it.
+// Leaves out steps until no more can go. The steps after one are worked out again without it.
 fn trimmed(position: Board, take steps: List<Step>, couple: Pair) -> List<Step> {
   proved require all_follow(position, steps)
   claim all_follow(position, result)
@@ -51,8 +52,6 @@ fn trimmed(position: Board, take steps: List<Step>, couple: Pair) -> List<Step> 
   loop {
     size = steps.size
     for at in reverse 0..size {
-      invariant all_follow(position, steps)
-
       var without = after(position, steps[..at])
       rest = solver.retake(edit without, steps[at + 1..])
       if is_refuted(without, couple) { steps = steps[..at] + rest }
