@@ -7,8 +7,10 @@ blanks, so that no two neighbors would both rather dance with each other than wi
 - **Pair** two birds by dragging one to the other, or by clicking between them. A right click, or
   the Rule out tool, crosses a couple off.
 - **Fill a blank** by clicking it. Click a bird for a card that has the same moves as buttons.
-- **Ask for a hint,** and the birds act out what a wrong couple would lead to. Hints also point out
-  other mistakes, and explain the blanks.
+- **Ask for a nudge** to hear how many marks are wrong, and again to be shown a bird to look at.
+- **Ask for a hint,** and the birds act out what a wrong couple, cross or guess would lead to. Hints
+  also give the next step, and explain the blanks.
+- **Earn a star** by settling a colony before any nudge or hint.
 - There are four shores, of 8 to 22 birds, with 999 colonies on each. The browser saves your marks.
   It can all be played by keyboard, and `?` lists the keys.
 
@@ -55,18 +57,37 @@ The brief left some things open, and these are the choices made here.
 - Such a story has no deduction that it could do without, though there may be a shorter story. It
   doesn't spend a line on saying that two birds with a glance between them can't be a couple, since
   the island shows an eye there, and every hint takes that as read.
+- A hint that erases a cross or a guess tells such a story too, by the same rules. It supposes that
+  the two birds stay apart, or that the guess is right. If the bird's other blanks could then go two
+  ways, it tries both, even if they fail alike. A guess that makes two birds elope on the player's
+  own board needs no supposing, so that elopement is its story.
 - At each line of a hint, the page scrolls if it has to, so that the line and the island are on the
   screen together.
+- The first nudge says how many marks are wrong, where each couple, cross and guessed place is one.
+  Later ones name and light one bird, and say what the hint would do there: fix a mistake, find its
+  partner, rule out a neighbor or fill in its ranking. Of two birds that the hint would pair, it's
+  the one with nobody else left. Otherwise, or if that's true of both, it's the first in the alphabet.
+- A nudge dims nobody, and stays while birds are chosen. A change of marks or colony, Escape or a
+  hint closes it, and the next is a first one. Asking for a nudge closes a hint.
 - A colony that has once been settled is won from then on, whatever happens to its marks, and adds
   one to the ♥ on its shore's tab. "The colony is settled" shows only while the board is settled.
+- A colony that's settled before any nudge or hint has been shown for it also earns a ★, for good.
+  Help counts as soon as it's shown, and Undo, Start over, a reload and other tabs don't forget it.
+  Flags and "How to play" aren't help. A line by the tally says where the colony's star stands.
+- Asking for help isn't a move. It leaves the marks, Undo and Redo as they were, in every tab.
+- A save from before there were stars doesn't say who had help, so each colony that has marks or a
+  win in it counts as helped.
 - Start over doesn't ask first. It can be undone until the player opens another colony or reloads.
 - A tab that has missed another's moves in a colony, as a frozen tab does, catches up at its next
-  move, and doesn't make that move.
+  move, and doesn't make that move. If it's asked for help, it catches up first, and then helps.
 - Damage within one colony's saved marks costs those marks at most. The other colonies keep theirs,
-  and every win that can be read is kept. If nothing can be read, the page starts afresh.
-- Either way, the page says that saved progress couldn't be read, until the player dismisses that or
-  makes a move. The text is kept under "albatross-reunion.unread". The first move, or opening another
-  colony, saves what could be read, and the message doesn't come back after that.
+  and every win and star that can be read is kept. A colony whose record of help can't be read counts
+  as helped. If nothing can be read, the page starts afresh.
+- A save that's lost, or can't be read at all, forgets every mark, heart and star, and also who had
+  help, so every star can be had again. So does one colony, if its shore or number can't be read.
+- After any damage, the page says that saved progress couldn't be read, until the player dismisses
+  that or makes a move. The text is kept under "albatross-reunion.unread". A move, help or opening
+  another colony saves what could be read, and the message doesn't come back after that.
 - A colony is made afresh from its shore and number, and only the marks are saved. So a shore and a
   number must always give the same birds and clues. published.tests holds their checksums. Run
   slow/every_colony.sh after any change to the generator or the solver, or to Stet's version.
