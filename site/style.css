@@ -60,8 +60,9 @@
   gap: 1.25rem;
   margin: 0;
   padding: 0.75rem 1.25rem 1rem;
-  border-radius: 24px;
-  outline-offset: -7px;
+
+  /* It only has the focus when a button that had it is gone, and Tab never stops here. */
+  outline: none;
 }
 
 /* Whatever has no part in a hint fades back. */

@@ -37,7 +37,8 @@ view Page() {
       </button>
     </header>
     <main>
-      <tabs.Panel id="shores" class="shore">
+      // Tab goes straight to a bird, and a click between two mustn't give all this the focus.
+      <tabs.Panel id="shores" class="shore" tabindex={none}>
         <Puzzle key={(session.level, session.number)}/>
       </tabs.Panel>
     </main>

@@ -4,7 +4,7 @@ import ./colony { Pair }
 import ./game { Move }
 import ./logbook { Logbook, Visit }
 import ./shore { Shore }
-import ./playing { nest_of, ranking_shown, screens, store_marks, troubles }
+import ./playing { click_between, nest_of, ranking_shown, screens, store_marks, troubles }
 
 with test_tabs
 
@@ -104,6 +104,17 @@ test "on any screen, no card or list covers another, or the island" {
     boxes = tab.bounding_boxes(css(".masthead, #island, .notebook > *"))
     for at, box in boxes { expect not boxes[..at].any(other => other.overlaps(box)) }
   }
+}
+
+test "a key after a click between two birds rings nothing, and Tab goes straight to a bird" {
+  tab = open_tab("/")
+  tab.focus("How to play")
+  tab.press("tab")
+  expect tab.count(css("#bird-0:focus-visible")) == 1
+  click_between(tab, :ada, :ben)
+  tab.press("x")
+  expect tab.attribute("Rule out", "aria-pressed") == "true"
+  expect tab.count(css(":focus-visible")) == 0
 }
 
 test "random clicks and keys break nothing" {
