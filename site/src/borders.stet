@@ -108,13 +108,19 @@ pub view ElopementSign(bearing: F64) {
 }
 
 view Eye(flock: Colony, glance: Glance) {
+  bearing = layout.bearing(flock, glance.admirer, glance.admired)
+
+  // An eye that points upward stands back, so that its tip is clear of the ranking above it.
+  setback = if bearing < 0.0 { 10 } else { 0 }
+
   <g
     class="glance"
+    transform="rotate({bearing}) translate({-setback} 0) rotate({-bearing})"
     class.met={glance.is_met(flock)}
     class.broken={glance.is_broken(flock)}
     data-tip={words.glance(glance)}
   >
-    <GlanceSign bearing={layout.bearing(flock, glance.admirer, glance.admired)}/>
+    <GlanceSign bearing={bearing}/>
     if glance.is_broken(flock) { <path class="slash" d="M-10 10L10-10"/> }
   </g>
 }

@@ -1,5 +1,6 @@
+import math { tau }
 import random
-import test_tabs { BrowserTab, css, open_tab }
+import test_tabs { BoundingBox, BrowserTab, css, open_tab }
 import ./generate
 import ./hints
 import ./shore { Shore }
@@ -81,6 +82,36 @@ test "a glance points at the admired bird, and shows whether it fits" {
   expect troubles(tab) == [] and tab.count(css(".glance.met")) == 0
   click_place(tab, :dot, 3)
   expect tab.count(css("{border_of(:dot, :ben)} .glance.met")) == 1
+}
+
+test "whichever way an eye points, its tip is clear of every ranking" {
+  set_time_limit(120s)
+  tab = open_tab("/")
+  var bearings = Set<Int>()
+  for level in Shore.all {
+    number = Int(level) + 1
+    store_marks(tab, level, number, [])
+    start = generate.puzzle(level, number).start
+    slates = tab.bounding_boxes(css(".slate"))
+    unit = slates[0].width / 122.0
+    for glance in start.glances {
+      bearing = layout.bearing(start.flock, glance.admirer, glance.admired)
+      bearings.add(bearing.to_int_clamped(-180, 180))
+
+      // The box of a shape that's been turned is too large, so this goes from the eye's middle.
+      eye = tab.bounding_box(css("#border-{glance.pair().low}-{glance.pair().high} .white"))
+      tip = BoundingBox {
+        x: eye.x + eye.width / 2.0 + (29.0 * (bearing * tau / 360.0).cos() - 1.0) * unit,
+        y: eye.y + eye.height / 2.0 + (29.0 * (bearing * tau / 360.0).sin() - 1.0) * unit,
+        width: 2.0 * unit,
+        height: 2.0 * unit,
+      }
+
+      expect not slates.any(slate => slate.overlaps(tip))
+    }
+  }
+
+  expect bearings.size == 6
 }
 
 test "a click on a glance explains it, and pairs nobody" {
