@@ -1,36 +1,48 @@
-// Argues against a wrong couple whose trouble may only show after other deductions.
+// Argues against a wrong mark whose trouble may only show after other deductions.
 import ./board { Board, solves }
-import ./colony { Colony, Pair }
-import ./refute { Refutation }
+import ./colony { Colony }
+import ./game { Move }
+import ./refute { Outcome }
 import ./solver { Step, follows_from }
 
-// The refutation holds once the earlier steps have been taken, in order.
-pub data Argument { earlier: List<Step>, refutation: Refutation }
+// Once the earlier steps have been taken, in order, the mark has this outcome.
+pub data Argument { earlier: List<Step>, outcome: Outcome }
 
 spec fn all_follow(position: Board, steps: [Step]) -> Bool {
   every step in steps { follows_from(position, step) }
 }
 
-// The board has to have no wrong marks, and the couple mustn't be in its answer.
-pub fn against(position: Board, couple: Pair) -> Argument {
-  claim result.refutation.supposed == couple
+// The board has to have no wrong marks, and this one mustn't be in its answer.
+pub fn against(position: Board, mark: Move) -> Argument {
   claim all_follow(position, result.earlier)
 
-  earlier = trimmed(position, steps_until_refuted(position, couple), couple)
-  Argument { earlier, refutation: direct_refutation(after(position, earlier), couple) }
+  earlier = trimmed(position, steps_until_refuted(position, mark), mark)
+  Argument { earlier, outcome: direct_outcome(after(position, earlier), mark) }
 }
 
 // A chain of forced couples may be any length here, so that no step is told just to shorten one.
-fn is_refuted(position: Board, couple: Pair, ignored: [Int] = []) -> Bool {
-  refute.refute(position, couple, position.flock.birds.size, ignored: ignored) is not none
+fn outcome_of(take position: Board, mark: Move, ignored: [Int] = []) -> Outcome? {
+  :link(pair, link) = mark else panic("a guess has no story")
+  if link == :couple {
+    position.flock.join(pair.low, pair.high)
+  } else {
+    position.ruled_out.push(pair)
+  }
+
+  depth = position.flock.birds.size
+  refute.follow(position, [pair.low, pair.high], depth, ignored: ignored)
 }
 
-// None of these steps pairs either bird or crosses the couple off, since it's refuted before then.
-fn steps_until_refuted(take position: Board, couple: Pair) -> List<Step> {
+fn is_refuted(position: Board, mark: Move, ignored: [Int] = []) -> Bool {
+  outcome_of(position, mark, ignored: ignored) is not none
+}
+
+// None of these steps contradicts the mark, since it's refuted before then.
+fn steps_until_refuted(take position: Board, mark: Move) -> List<Step> {
   claim all_follow(old position, result)
 
   var taken = List<Step>()
-  while not is_refuted(position, couple) {
+  while not is_refuted(position, mark) {
     invariant all_follow(old position, taken)
     invariant every answer: Colony {
       if solves(answer, old position) { solves(answer, position) }
@@ -45,7 +57,7 @@ fn steps_until_refuted(take position: Board, couple: Pair) -> List<Step> {
 }
 
 // Leaves out steps until no more can go. The steps after one are worked out again without it.
-fn trimmed(position: Board, take steps: List<Step>, couple: Pair) -> List<Step> {
+fn trimmed(position: Board, take steps: List<Step>, mark: Move) -> List<Step> {
   proved require all_follow(position, steps)
   claim all_follow(position, result)
 
@@ -54,7 +66,7 @@ fn trimmed(position: Board, take steps: List<Step>, couple: Pair) -> List<Step> 
     for at in reverse 0..size {
       var without = after(position, steps[..at])
       rest = solver.retake(edit without, steps[at + 1..])
-      if is_refuted(without, couple) { steps = steps[..at] + rest }
+      if is_refuted(without, mark) { steps = steps[..at] + rest }
     }
 
     if steps.size == size { return steps }
@@ -72,13 +84,13 @@ fn after(take position: Board, steps: [Step]) -> Board {
 }
 
 // Follows only the forced couples that lead to the trouble.
-fn direct_refutation(position: Board, couple: Pair) -> Refutation {
+fn direct_outcome(position: Board, mark: Move) -> Outcome {
   var ignored = List<Int>()
   for bird in position.flock.ids() {
     ignored.push(bird)
-    if not is_refuted(position, couple, ignored: ignored) { _ = ignored.pop() }
+    if not is_refuted(position, mark, ignored: ignored) { _ = ignored.pop() }
   }
 
-  refute.refute(position, couple, position.flock.birds.size, ignored: ignored)
-    else panic("a step or a bird is only left out if the couple is still refuted")
+  outcome_of(position, mark, ignored: ignored)
+    else panic("a step or a bird is only left out if the mark is still refuted")
 }

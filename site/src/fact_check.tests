@@ -16,6 +16,7 @@ import ./words { name }
 // All that a hint can say. X stands for a bird, D for a dance and N for a place.
 table Form       | pattern: Str {
   suppose        | "Suppose that X and X are a couple."
+  suppose_apart  | "Suppose that X and X stay apart."
   forced         | "Then X has nobody left but X."
   stranded       | "Then X has nobody left at all."
   longs          | "X would rather have X’s D than X’s D."
@@ -225,6 +226,7 @@ fn holds_up(take shown: Board, story: [Sentence]) -> Bool {
 
     match (said.form, said.birds[..]) {
       (:suppose, [a, b]) => shown.flock.join(a, b)
+      (:suppose_apart, [a, b]) => shown.ruled_out.push(Pair(a, b))
       (:forced, [bird, mate]) => {
         if could_get(shown, bird) != [mate] { return false }
         shown.flock.join(bird, mate)
@@ -241,6 +243,7 @@ fn holds_up(take shown: Board, story: [Sentence]) -> Bool {
 // What a player has been told so far. `shown` is the board that those words describe.
 data Reader {
   shown: Board,
+  premise: Move? = none,
   supposed: List<Pair> = [],
   wants: List<Preference> = [],
   musts: List<Preference> = [],
@@ -260,18 +263,32 @@ fn Reader.suppose(edit self, a: Int, b: Int) {
   @supposed.push(Pair(a, b))
 }
 
+// A story supposes one mark, and its trouble counts against that alone.
+fn Reader.grant(edit self, mark: Move) {
+  expect @premise is none
+  @premise = mark
+}
+
 // Checks a sentence that leads up to the conclusion, and returns what the birds should act out.
 fn Reader.hear(edit self, said: Sentence) -> Act {
   flock = copy @shown.flock
   @has_seen_trouble = said.form is :stranded | :flight | :pining | :same_dance | :no_room
   if not said.reasons.is_empty() {
-    expect @supposed.is_empty()
+    expect @premise is none and @supposed.is_empty()
     @shown = deduced(@shown, said) else panic("a deduction follows from its reasons")
     return :still
   }
 
   match (said.form, said.birds[..]) {
-    (:suppose, [a, b]) => @suppose(a, b)
+    (:suppose, [a, b]) => {
+      @grant(:link(Pair(a, b), :couple))
+      @suppose(a, b)
+    }
+    (:suppose_apart, [a, b]) => {
+      expect could_get(@shown, a).has(b)
+      @grant(:link(Pair(a, b), :ruled_out))
+      @shown.ruled_out.push(Pair(a, b))
+    }
     (:forced, [bird, mate]) => {
       expect could_get(@shown, bird) == [mate]
       @suppose(bird, mate)
@@ -369,7 +386,8 @@ fn Reader.conclude(self, said: Sentence, real: Board, answer: Colony) -> (Text, 
       ("Part {both}", [:link(Pair(a, b), :open)])
     }
     (:wrong_cross, [a, b]) => {
-      expect real.ruled_out.has(Pair(a, b)) and answer.partners[a] == b and @wants.is_empty()
+      expect real.ruled_out.has(Pair(a, b)) and answer.partners[a] == b
+      expect @premise == Move.link(Pair(a, b), :ruled_out) and @has_seen_trouble
       ("Give {both} a chance", [:link(Pair(a, b), :open)])
     }
     (:wrong_guess, [bird]) => {
@@ -403,14 +421,16 @@ fn check_hint(found: Hint, real: Board, answer: Colony) -> List<Form> {
   story = found.beats.map(beat => parse(beat.line, answer))
   last = story.size - 1
 
-  // An argument from a supposed couple mustn't lean on the player's other mistakes.
+  // An argument from a supposed mark mustn't lean on the player's other mistakes.
   var reader = Reader { shown: real }
-  if story.any(said => said.form == :suppose) { reader.shown = without_mistakes(real, answer) }
+  if story.any(said => said.form is :suppose | :suppose_apart) {
+    reader.shown = without_mistakes(real, answer)
+  }
 
   // It can't do without any of its earlier deductions, and each lights every bird that it names.
   for at, said in story {
     if said.reasons.is_empty() { continue }
-    expect story[last].form == :wrong_couple and holds_up(reader.shown, story)
+    expect story[last].form is :wrong_couple | :wrong_cross and holds_up(reader.shown, story)
     expect not holds_up(reader.shown, story[..at] + story[at + 1..])
     named = said.birds + said.reasons.flat_map(reason => reason.birds)
     expect named.all(bird => found.beats[at].cast.has(bird))
@@ -436,14 +456,14 @@ fn in_order(act: Act) -> Act {
   if act is :eloping(a, b) { :eloping(min(a, b), max(a, b)) } else { act }
 }
 
-// Asks about each wrong couple by itself, and then follows the hints from a fresh board and from
-// two half-played ones.
+// Asks about each wrong couple and cross by itself, and then follows the hints from a fresh board
+// and from two half-played ones.
 fn forms_heard(level: Shore, number: Int) -> List<Form> {
   puzzle = generate.puzzle(level, number)
   var rng = random.new(number), heard = List<Form>()
-  for pair in puzzle.answer.neighbor_pairs().filter(it => not puzzle.answer.is_couple(it)) {
-    current = Game(puzzle.start, [:link(pair, :couple)])
-    found = hints.hint(puzzle, current) else panic("one couple settles nothing")
+  for mark in hints.every_mistake(puzzle) {
+    current = Game(puzzle.start, [mark])
+    found = hints.hint(puzzle, current) else panic("one mark settles nothing")
     heard.append(check_hint(found, current.position, puzzle.answer))
   }
 

@@ -62,12 +62,10 @@ pub fn hint(puzzle: Puzzle, current: Game) -> Hint? {
     }
   }
 
-  // It never parts a couple with nothing but a verdict.
+  // It never erases a couple or a cross with nothing but a verdict.
   claim if result is some(found) {
     every move in found.moves {
-      if move is :link(pair, :open) and is_marked(current, :link(pair, :couple)) {
-        found.beats.size > 1
-      }
+      if move is :link(_, :open) { found.beats.size > 1 }
     }
   }
 
@@ -92,8 +90,8 @@ pub fn hint(puzzle: Puzzle, current: Game) -> Hint? {
     return correction(position, :link(best.supposed, :couple), scenes.refutation(sound, best))
   }
 
-  :link(couple, :couple) = first else return correction(position, first, [])
-  correction(position, first, scenes.argument(sound, argument.against(sound, couple)))
+  if first is :guess(_, _, _) { return correction(position, first, []) }
+  correction(position, first, scenes.argument(sound, first, argument.against(sound, first)))
 }
 
 fn wrong_marks(puzzle: Puzzle, current: Game) -> List<Move> {

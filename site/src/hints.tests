@@ -61,6 +61,13 @@ pub fn half_played(edit rng: Rng, puzzle: Puzzle, lucky: Int, scribbles: Int) ->
   current
 }
 
+// Each wrong mark that can be made on a fresh board.
+pub fn every_mistake(puzzle: Puzzle) -> List<Move> {
+  answer = puzzle.answer
+  answer.neighbor_pairs()
+    .map(pair => Move.link(pair, if answer.is_couple(pair) { :ruled_out } else { :couple }))
+}
+
 test "hints lead to the answer from a fresh board, and from a scribbled one" {
   set_time_limit(120s)
   number = each(1..=3)
@@ -180,7 +187,17 @@ test "an elopement that rests on a wrong guess isn't held against a couple" {
   ]
 }
 
-expect script([:link(Pair(0, 3), :ruled_out)])[0] == "Ada and Dot were ruled out too soon."
+test "a wrong cross is followed to the trouble that it would cause" {
+  expect script([:link(Pair(5, 6), :ruled_out)]) == [
+    "Suppose that Finn and Gus stay apart.",
+    "Then Finn has nobody left but Dot.",
+    "Dot glances at Ben, and so must rank Ben’s Wing Fan above Finn’s Strut.",
+    "But Dot’s ranking has no room for that.",
+    "Finn and Gus were ruled out too soon.",
+    "Give Finn and Gus a chance",
+  ]
+  expect script([:link(Pair(0, 3), :ruled_out)]).has("Ada and Dot were ruled out too soon.")
+}
 
 test "blanks are explained by glances and by suitors" {
   couples = [Pair(0, 3), Pair(1, 2), Pair(4, 7), Pair(5, 6)].map(pair => Move.link(pair, :couple))

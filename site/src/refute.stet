@@ -1,4 +1,4 @@
-// Shows that two birds can't be a couple, by supposing that they are and following what happens.
+// Shows that something can't be so, by supposing that it is and following what happens.
 import ./board { Board, solves, wanting_lasts }
 import ./colony { Colony, Pair, are_paired, side_by_side }
 import ./demands
@@ -21,17 +21,14 @@ pub data Forced { bird: Int, mate: Int }
 
 pub fn Forced.pair(self) -> Pair { Pair(@bird, @mate) }
 
-// Supposing one couple forces these others, in order, and ends in trouble.
+// What's been supposed forces these couples, in order, and ends in trouble.
+pub data Outcome { forced: List<Forced>, trouble: Trouble }
+
+// A couple that's supposed, with its outcome.
 pub data Refutation { supposed: Pair, forced: List<Forced>, trouble: Trouble }
 
-// Follows at most `depth` forced couples, which is how far ahead a player has to look. It doesn't
-// ask whether an `ignored` bird is forced.
-pub fn refute(
-  take position: Board,
-  supposed: Pair,
-  depth: Int,
-  ignored: [Int] = [],
-) -> Refutation? {
+// Follows at most `depth` forced couples, which is how far ahead a player has to look.
+pub fn refute(take position: Board, supposed: Pair, depth: Int) -> Refutation? {
   claim if result is some(found) { found.supposed == supposed }
   claim every answer: Colony {
     if solves(answer, old position) and are_paired(answer, supposed.low, supposed.high) {
@@ -39,26 +36,36 @@ pub fn refute(
     }
   }
 
-  var forced = List<Forced>()
-  var paired: List<Int> = [supposed.low, supposed.high]
   position.flock.join(supposed.low, supposed.high)
+  Outcome { forced, trouble } = try follow(position, [supposed.low, supposed.high], depth)
+  Refutation { supposed, forced, trouble }
+}
+
+// Looks for trouble around the birds that something has been supposed of, and around the couples
+// that are forced next to them. It doesn't ask whether an `ignored` bird is forced.
+pub fn follow(
+  take position: Board,
+  take birds: List<Int>,
+  depth: Int,
+  ignored: [Int] = [],
+) -> Outcome? {
+  claim every answer: Colony {
+    if solves(answer, old position) { result is none }
+  }
+
+  var forced = List<Forced>()
   loop {
     invariant every answer: Colony {
-      if solves(answer, old position) and are_paired(answer, supposed.low, supposed.high) {
-        solves(answer, position)
-      }
+      if solves(answer, old position) { solves(answer, position) }
     }
 
-    if find_trouble(position, paired) is some(trouble) {
-      return Refutation { supposed, forced, trouble }
-    }
-
+    if find_trouble(position, birds) is some(trouble) { return Outcome { forced, trouble } }
     if forced.size >= depth { return none }
 
-    singles = singles_near(position, paired).filter(bird => not ignored.has(bird))
+    singles = singles_near(position, birds).filter(bird => not ignored.has(bird))
     next = copy try forced_among(position, singles).first()
     position.flock.join(next.bird, next.mate)
-    paired.extend([next.bird, next.mate])
+    birds.extend([next.bird, next.mate])
     forced.push(next)
   }
 }
@@ -85,23 +92,24 @@ fn singles_near(position: Board, birds: [Int]) -> List<Int> {
   )
 }
 
-fn find_trouble(position: Board, paired: [Int]) -> Trouble? {
+fn find_trouble(position: Board, birds: [Int]) -> Trouble? {
   claim every answer: Colony {
     if solves(answer, position) { result is none }
   }
 
-  for bird in paired {
+  for bird in birds {
     if find_elopement(position, bird) is some(found) { return :elopement(found) }
   }
 
-  for bird in paired {
+  for bird in birds {
+    if position.flock.partners[bird] is none { continue }
     needs = demands.from_glances(position, bird)
     if demands.deduce(position.flock.birds[bird].ranking, needs) is none {
       return :broken_glance(bird)
     }
   }
 
-  for bird in singles_near(position, paired) {
+  for bird in singles_near(position, birds) {
     if position.options(bird).is_empty() {
       prove every answer: Colony { not solves(answer, position) } by {
         if solves(answer, position) and answer.partners[bird] is some(mate) {

@@ -3,7 +3,8 @@ import ./argument { Argument }
 import ./board { Board }
 import ./colony { Colony, Pair }
 import ./demands { Demand }
-import ./refute { Elopement, Refutation }
+import ./game { Move }
+import ./refute { Elopement, Outcome, Refutation }
 import ./rules
 import ./solver { Step }
 import ./words { both, name }
@@ -29,7 +30,7 @@ pub fn elopement(position: Board, bird: Int, lover: Int) -> List<Beat> {
   [longing(position, bird, lover), longing(position, lover, bird), flight(position, bird, lover)]
 }
 
-pub fn argument(take position: Board, found: Argument) -> List<Beat> {
+pub fn argument(take position: Board, mark: Move, found: Argument) -> List<Beat> {
   claim not result.is_empty()
 
   var beats = List<Beat>()
@@ -39,7 +40,13 @@ pub fn argument(take position: Board, found: Argument) -> List<Beat> {
     beats.push(still(line, position, cast))
   }
 
-  beats + refutation(position, found.refutation)
+  :link(pair, link) = mark else panic("a guess has no story")
+  beats
+    + if link == :couple {
+      together(position, pair, found.outcome)
+    } else {
+      apart(position, pair, found.outcome)
+    }
 }
 
 // Says in one line what follows and why, and returns that with the birds that have a part in it.
@@ -84,13 +91,27 @@ fn unmet(position: Board, bird: Int, all_needs: [Demand]) -> (Text, List<Int>) {
   (troubles.join(", or "), needs.map(need => need.neighbor) + [bird, mate_of(position.flock, bird)])
 }
 
-pub fn refutation(take position: Board, found: Refutation) -> List<Beat> {
+pub fn refutation(position: Board, found: Refutation) -> List<Beat> {
   claim not result.is_empty()
 
-  pair = found.supposed
+  together(position, found.supposed, Outcome { forced: found.forced, trouble: found.trouble })
+}
+
+fn together(take position: Board, pair: Pair, found: Outcome) -> List<Beat> {
   position.flock.join(pair.low, pair.high)
-  var cast: List<Int> = [pair.low, pair.high]
-  var beats: List<Beat> = [still("Suppose that {both(pair)} are a couple.", position, cast)]
+  supposing("Suppose that {both(pair)} are a couple.", position, [pair.low, pair.high], found)
+}
+
+fn apart(take position: Board, pair: Pair, found: Outcome) -> List<Beat> {
+  position.ruled_out.push(pair)
+  supposing("Suppose that {both(pair)} stay apart.", position, [pair.low, pair.high], found)
+}
+
+// Opens with a line about what's supposed on this board, and follows that to its trouble.
+fn supposing(line: Str, take position: Board, take cast: List<Int>, found: Outcome) -> List<Beat> {
+  claim not result.is_empty()
+
+  var beats: List<Beat> = [still(line, position, cast)]
   for forced in found.forced {
     position.flock.join(forced.bird, forced.mate)
     cast.extend([forced.bird, forced.mate])

@@ -43,6 +43,20 @@ test "an earlier deduction shows on the island, but isn't written on the player'
   expect tab.count(css(".cross, .shared-nest")) == 0 and tab.is_disabled("Start over")
 }
 
+test "a wrong cross is acted out, and the button erases only that" {
+  tab = open_tab("/")
+  tab.right_click(css("#border-5-6"))
+  tab.press("h")
+  expect caption(tab) == ["Suppose that Finn and Gus stay apart."]
+  expect tab.texts(css(".nest:not(.offstage) .name")) == ["Finn", "Gus"]
+  wait(3s)
+  expect link_shown(tab, :dot, :finn) == "couple" and link_shown(tab, :finn, :gus) == "ruled_out"
+  wait(10s)
+  expect caption(tab) == ["Finn and Gus were ruled out too soon."]
+  tab.click("Give Finn and Gus a chance")
+  expect tab.count(css(".cross, .shared-nest")) == 0 and tab.is_disabled("Start over")
+}
+
 test "choosing a line holds the scene there, and asking again starts it over" {
   tab = open_tab("/")
   tab.press("h")
