@@ -5,8 +5,11 @@ import ./game { Move }
 import ./refute { Outcome }
 import ./solver { Step, follows_from }
 
-// Once the earlier steps have been taken, in order, the mark has this outcome.
-pub data Argument { earlier: List<Step>, outcome: Outcome }
+// A board on which the mark is supposed to be right, and the trouble that comes of that.
+pub data DeadEnd { position: Board, outcome: Outcome }
+
+// Once the earlier steps have been taken, in order, each way for the mark to be right is a dead end.
+pub data Argument { earlier: List<Step>, dead_ends: List<DeadEnd> }
 
 spec fn all_follow(position: Board, steps: [Step]) -> Bool {
   every step in steps { follows_from(position, step) }
@@ -17,24 +20,44 @@ pub fn against(position: Board, mark: Move) -> Argument {
   claim all_follow(position, result.earlier)
 
   earlier = trimmed(position, steps_until_refuted(position, mark), mark)
-  Argument { earlier, outcome: direct_outcome(after(position, earlier), mark) }
+  Argument { earlier, dead_ends: direct_dead_ends(after(position, earlier), mark) }
 }
 
-// A chain of forced couples may be any length here, so that no step is told just to shorten one.
-fn outcome_of(take position: Board, mark: Move, ignored: [Int] = []) -> Outcome? {
-  :link(pair, link) = mark else panic("a guess has no story")
-  if link == :couple {
-    position.flock.join(pair.low, pair.high)
-  } else {
-    position.ruled_out.push(pair)
+// A link is one board. A guess is one for each way to fill in the bird's other blanks.
+fn ways(take position: Board, mark: Move) -> List<Board> {
+  match mark {
+    :link(pair, :couple) => position.flock.join(pair.low, pair.high)
+    :link(pair, _) => position.ruled_out.push(pair)
+    :guess(bird, place, dance) => {
+      var guessed = copy position.flock.birds[bird].ranking
+      guessed.set(place, dance)
+      return guessed.completions().map(full => {
+        var way = copy position
+        way.flock.set_ranking(bird, full)
+        way
+      })
+    }
   }
 
-  depth = position.flock.birds.size
-  refute.follow(position, [pair.low, pair.high], depth, ignored: ignored)
+  [position]
+}
+
+// Returns none unless every way for the mark to be right ends in trouble.
+fn dead_ends(position: Board, mark: Move, ignored: [Int] = []) -> List<DeadEnd>? {
+  // A chain of forced couples may be any length here, so that no step is told just to shorten one.
+  // A guess forces none, so the couples that it needs are among the earlier steps.
+  depth = if mark is :link(_, _) { position.flock.birds.size } else { 0 }
+  var found = List<DeadEnd>()
+  for way in take ways(position, mark) {
+    outcome = try refute.follow(way, mark.birds(), depth, ignored: ignored)
+    found.push(DeadEnd { position: way, outcome })
+  }
+
+  found
 }
 
 fn is_refuted(position: Board, mark: Move, ignored: [Int] = []) -> Bool {
-  outcome_of(position, mark, ignored: ignored) is not none
+  dead_ends(position, mark, ignored: ignored) is not none
 }
 
 // None of these steps contradicts the mark, since it's refuted before then.
@@ -48,9 +71,14 @@ fn steps_until_refuted(take position: Board, mark: Move) -> List<Step> {
       if solves(answer, old position) { solves(answer, position) }
     }
 
-    round = solver.retake(edit position, solver.steps(position))
+    round = solver.steps(position)
     if round.is_empty() { panic("right marks never stop the solver") }
-    taken.append(round)
+    for step in round {
+      taken.append(solver.retake(edit position, [step]))
+
+      // The rest of the round might fill in the very place that was guessed.
+      if mark is :guess(_, _, _) and is_refuted(position, mark) { break }
+    }
   }
 
   taken
@@ -84,13 +112,13 @@ fn after(take position: Board, steps: [Step]) -> Board {
 }
 
 // Follows only the forced couples that lead to the trouble.
-fn direct_outcome(position: Board, mark: Move) -> Outcome {
+fn direct_dead_ends(position: Board, mark: Move) -> List<DeadEnd> {
   var ignored = List<Int>()
   for bird in position.flock.ids() {
     ignored.push(bird)
     if not is_refuted(position, mark, ignored: ignored) { _ = ignored.pop() }
   }
 
-  outcome_of(position, mark, ignored: ignored)
+  dead_ends(position, mark, ignored: ignored)
     else panic("a step or a bird is only left out if the mark is still refuted")
 }

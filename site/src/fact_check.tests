@@ -17,6 +17,11 @@ import ./words { name }
 table Form       | pattern: Str {
   suppose        | "Suppose that X and X are a couple."
   suppose_apart  | "Suppose that X and X stay apart."
+  suppose_guess  | "Suppose that X ranks the D N."
+  puts           | "That puts the D N."
+  leaves_two     | "That leaves the D and the D for the other blanks."
+  first_try      | "First try the D N and the D N."
+  next_try       | "Now try the D N and the D N."
   forced         | "Then X has nobody left but X."
   stranded       | "Then X has nobody left at all."
   longs          | "X would rather have X’s D than X’s D."
@@ -25,6 +30,10 @@ table Form       | pattern: Str {
   flight         | "So X and X elope, and leave X and X behind."
   glances        | "X glances at X, and so must rank X’s D above X’s D."
   glanced_at     | "X doesn’t return X’s glance, and so must rank X’s D above X’s D."
+  single_glances | "X glances at X, and so must rank X’s D above a partner’s dance."
+  single_admired | "X doesn’t return X’s glance, and so must rank a partner’s dance above X’s D."
+  unfit_one      | "But X is left with X’s D, so that glance can’t fit."
+  unfit_some     | "But X is left with X’s D or X’s D, so that glance can’t fit."
   leaves_one     | "X would leave X for X. They’d elope, unless X ranks X’s D above X’s D."
   leaves_some    | "X would leave X or X for X. They’d elope, unless X ranks X’s D above X’s D."
   pining         | "But a glance passes between them, and no bird pines for its own partner."
@@ -201,13 +210,11 @@ fn deduced(take shown: Board, said: Sentence) -> Board? {
     }
     (:fill_one | :fill_some, [bird]) => {
       tastes = try safe_tastes(shown, bird, said.reasons)
-      var known = copy shown.flock.birds[bird].ranking
       for at, place in said.places {
         if tastes.any(full => full.places[place] != said.dances[at]) { return none }
-        known.set(place, said.dances[at])
       }
 
-      shown.flock.set_ranking(bird, known)
+      _ = write_places(edit shown, bird, said)
     }
     else => panic("only a deduction has reasons")
   }
@@ -215,9 +222,29 @@ fn deduced(take shown: Board, said: Sentence) -> Board? {
   shown
 }
 
+// Writes the sentence's dances in the bird's ranking, and returns that.
+fn write_places(edit shown: Board, bird: Int, said: Sentence) -> Ranking {
+  var known = copy shown.flock.birds[bird].ranking
+  for at, place in said.places { known.set(place, said.dances[at]) }
+  shown.flock.set_ranking(bird, known)
+  known
+}
+
+// Whether any partner that the judge could get would let it feel as this sentence says it must.
+fn has_hope(shown: Board, judge: Int, said: Sentence) -> Bool {
+  neighbor = said.birds[1]
+  could_get(shown, judge).any(mate => {
+    is_admirer = said.form is :glances | :single_glances
+    (liked, other) = if is_admirer { (neighbor, mate) } else { (mate, neighbor) }
+    shown.flock.birds[judge].ranking.completions()
+      .any(full => Preference { judge, liked, other }.holds_in(full, shown.flock))
+  })
+}
+
 // Whether a story still reaches its trouble on this board, without the deductions that don't
-// follow.
+// follow. For a guess, it has to do so however the other blanks are filled.
 fn holds_up(take shown: Board, story: [Sentence]) -> Bool {
+  var guesser: Int? = none, untried = List<Ranking>()
   for said in story {
     if not said.reasons.is_empty() {
       if deduced(shown, said) is some(next) { shown = next }
@@ -232,19 +259,38 @@ fn holds_up(take shown: Board, story: [Sentence]) -> Bool {
         shown.flock.join(bird, mate)
       }
       (:stranded, [bird]) => return could_get(shown, bird).is_empty()
-      (:flight, [a, b, ..]) => return would_leave_for(shown, a, b) and would_leave_for(shown, b, a)
+      (:flight, [a, b, ..]) => if not would_leave_for(shown, a, b)
+          or not would_leave_for(shown, b, a) {
+        return false
+      }
+      (:suppose_guess, [bird]) => {
+        guesser = bird
+        untried = write_places(edit shown, bird, said).completions()
+      }
+      (:puts | :first_try | :next_try, []) => {
+        tried = write_places(edit shown, guesser else panic("a guess is supposed first"), said)
+        untried.retain(full => full != tried)
+      }
+      (:glances | :glanced_at | :single_glances | :single_admired, [judge, ..]) => {
+        is_single = shown.flock.partners[judge] is none
+        if is_single and has_hope(shown, judge, said) { return false }
+      }
       else => {}
     }
   }
 
-  true
+  untried.is_empty()
 }
 
-// What a player has been told so far. `shown` is the board that those words describe.
+// What a player has been told so far. `shown` is the board that those words describe, where the
+// `pictured` birds are really single, and only stand with one of their choices for an elopement.
 data Reader {
   shown: Board,
   premise: Move? = none,
   supposed: List<Pair> = [],
+  pictured: List<Int> = [],
+  untried: List<Ranking> = [],
+  clue: Sentence? = none,
   wants: List<Preference> = [],
   musts: List<Preference> = [],
   has_seen_trouble: Bool = false,
@@ -263,6 +309,22 @@ fn Reader.suppose(edit self, a: Int, b: Int) {
   @supposed.push(Pair(a, b))
 }
 
+// The board without the couples that are only pictured.
+fn Reader.firm(self) -> Board {
+  var firm = copy @shown
+  for bird in @pictured { firm.flock.part(bird) }
+  firm
+}
+
+// Goes on to another way of filling in the guessed ranking, which owes nothing to the last.
+fn Reader.try_way(edit self, said: Sentence) {
+  some(:guess(bird, _, _)) = @premise else panic("a guess is supposed first")
+  @shown = @firm()
+  (@pictured, @wants, @musts, @clue) = ([], [], [], none)
+  tried = write_places(edit @shown, bird, said)
+  _ = @untried.remove(@untried.find(tried) else panic("it's one of the ways that are left"))
+}
+
 // A story supposes one mark, and its trouble counts against that alone.
 fn Reader.grant(edit self, mark: Move) {
   expect @premise is none
@@ -272,7 +334,9 @@ fn Reader.grant(edit self, mark: Move) {
 // Checks a sentence that leads up to the conclusion, and returns what the birds should act out.
 fn Reader.hear(edit self, said: Sentence) -> Act {
   flock = copy @shown.flock
-  @has_seen_trouble = said.form is :stranded | :flight | :pining | :same_dance | :no_room
+  expect @has_seen_trouble == (said.form == :next_try)
+  @has_seen_trouble =
+    said.form is :stranded | :flight | :pining | :same_dance | :no_room | :unfit_one | :unfit_some
   if not said.reasons.is_empty() {
     expect @premise is none and @supposed.is_empty()
     @shown = deduced(@shown, said) else panic("a deduction follows from its reasons")
@@ -289,6 +353,35 @@ fn Reader.hear(edit self, said: Sentence) -> Act {
       @grant(:link(Pair(a, b), :ruled_out))
       @shown.ruled_out.push(Pair(a, b))
     }
+    (:suppose_guess, [bird]) => {
+      known = flock.birds[bird].ranking
+      expect known.places[said.places[0]] is none and known.missing().has(said.dances[0])
+      @grant(:guess(bird, said.places[0], said.dances[0]))
+      @untried = write_places(edit @shown, bird, said).completions()
+    }
+    (:leaves_two, []) => {
+      some(:guess(bird, _, _)) = @premise else panic("a guess is supposed first")
+      expect flock.birds[bird].ranking.missing() == said.dances
+    }
+    (:puts | :first_try | :next_try, []) => {
+      expect @untried.size == if said.form == :first_try { 2 } else { 1 }
+      @try_way(said)
+    }
+    (:single_glances, [judge, admired, liked]) => {
+      expect glances_at(@shown, judge, admired) and liked == admired
+      @clue = said
+      return :longing(judge, admired)
+    }
+    (:single_admired, [judge, admirer, other]) => {
+      expect glances_at(@shown, admirer, judge) and other == admirer
+      @clue = said
+      return :longing(admirer, judge)
+    }
+    (:unfit_one | :unfit_some, [bird, ..]) => {
+      clue = @clue else panic("the glance is told first")
+      expect clue.birds[0] == bird and could_get(@shown, bird) == said.birds[1..]
+      expect not has_hope(@shown, bird, clue)
+    }
     (:forced, [bird, mate]) => {
       expect could_get(@shown, bird) == [mate]
       @suppose(bird, mate)
@@ -299,14 +392,16 @@ fn Reader.hear(edit self, said: Sentence) -> Act {
       @wants.push(Preference { judge: bird, liked: other, other: mate })
       return :longing(bird, other)
     }
-    (:left_with_one | :left_with_some, [bird, first, .., other]) => {
-      expect could_get(@shown, bird) == said.birds[1..said.birds.size - 1]
-      expect would_leave_for(@shown, bird, other)
-      @suppose(bird, first)
+    (:left_with_one | :left_with_some, [bird, .., other]) => {
+      choices = said.birds[1..said.birds.size - 1]
+      expect could_get(@firm(), bird) == choices and would_leave_for(@firm(), bird, other)
+      first = choices.first_where(it => could_get(@shown, other) != [it])
+      @suppose(bird, first else panic("the lovers can't both be left with one bird"))
+      @pictured.push(bird)
       return :longing(bird, other)
     }
     (:flight, [a, b, c, d]) => {
-      expect would_leave_for(@shown, a, b) and would_leave_for(@shown, b, a)
+      expect would_leave_for(@firm(), a, b) and would_leave_for(@firm(), b, a)
       expect [a, b].filter_map(bird => flock.partners[bird]).sorted() == [c, d]
       return :eloping(a, b)
     }
@@ -394,8 +489,13 @@ fn Reader.conclude(self, said: Sentence, real: Board, answer: Colony) -> (Text, 
       place = said.places[0]
       guess = real.flock.birds[bird].ranking.places[place]
       expect guess is not none and guess != answer.birds[bird].ranking.places[place]
-      expect @wants.is_empty()
-        or false_wants.any(it => it.judge == bird and it.rests_on(place, real.flock, answer))
+      expect @has_seen_trouble
+      if @premise is some(supposed) {
+        expect supposed == :guess(bird, place, guess) and @untried.is_empty()
+      } else {
+        expect false_wants.any(it => it.judge == bird and it.rests_on(place, real.flock, answer))
+      }
+
       ("Erase that guess", [:guess(bird, place, none)])
     }
     else => panic("a hint ends with a conclusion")
@@ -423,14 +523,15 @@ fn check_hint(found: Hint, real: Board, answer: Colony) -> List<Form> {
 
   // An argument from a supposed mark mustn't lean on the player's other mistakes.
   var reader = Reader { shown: real }
-  if story.any(said => said.form is :suppose | :suppose_apart) {
+  if story.any(said => said.form is :suppose | :suppose_apart | :suppose_guess) {
     reader.shown = without_mistakes(real, answer)
   }
 
   // It can't do without any of its earlier deductions, and each lights every bird that it names.
   for at, said in story {
     if said.reasons.is_empty() { continue }
-    expect story[last].form is :wrong_couple | :wrong_cross and holds_up(reader.shown, story)
+    expect story[last].form is :wrong_couple | :wrong_cross | :wrong_guess
+    expect holds_up(reader.shown, story)
     expect not holds_up(reader.shown, story[..at] + story[at + 1..])
     named = said.birds + said.reasons.flat_map(reason => reason.birds)
     expect named.all(bird => found.beats[at].cast.has(bird))
@@ -456,7 +557,7 @@ fn in_order(act: Act) -> Act {
   if act is :eloping(a, b) { :eloping(min(a, b), max(a, b)) } else { act }
 }
 
-// Asks about each wrong couple and cross by itself, and then follows the hints from a fresh board
+// Asks about each wrong mark by itself, and then follows the hints from a fresh board
 // and from two half-played ones.
 fn forms_heard(level: Shore, number: Int) -> List<Form> {
   puzzle = generate.puzzle(level, number)

@@ -14,6 +14,13 @@ pub type Move = link(pair: Pair, link: Link) | guess(bird: Int, place: Place, da
 
 Move is Json
 
+pub fn Move.birds(self) -> List<Int> {
+  match self {
+    :link(pair, _) => [pair.low, pair.high]
+    :guess(bird, _, _) => [bird]
+  }
+}
+
 pub type Game { pub readonly given: Colony, pub readonly position: Board }
   claim @position.flock.birds.size == @given.birds.size
   // No move changes a bird's nest, its dance, or a place in its ranking that the puzzle gave.

@@ -62,10 +62,10 @@ pub fn hint(puzzle: Puzzle, current: Game) -> Hint? {
     }
   }
 
-  // It never erases a couple or a cross with nothing but a verdict.
+  // It never erases a mark with nothing but a verdict.
   claim if result is some(found) {
     every move in found.moves {
-      if move is :link(_, :open) { found.beats.size > 1 }
+      if move is :link(_, :open) | :guess(_, _, none) { found.beats.size > 1 }
     }
   }
 
@@ -90,7 +90,6 @@ pub fn hint(puzzle: Puzzle, current: Game) -> Hint? {
     return correction(position, :link(best.supposed, :couple), scenes.refutation(sound, best))
   }
 
-  if first is :guess(_, _, _) { return correction(position, first, []) }
   correction(position, first, scenes.argument(sound, first, argument.against(sound, first)))
 }
 

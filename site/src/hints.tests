@@ -5,8 +5,8 @@ import ./game { Link }
 import ./logbook { Number }
 import ./shore { Shore }
 
-fn script(moves: [Move], level: Shore = :sandbar) -> List<Text> {
-  puzzle = generate.puzzle(level, 1)
+fn script(moves: [Move], level: Shore = :sandbar, number: Int = 1) -> List<Text> {
+  puzzle = generate.puzzle(level, number)
   found = hint(puzzle, Game(puzzle.start, moves)) else return []
   found.beats.map(beat => beat.line) + [found.advice]
 }
@@ -64,8 +64,19 @@ pub fn half_played(edit rng: Rng, puzzle: Puzzle, lucky: Int, scribbles: Int) ->
 // Each wrong mark that can be made on a fresh board.
 pub fn every_mistake(puzzle: Puzzle) -> List<Move> {
   answer = puzzle.answer
-  answer.neighbor_pairs()
+  var marks = answer.neighbor_pairs()
     .map(pair => Move.link(pair, if answer.is_couple(pair) { :ruled_out } else { :couple }))
+  for id, bird in puzzle.start.flock.birds {
+    for place, given in bird.ranking.places {
+      for dance in bird.ranking.missing() {
+        if given is none and answer.birds[id].ranking.places[place] != dance {
+          marks.push(:guess(id, place, dance))
+        }
+      }
+    }
+  }
+
+  marks
 }
 
 test "hints lead to the answer from a fresh board, and from a scribbled one" {
@@ -199,8 +210,43 @@ test "a wrong cross is followed to the trouble that it would cause" {
   expect script([:link(Pair(0, 3), :ruled_out)]).has("Ada and Dot were ruled out too soon.")
 }
 
+const couples: List<Move> =
+  [Pair(0, 3), Pair(1, 2), Pair(4, 7), Pair(5, 6)].map(pair => Move.link(pair, :couple))
+
+test "a wrong guess is shown to fail however the other blanks go" {
+  expect script(couples + [:guess(1, 0, :sky_call)], number: 8) == [
+    "Suppose that Ben ranks the Sky Call 1st.",
+    "That leaves the Bow and the Wing Fan for the other blanks.",
+    "First try the Bow 2nd and the Wing Fan 4th.",
+    "Ben would rather have Dot’s Strut than Cleo’s Wing Fan.",
+    "Dot would rather have Ben’s Strut than Ada’s Wing Fan.",
+    "So Ben and Dot elope, and leave Ada and Cleo behind.",
+    "Now try the Wing Fan 2nd and the Bow 4th.",
+    "Ben glances at Eli, and so must rank Eli’s Bow above Cleo’s Wing Fan.",
+    "But Ben’s ranking has no room for that.",
+    "You’ve guessed Ben’s 1st place wrong.",
+    "Erase that guess",
+  ]
+}
+
+test "a wrong guess's story doesn't find the bird a partner if the trouble comes with any" {
+  expect script([:guess(3, 1, :sky_call)])[..4] == [
+    "Suppose that Dot ranks the Sky Call 2nd.",
+    "That puts the Wing Fan 4th.",
+    "Dot glances at Ben, and so must rank Ben’s Wing Fan above a partner’s dance.",
+    "But Dot is left with Ada’s Sky Call or Finn’s Strut or Gus’s Bow, so that glance can’t fit.",
+  ]
+  expect script([:guess(6, 0, :bow)])[3..9] == [
+    "Eli and Hana must be a couple, since Eli has nobody else left.",
+    "Suppose that Gus ranks the Bow 1st.",
+    "That puts the Wing Fan 4th.",
+    "Gus is left with Dot’s Sky Call or Finn’s Strut, but would rather have Hana’s Bow.",
+    "Hana would rather have Gus’s Bow than Eli’s Strut.",
+    "So Gus and Hana elope, and leave Dot and Eli behind.",
+  ]
+}
+
 test "blanks are explained by glances and by suitors" {
-  couples = [Pair(0, 3), Pair(1, 2), Pair(4, 7), Pair(5, 6)].map(pair => Move.link(pair, :couple))
   with_dot = couples + [:guess(3, 1, :wing_fan), :guess(3, 3, :sky_call)]
   expect script(with_dot)[0]
     == "Eli doesn’t return Dot’s glance, and so must rank Hana’s Bow above Dot’s Sky Call."

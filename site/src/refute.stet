@@ -2,9 +2,10 @@
 import ./board { Board, solves, wanting_lasts }
 import ./colony { Colony, Pair, are_paired, side_by_side }
 import ./demands
-import ./rules { temptation_lasts }
+import ./rules { Glance, temptation_lasts }
 
-// The lover would leave any of its `choices`, and the colony has it with the first of them.
+// The lover would leave any of its `choices`. The colony has it with one of them, and likewise has
+// the bird with a partner that it could get.
 pub type Elopement {
   pub readonly flock: Colony,
   pub readonly bird: Int,
@@ -14,7 +15,12 @@ pub type Elopement {
   // A hint is held to the same rule as a flag on the board.
   claim rules.would_elope(@flock, @bird, @lover)
 
-pub type Trouble = elopement(Elopement) | broken_glance(bird: Int) | stranded(bird: Int)
+// A hopeless glance is one that can't fit, whoever this single bird ends up with.
+pub type Trouble =
+  | elopement(Elopement)
+  | broken_glance(bird: Int)
+  | stranded(bird: Int)
+  | hopeless_glance(bird: Int, glance: Glance)
 
 // The bird has nobody left but this mate.
 pub data Forced { bird: Int, mate: Int }
@@ -121,7 +127,30 @@ fn find_trouble(position: Board, birds: [Int]) -> Trouble? {
     }
   }
 
+  for bird in birds {
+    if position.flock.partners[bird] is not none { continue }
+    for glance in position.glances {
+      if is_hopeless(position, bird, glance) { return :hopeless_glance(bird, glance) }
+    }
+  }
+
   none
+}
+
+fn is_hopeless(position: Board, bird: Int, glance: Glance) -> Bool {
+  claim every answer: Colony {
+    if solves(answer, position) and position.glances.has(glance) { not result }
+  }
+
+  glance.pair().has(bird) and position.options(bird).all(mate => {
+    (liked, other) = if bird == glance.admirer {
+      (glance.admired, mate)
+    } else {
+      (mate, glance.admirer)
+    }
+
+    not rules.may_prefer(position.flock, bird, liked, other)
+  })
 }
 
 fn find_elopement(position: Board, bird: Int) -> Elopement? {
@@ -129,21 +158,33 @@ fn find_elopement(position: Board, bird: Int) -> Elopement? {
     if solves(answer, position) { result is none }
   }
 
+  is_single = position.flock.partners[bird] is none
   for lover in position.flock.neighbors(bird) {
-    if rules.is_tempted(position.flock, bird, lover) and position.is_sure_to_want(lover, bird) {
+    is_keen = if is_single {
+      position.is_sure_to_want(bird, lover)
+    } else {
+      rules.is_tempted(position.flock, bird, lover)
+    }
+
+    if is_keen and position.is_sure_to_want(lover, bird) {
       prove every answer: Colony { not solves(answer, position) } by {
         // In any answer each would still want the other, so the two would elope.
         if solves(answer, position) {
           wanting_lasts(position, answer, lover, bird)
           temptation_lasts(position.flock, answer, bird, lover)
+          if is_single { wanting_lasts(position, answer, bird, lover) }
         }
       }
 
       choices = position.options(lover)
-      var flock = copy position.flock
-      flock.join(lover, choices[0])
-      if not rules.would_elope(flock, bird, lover) { panic("the lover would leave any choice") }
-      return Elopement { flock, bird, lover, choices }
+      for mate in position.options(bird) {
+        choice = choices.first_where(it => it != mate) else continue
+        var flock = copy position.flock
+        flock.join(bird, mate)
+        flock.join(lover, choice)
+        if not rules.would_elope(flock, bird, lover) { panic("each would leave any partner") }
+        return Elopement { flock, bird, lover, choices }
+      }
     }
   }
 

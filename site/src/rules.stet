@@ -128,7 +128,7 @@ pub fn Glance.is_broken(self, flock: Colony) -> Bool {
   flock.partners[@admired] is some(mate) and not may_prefer(flock, @admired, mate, @admirer)
 }
 
-fn may_prefer(flock: Colony, judge: Int, liked: Int, other: Int) -> Bool {
+pub fn may_prefer(flock: Colony, judge: Int, liked: Int, other: Int) -> Bool {
   (better, worse) = (flock.birds[liked].dance, flock.birds[other].dance)
   better != worse and not flock.birds[judge].ranking.shows_preference(worse, better)
 }

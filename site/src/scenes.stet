@@ -1,11 +1,12 @@
 // Turns the solver's reasoning into scenes: sentences, each with a board for the birds to act on.
-import ./argument { Argument }
+import ./argument { Argument, DeadEnd }
 import ./board { Board }
 import ./colony { Colony, Pair }
 import ./demands { Demand }
-import ./game { Move }
+import ./game { Link, Move }
+import ./ranking { Place }
 import ./refute { Elopement, Outcome, Refutation }
-import ./rules
+import ./rules { Glance }
 import ./solver { Step }
 import ./words { both, name }
 
@@ -40,13 +41,11 @@ pub fn argument(take position: Board, mark: Move, found: Argument) -> List<Beat>
     beats.push(still(line, position, cast))
   }
 
-  :link(pair, link) = mark else panic("a guess has no story")
-  beats
-    + if link == :couple {
-      together(position, pair, found.outcome)
-    } else {
-      apart(position, pair, found.outcome)
-    }
+  first = found.dead_ends[0]
+  beats + match mark {
+    :link(pair, link) => linking(first.position, pair, link, first.outcome)
+    :guess(bird, place, _) => guessing(position, bird, place, found.dead_ends)
+  }
 }
 
 // Says in one line what follows and why, and returns that with the birds that have a part in it.
@@ -76,6 +75,7 @@ fn outcome(take position: Board, found: Refutation) -> (Text, List<Int>) {
     :elopement(it) => ("{both(Pair(it.bird, it.lover))} would elope", [it.bird, it.lover])
     :broken_glance(bird) => unmet(position, bird, demands.from_glances(position, bird))
     :stranded(bird) => ("{name(bird)} would have nobody left", [bird])
+    :hopeless_glance(_, _) => panic("neither bird of a couple is single")
   }
 }
 
@@ -91,20 +91,42 @@ fn unmet(position: Board, bird: Int, all_needs: [Demand]) -> (Text, List<Int>) {
   (troubles.join(", or "), needs.map(need => need.neighbor) + [bird, mate_of(position.flock, bird)])
 }
 
-pub fn refutation(position: Board, found: Refutation) -> List<Beat> {
+pub fn refutation(take position: Board, found: Refutation) -> List<Beat> {
   claim not result.is_empty()
 
-  together(position, found.supposed, Outcome { forced: found.forced, trouble: found.trouble })
-}
-
-fn together(take position: Board, pair: Pair, found: Outcome) -> List<Beat> {
+  pair = found.supposed
   position.flock.join(pair.low, pair.high)
-  supposing("Suppose that {both(pair)} are a couple.", position, [pair.low, pair.high], found)
+  linking(position, pair, :couple, Outcome { forced: found.forced, trouble: found.trouble })
 }
 
-fn apart(take position: Board, pair: Pair, found: Outcome) -> List<Beat> {
-  position.ruled_out.push(pair)
-  supposing("Suppose that {both(pair)} stay apart.", position, [pair.low, pair.high], found)
+// The board has the couple or the cross on it.
+fn linking(position: Board, pair: Pair, link: Link, found: Outcome) -> List<Beat> {
+  state = if link == :couple { "are a couple" } else { "stay apart" }
+  supposing("Suppose that {both(pair)} {state}.", position, [pair.low, pair.high], found)
+}
+
+// Supposes the guess, and then tries each way to fill in the bird's other blanks.
+fn guessing(take position: Board, bird: Int, place: Place, ways: [DeadEnd]) -> List<Beat> {
+  claim not result.is_empty()
+
+  known = position.flock.birds[bird].ranking
+  var guessed = copy known
+  guessed.set(place, ways[0].position.flock.birds[bird].ranking.places[place])
+  position.flock.set_ranking(bird, guessed)
+  premise = "Suppose that {name(bird)} ranks {words.placings(known, guessed)}."
+  var beats: List<Beat> = [still(premise, position, [bird])]
+  if ways.size > 1 {
+    dances = guessed.missing().map(dance => "the {dance.label}").join(" and ")
+    beats.push(still("That leaves {dances} for the other blanks.", position, [bird]))
+  }
+
+  for at, way in ways {
+    lead = if ways.size == 1 { "That puts" } else if at == 0 { "First try" } else { "Now try" }
+    line = "{lead} {words.placings(guessed, way.position.flock.birds[bird].ranking)}."
+    beats.append(supposing(line, way.position, [bird], way.outcome))
+  }
+
+  beats
 }
 
 // Opens with a line about what's supposed on this board, and follows that to its trouble.
@@ -124,6 +146,7 @@ fn supposing(line: Str, take position: Board, take cast: List<Int>, found: Outco
     :elopement(lovers) => foreseen_elopement(position, lovers)
     :broken_glance(bird) => broken_glance(position, bird)
     :stranded(bird) => [still("Then {name(bird)} has nobody left at all.", position, cast + [bird])]
+    :hopeless_glance(bird, glance) => hopeless_glance(position, bird, glance)
   })
 
   beats
@@ -131,15 +154,27 @@ fn supposing(line: Str, take position: Board, take cast: List<Int>, found: Outco
 
 fn foreseen_elopement(position: Board, found: Elopement) -> List<Beat> {
   (bird, lover) = (found.bird, found.lover)
+  var opening = copy position
+  opening.flock.join(bird, mate_of(found.flock, bird))
   paired = Board { ..position, flock: found.flock }
-  var answer = longing(paired, lover, bird)
-  if position.flock.partners[lover] is none {
-    choices = found.choices.map(choice => dance_of(found.flock, choice)).join(" or ")
-    answer.line =
-      "{name(lover)} is left with {choices}, but would rather have {dance_of(found.flock, bird)}."
+  var wish = longing(opening, bird, lover), answer = longing(paired, lover, bird)
+  if position.flock.partners[bird] is none {
+    wish.line = discontent(found.flock, bird, position.options(bird), lover)
   }
 
-  [longing(position, bird, lover), answer, flight(paired, bird, lover)]
+  if position.flock.partners[lover] is none {
+    answer.line = discontent(found.flock, lover, found.choices, bird)
+  }
+
+  [wish, answer, flight(paired, bird, lover)]
+}
+
+fn discontent(flock: Colony, single: Int, choices: [Int], other: Int) -> Text {
+  "{left_with(flock, single, choices)}, but would rather have {dance_of(flock, other)}."
+}
+
+fn left_with(flock: Colony, single: Int, choices: [Int]) -> Text {
+  "{name(single)} is left with {choices.map(choice => dance_of(flock, choice)).join(" or ")}"
 }
 
 fn longing(position: Board, bird: Int, other: Int) -> Beat {
@@ -178,6 +213,23 @@ fn broken_glance(position: Board, bird: Int) -> List<Beat> {
   }
 
   needs.map(need => demand(position, bird, need)) + [still(snag, position, [bird, mate])]
+}
+
+fn hopeless_glance(position: Board, bird: Int, glance: Glance) -> List<Beat> {
+  other = if bird == glance.admirer { glance.admired } else { glance.admirer }
+  (me, neighbor, away) = (name(bird), name(other), dance_of(position.flock, other))
+  line = if bird == glance.admirer {
+    "{me} glances at {neighbor}, and so must rank {away} above a partner’s dance."
+  } else {
+    "{me} doesn’t return {neighbor}’s glance, and so must rank a partner’s dance above {away}."
+  }
+
+  choices = position.options(bird)
+  snag = "But {left_with(position.flock, bird, choices)}, so that glance can’t fit."
+  [
+    Beat { line, position, cast: [bird, other], act: :longing(glance.admirer, glance.admired) },
+    still(snag, position, choices + [bird, other]),
+  ]
 }
 
 pub fn demand(position: Board, bird: Int, need: Demand) -> Beat {

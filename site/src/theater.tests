@@ -1,6 +1,6 @@
 import test_tabs { BoundingBox, BrowserTab, css, open_tab, role, wait }
 import ./colony { Pair }
-import ./playing { click_between, link_shown, screens, store_marks, tally }
+import ./playing { choose, click_between, link_shown, pair_everyone, ranking_shown, screens, store_marks, tally }
 
 with test_tabs
 
@@ -55,6 +55,21 @@ test "a wrong cross is acted out, and the button erases only that" {
   expect caption(tab) == ["Finn and Gus were ruled out too soon."]
   tab.click("Give Finn and Gus a chance")
   expect tab.count(css(".cross, .shared-nest")) == 0 and tab.is_disabled("Start over")
+}
+
+test "each way to go on from a wrong guess shows in the ranking, and the button erases the guess" {
+  tab = open_tab("/")
+  store_marks(tab, :sandbar, 8, [])
+  pair_everyone(tab)
+  choose(tab, :ben, ["Sky Call 1st"])
+  tab.press("h")
+  expect ranking_shown(tab, :ben) == ["Sky Call", "?", "Strut", "?"]
+  tab.click("First try the Bow 2nd and the Wing Fan 4th.")
+  expect ranking_shown(tab, :ben) == ["Sky Call", "Bow", "Strut", "Wing Fan"]
+  tab.click("Now try the Wing Fan 2nd and the Bow 4th.")
+  expect ranking_shown(tab, :ben) == ["Sky Call", "Wing Fan", "Strut", "Bow"]
+  tab.click("Erase that guess")
+  expect tally(tab)[0] == "4 of 4" and tally(tab)[1].starts_with("0 of")
 }
 
 test "choosing a line holds the scene there, and asking again starts it over" {

@@ -25,6 +25,11 @@ pub fn broken_glance(clue: Glance) -> Text {
 
 // Says what goes in the places that `filled` has and `known` hasn't, with no full stop.
 pub fn finding(bird: Int, known: Ranking, filled: Ranking) -> Text {
+  "{name(bird)} has to rank {placings(known, filled)}"
+}
+
+// Those places by themselves, as in "the Bow 1st and the Strut 3rd".
+pub fn placings(known: Ranking, filled: Ranking) -> Text {
   var places = List<Text>()
   for place, dance in filled.places {
     if dance is some(found) and known.places[place] is none {
@@ -32,7 +37,7 @@ pub fn finding(bird: Int, known: Ranking, filled: Ranking) -> Text {
     }
   }
 
-  "{name(bird)} has to rank {places.join(" and ")}"
+  places.join(" and ")
 }
 
 // All that a nest shows, for a screen reader.
