@@ -21,7 +21,7 @@ const longest_chain = 4
 pub data Hint { beats: List<Beat>, advice: Text, moves: List<Move> }
 
 // Whether the move makes a couple, a cross or a guess that the answer bears out.
-spec fn is_borne_out(move: Move, answer: Colony) -> Bool {
+pub spec fn is_borne_out(move: Move, answer: Colony) -> Bool {
   match move {
     :link(_, :open) => false
     :link(pair, :couple) => are_paired(answer, pair.low, pair.high)
@@ -46,7 +46,7 @@ spec fn eraser(mark: Move) -> Move {
   }
 }
 
-spec fn is_game_of(puzzle: Puzzle, current: Game) -> Bool {
+pub spec fn is_game_of(puzzle: Puzzle, current: Game) -> Bool {
   current.given.birds == puzzle.start.flock.birds
     and current.position.glances == puzzle.start.glances
 }
@@ -93,7 +93,7 @@ pub fn hint(puzzle: Puzzle, current: Game) -> Hint? {
   correction(position, first, scenes.argument(sound, first, argument.against(sound, first)))
 }
 
-fn wrong_marks(puzzle: Puzzle, current: Game) -> List<Move> {
+pub fn wrong_marks(puzzle: Puzzle, current: Game) -> List<Move> {
   claim if is_game_of(puzzle, current) {
     every mark in result {
       is_marked(current, mark) and not is_borne_out(mark, puzzle.answer)

@@ -12,7 +12,7 @@ fn script(moves: [Move], level: Shore = :sandbar, number: Int = 1) -> List<Text>
 }
 
 // Counts the couples, crosses and places on the board that match the answer, and those that don't.
-fn right_and_wrong(puzzle: Puzzle, current: Game) -> (Int, Int) {
+pub fn right_and_wrong(puzzle: Puzzle, current: Game) -> (Int, Int) {
   (flock, answer) = (current.position.flock, puzzle.answer)
   var verdicts = current.position.ruled_out.map(pair => answer.partners[pair.low] != pair.high)
   for id, bird in flock.birds {
