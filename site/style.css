@@ -18,6 +18,7 @@
   --blush: light-dark(#ffe6e4, #6a4a66);
   --love: light-dark(#e2648a, #f08bab);
   --alarm: #d61f1f;
+  --gold: light-dark(#e09b00, #ffd24d);
   --paper: light-dark(#fffcf4, #1b2740);
   --line: light-dark(#e8e0cc, #34425f);
 }

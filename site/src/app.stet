@@ -51,19 +51,28 @@ view Puzzle() {
   current = session.current
 
   is_settled = current.position.is_settled()
+  nudge = session.nudge.map(it => it.line())
 
   <div class="sea" class.staged={theater.hint is not none}><Island current={current}/></div>
   <div class="notebook">
     if session.shows_damage { <DamageNotice/> }
-    <section class="leaf" aria-label="Progress">
+    <section class="leaf" class.nudging={nudge is not none} aria-label="Progress">
       <Toolbar/>
       <Tally current={current}/>
       if not is_settled {
-        <button class="primary" on.click={session.ask_for_hint()}>
-          <Icon name={icons.drama}/>"Act out a hint"
-        </button>
+        <div class="offers">
+          <button on.click={session.ask_for_nudge()}>
+            <Icon name={icons.lightbulb}/>"Nudge me"
+          </button>
+          <button class="primary" on.click={session.ask_for_hint()}>
+            <Icon name={icons.drama}/>"Act out a hint"
+          </button>
+        </div>
       }
-      <p class="sr-only" role="status">{theater.beat?.line else ""}</p>
+
+      // This goes under its button, which then stays put for a second press.
+      if nudge is some(line) { <p id="nudge">{line}</p> }
+      <p class="sr-only" role="status">{theater.beat?.line else nudge else ""}</p>
     </section>
     if is_settled {
       <Victory/>

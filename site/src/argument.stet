@@ -8,7 +8,8 @@ import ./solver { Step, follows_from }
 // A board on which the mark is supposed to be right, and the trouble that comes of that.
 pub data DeadEnd { position: Board, outcome: Outcome }
 
-// Once the earlier steps have been taken, in order, each way for the mark to be right is a dead end.
+// Once the earlier steps have been taken, in order, each way for the mark to be right is a dead
+// end.
 pub data Argument { earlier: List<Step>, dead_ends: List<DeadEnd> }
 
 spec fn all_follow(position: Board, steps: [Step]) -> Bool {

@@ -65,6 +65,10 @@ pub view Help(on.close) {
       <p>
         "Each colony has just one answer, and you never have to guess. Right-click between two birds to rule them out."
       </p>
+      <p>
+        <strong>"Nudges."</strong>
+        " The first says how many of your marks are wrong. Ask again, and it lights a bird and says what a hint would do there, but leaves the doing to you."
+      </p>
       <h3>"Keys"</h3>
       <p>
         "On the island, the arrow keys choose a bird, 1 to 4 fill its blanks, and Enter goes to its card."

@@ -23,6 +23,10 @@ pub view Nest(flock: Colony, id: Int, given: Ranking, on.grab: PointerEvent) {
     class.offstage={theater.is_offstage(id)}
     transform="translate({layout.nest(flock, id).svg()})"
   >
+    if session.nudge is some(:pointer(lit, _)) and lit == id {
+      <circle class="spotlight" cy="-6" r="82"/>
+    }
+
     // With a handler for moves, the bird keeps hold of the pointer. The island hears them too.
     <g
       id="bird-{id}"

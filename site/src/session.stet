@@ -6,6 +6,7 @@ import ./game { Game, Link, Move }
 import ./generate
 import ./hints
 import ./logbook { Logbook, Number, Visit }
+import ./nudges { Nudge }
 import ./ranking { Place }
 import ./salvage
 import ./shore { Shore }
@@ -28,6 +29,7 @@ pub live current = Game(@puzzle.start, @marks)
 pub var history = undo.History<List<Move>>.new()
 pub var tool = Link.couple
 pub var selected: Int? = none
+pub var nudge: Nudge? = none
 pub var shows_damage = false
 
 task notice_damage {
@@ -73,7 +75,7 @@ pub fn move_on(colonies: Int) {
 fn forget_steps() {
   @history.clear()
   @selected = none
-  theater.close()
+  close_nudge_or_hint()
 }
 
 // Tab passes a bird on its way to a hint's buttons, so this leaves the hint open.
@@ -85,7 +87,22 @@ pub fn select(bird: Int) {
 }
 
 pub fn ask_for_hint() {
-  if hints.hint(@puzzle, @current) is some(found) { theater.show(found) }
+  found = hints.hint(@puzzle, @current) else return
+  @nudge = none
+  theater.show(found)
+}
+
+// If the screen has no room for both the island and the nudge, the nudge is what was asked for.
+pub fn ask_for_nudge() {
+  @nudge = nudges.nudge(@puzzle, @current, @nudge is none) else return
+  theater.close()
+  Window.scroll_into_view("island")
+  Window.scroll_into_view("nudge")
+}
+
+pub fn close_nudge_or_hint() {
+  @nudge = none
+  theater.close()
 }
 
 pub fn choose_tool(link: Link) { @tool = link }
@@ -122,7 +139,7 @@ fn keep(changed: [Move]) {
 
   // A tab that was frozen may have missed another's moves. It then shows those, and drops its own.
   if not save(it => it.write(seen, visit)) { forget_steps() }
-  theater.close()
+  close_nudge_or_hint()
 
   // A card would push the news of a win off a small screen.
   if is_settled { @selected = none }

@@ -1,6 +1,8 @@
 import test_tabs { BoundingBox, BrowserTab, css, open_tab, role, wait }
 import ./colony { Pair }
-import ./playing { choose, click_between, link_shown, pair_everyone, ranking_shown, screens, store_marks, tally }
+import ./playing {
+  choose, click_between, link_shown, pair_everyone, ranking_shown, screens, store_marks, tally,
+}
 
 with test_tabs
 

@@ -2,13 +2,13 @@
 import icons { Icon }
 import widgets/shortcuts { Command }
 import ./session
-import ./theater
 
-pub type Action = hint | close_hint | undo | redo | switch_tool | help
+pub type Action = nudge | hint | close | undo | redo | switch_tool | help
 
 pub const commands: List<Command<Action>> = [
+  Command { id: :nudge, label: "Show a nudge", keys: "n" },
   Command { id: :hint, label: "Show a hint", keys: "h" },
-  Command { id: :close_hint, label: "Close the hint", keys: "escape" },
+  Command { id: :close, label: "Close the nudge or the hint", keys: "escape" },
   Command { id: :switch_tool, label: "Switch between Pair and Rule out", keys: "x" },
   Command { id: :undo, label: "Undo", keys: "mod+z" },
   Command { id: :redo, label: "Redo", keys: "mod+shift+z" },
@@ -22,8 +22,9 @@ pub fn close_help() { @shows_help = false }
 pub fn run(command: Action) {
   match command {
     :help => @shows_help = true
+    :nudge => session.ask_for_nudge()
     :hint => session.ask_for_hint()
-    :close_hint => theater.close()
+    :close => session.close_nudge_or_hint()
     :undo => session.step_back()
     :redo => session.step_forward()
     :switch_tool => session.choose_tool(if session.tool == :couple { :ruled_out } else { :couple })
