@@ -1,4 +1,4 @@
-// What the browser saves: the marks in each colony, which have been won, and which colony is open.
+// What the browser saves: each colony's marks, win and star, and which colony is open.
 import json { Json }
 import ./game { Move }
 import ./shore { Shore }
@@ -7,15 +7,43 @@ pub const last_number = 999
 
 pub type Number = Int where 1 <= it <= last_number
 
-// A colony is won once it has been settled, whatever its marks are now.
-pub data Visit { level: Shore, number: Number, marks: List<Move> = [], is_won: Bool = false }
+// Whichever comes first decides a colony's star for good: a win earns it, and help loses it.
+pub type Star = to_be_had | gone | earned
 
-Visit is Json { is_won as "is_settled" }
+// A colony is won once it has been settled, whatever its marks are now. One whose star is missing
+// from the save counts as helped. The star is saved ahead of the marks, so that damage to them
+// can't hide it.
+pub data Visit {
+  level: Shore,
+  number: Number,
+  star: Star = :gone,
+  marks: List<Move> = [],
+  is_won: Bool = false,
+}
+
+pub Visit is Json {
+  is_won as "is_settled"
+  version = 2
+
+  fn upgrade(take old: VisitV1) -> Visit {
+    VisitV1 { level, number, marks, is_won } = take old
+    star: Star = if is_won or not marks.is_empty() { :gone } else { :to_be_had }
+    Visit { level, number, star, marks, is_won }
+  }
+}
+
+// A visit from before there were stars, which doesn't say whether the player had help.
+data VisitV1 { level: Shore, number: Number, marks: List<Move> = [], is_won: Bool = false }
+
+pub VisitV1 is Json { is_won as "is_settled" }
 
 // The last visit is to the colony that's open. If the save was damaged, `unread` has its text.
 pub data Logbook { visits: List<Visit> = [], unread: Text? = none }
 
-Logbook is Json { skip unread }
+Logbook is Json {
+  skip unread
+  is_saved = true
+}
 
 pub fn Logbook.current(self) -> Visit { @visits.last() else Visit { level: :sandbar, number: 1 } }
 
@@ -27,12 +55,50 @@ pub fn Logbook.win_count(self, level: Shore) -> Int {
   @visits.count(it => it.level == level and it.is_won)
 }
 
+pub fn Logbook.star_count(self, level: Shore) -> Int {
+  @visits.count(it => it.level == level and it.star == :earned)
+}
+
+pub fn Logbook.star(self, level: Shore, number: Number) -> Star {
+  claim result == star_of(self, level, number)
+
+  var found = Star.to_be_had
+  for visit in @visits {
+    if visit.level != level or visit.number != number { continue }
+    if visit.star == :earned { return :earned }
+    if visit.star == :gone { found = :gone }
+  }
+
+  found
+}
+
 spec fn is_to(visit: Visit, level: Shore, number: Number) -> Bool {
   visit.level == level and visit.number == number
 }
 
 spec fn has_won(book: Logbook, level: Shore, number: Number) -> Bool {
   any visit in book.visits { is_to(visit, level, number) and visit.is_won }
+}
+
+spec fn star_of(book: Logbook, level: Shore, number: Number) -> Star {
+  if any visit in book.visits { is_to(visit, level, number) and visit.star == :earned } {
+    :earned
+  } else if any visit in book.visits { is_to(visit, level, number) and visit.star == :gone } {
+    :gone
+  } else {
+    :to_be_had
+  }
+}
+
+// This colony's star goes to `fate` if it was still to be had, and no other star changes.
+spec fn decides(before: Logbook, after: Logbook, level: Shore, number: Number, fate: Star) -> Bool {
+  every place: Shore {
+    every colony: Number {
+      was = star_of(before, place, colony)
+      is_decided = place == level and colony == number and was == :to_be_had
+      star_of(after, place, colony) == (if is_decided { fate } else { was })
+    }
+  }
 }
 
 // Every colony but this one has the marks that it had before.
@@ -44,31 +110,48 @@ spec fn keeps_the_rest(before: Logbook, after: Logbook, level: Shore, number: Nu
   }
 }
 
-pub fn Logbook.open(edit self, level: Shore, number: Number) {
-  // A colony opens as it was left, or else with no marks.
-  claim is_to(@current(), level, number)
-  claim if any visit in old @visits { is_to(visit, level, number) } {
-    any visit in old @visits {
-      is_to(visit, level, number) and visit.marks == @current().marks
+// The colony opens as it was left, or else with no marks. No win is lost or gained.
+spec fn is_opened(before: Logbook, after: Logbook, level: Shore, number: Number) -> Bool {
+  has_its_marks = if any visit in before.visits { is_to(visit, level, number) } {
+    any visit in before.visits {
+      is_to(visit, level, number) and visit.marks == after.current().marks
     }
   } else {
-    @current().marks.is_empty()
+    after.current().marks.is_empty()
   }
 
-  claim keeps_the_rest(old self, self, level, number)
-
-  // No win is lost or gained.
-  claim every place: Shore {
-    every colony: Number {
-      has_won(self, place, colony) == has_won(old self, place, colony)
+  is_to(after.current(), level, number)
+    and has_its_marks
+    and keeps_the_rest(before, after, level, number)
+    and every place: Shore {
+      every colony: Number {
+        has_won(after, place, colony) == has_won(before, place, colony)
+      }
     }
-  }
+}
 
+pub fn Logbook.open(edit self, level: Shore, number: Number) {
+  claim is_opened(old self, self, level, number)
+  claim decides(old self, self, level, number, :to_be_had)
+
+  @reopen(level, number, @star(level, number))
+}
+
+// Opens a colony that's about to have a nudge or a hint.
+pub fn Logbook.note_help(edit self, level: Shore, number: Number) {
+  claim decides(old self, self, level, number, :gone)
+  claim is_opened(old self, self, level, number)
+
+  @reopen(level, number, if @star(level, number) == :earned { :earned } else { :gone })
+}
+
+fn Logbook.reopen(edit self, level: Shore, number: Number, star: Star) {
   earlier = copy @visits.first_where(it => it.level == level and it.number == number)
-  @put(earlier else Visit { level, number })
+  @put(Visit { ..earlier else Visit { level, number }, star })
 }
 
 // `seen` is what the player had on the screen before this change. Returns whether it was written.
+// The visit's own star doesn't count, since the caller may not have heard of another tab's help.
 pub fn Logbook.write(edit self, seen: [Move], take visit: Visit) -> Bool {
   // The only marks that ever go are ones that the player was looking at.
   claim every earlier in old @visits {
@@ -102,17 +185,27 @@ pub fn Logbook.write(edit self, seen: [Move], take visit: Visit) -> Bool {
     }
   }
 
+  claim decides(
+    old self,
+    self,
+    visit.level,
+    visit.number,
+    if result and visit.is_won { :earned } else { :to_be_had },
+  )
+
   for earlier in @visits {
     if earlier.level == visit.level and earlier.number == visit.number and earlier.marks != seen {
       return false
     }
   }
 
-  @put(visit)
+  star = @star(visit.level, visit.number)
+  @put(Visit { ..visit, star: if star == :to_be_had and visit.is_won { :earned } else { star } })
   true
 }
 
-// A colony with no marks and no win is forgotten once the player moves on to another on its shore.
+// A colony with no marks, win or help is forgotten once the player moves on to another on its
+// shore.
 fn Logbook.put(edit self, take visit: Visit) {
   if @visits.any(it => it.level == visit.level and it.number == visit.number and it.is_won) {
     visit.is_won = true
@@ -120,7 +213,8 @@ fn Logbook.put(edit self, take visit: Visit) {
 
   @visits.retain(it => {
     it.level != visit.level
-      or (it.number != visit.number and (it.is_won or not it.marks.is_empty()))
+      or (it.number != visit.number
+        and (it.is_won or it.star != :to_be_had or not it.marks.is_empty()))
   })
 
   @visits.push(visit)

@@ -6,8 +6,10 @@ test "a colony that's won is remembered without its marks" {
   expect book.write([], Visit { level: :dunes, number: 1, marks, is_won: true })
   expect book.write(marks, Visit { level: :dunes, number: 1 })
   book.open(:dunes, 2)
-  expect book.visits
-    == [Visit { level: :dunes, number: 1, is_won: true }, Visit { level: :dunes, number: 2 }]
+  expect book.visits == [
+    Visit { level: :dunes, number: 1, star: :earned, is_won: true },
+    Visit { level: :dunes, number: 2, star: :to_be_had },
+  ]
   expect book.win_count(:dunes) == 1 and book.win_count(:sandbar) == 0
 }
 
@@ -19,4 +21,18 @@ test "leafing through colonies keeps only those with marks, and each shore's lat
   expect book.visits.map(it => (it.level, it.number, it.marks.size))
     == [(:dunes, 1, 1), (:dunes, 5, 0), (:lagoon, 1, 0)]
   expect book.latest_number(:dunes) == 5 and book.latest_number(:headland) == 1
+}
+
+test "help on an empty board is remembered, and only a win before help earns a star" {
+  var book = Logbook {}
+  book.note_help(:dunes, 1)
+  book.open(:dunes, 2)
+  for number in [2, 1, 2] {
+    expect book.write([], Visit { level: :dunes, number, star: :to_be_had, is_won: true })
+    book.note_help(:dunes, number)
+  }
+
+  expect book.star(:dunes, 1) == :gone and book.star(:dunes, 2) == :earned
+  expect book.star(:dunes, 3) == :to_be_had and book.star(:lagoon, 1) == :to_be_had
+  expect book.win_count(:dunes) == 2 and book.star_count(:dunes) == 1
 }

@@ -2,7 +2,7 @@
 import json
 import ./game { Move }
 import ./hex { Cell }
-import ./logbook { Logbook, Number, Visit }
+import ./logbook { Logbook, Number, Star, Visit }
 import ./shore { Shore }
 
 // The result is an optional only because a slot asks for one.
@@ -36,9 +36,21 @@ fn visits_in_json(text: Str) -> List<Visit> {
   doc.at("visits").items().filter_map(node => some(Visit {
     level: try Shore.from_name(try node.at("level").as_text()),
     number: try Number.of(try node.at("number").as_int()),
+    star: star_at(node),
     marks: node.at("marks").decode<List<Move>>() catch _ { [] },
     is_won: node.at("is_settled").as_bool() == true,
   }))
+}
+
+// A colony whose star can't be read counts as helped. The exception is one that had no marks and no
+// win, in a save from before there were stars.
+fn star_at(node: json.Node) -> Star {
+  if Star.from_name(node.at("star").as_text() else "") is some(star) { return star }
+
+  is_unplayed = not node.at("stet_version").has_value()
+    and node.at("marks").as_list()?.count() == 0
+    and node.at("is_settled").as_bool() == false
+  if is_unplayed { :to_be_had } else { :gone }
 }
 
 // A colony's heading, and all the text from there to the next heading that can be read.
@@ -48,7 +60,7 @@ data Entry { level: Shore, number: Number, body: Text }
 // order that they're saved.
 fn visits_in_text(text: Str) -> List<Visit> {
   var entries = List<Entry>()
-  for piece in text.words().list().join("").split_text(`{"level":"`) {
+  for piece in text.words().list().join("").split_text(`"level":"`) {
     if entry_in(piece) is some(entry) {
       entries.push(entry)
     } else if not entries.is_empty() {
@@ -73,19 +85,33 @@ fn entry_in(piece: Str) -> Entry? {
 // it's looked for from the far end.
 fn visit_in(entry: Entry) -> Visit {
   (before, after) = entry.body.cut_text(`,"is_settled":`)
-  marks = json.try_decode<List<Move>>(before.trim_prefix(`"marks":`))
+  marks = json.try_decode<List<Move>>(before.cut_text(`"marks":`).1 else before)
   verdict = if marks is none { entry.body.cut_last_text(`"is_settled":`).1 } else { after }
   is_won = verdict is some(word) and word.starts_with("true")
-  Visit { level: entry.level, number: entry.number, marks: marks else [], is_won }
+  Visit {
+    level: entry.level,
+    number: entry.number,
+    star: star_in(entry.body),
+    marks: marks else [],
+    is_won,
+  }
 }
 
-// Damage can spell another colony's heading, which mustn't then lose its own marks or win.
+// This has the same rule as `star_at`.
+fn star_in(body: Str) -> Star {
+  if body.starts_with(`"marks":[],"is_settled":false`) { return :to_be_had }
+  Star.all.first_where(star => body.starts_with("\"star\":\"{star.name}\"")) else :gone
+}
+
+// Damage can spell another colony's heading, which mustn't then lose its own marks, win or star.
+// A star vouches for a win that can't be read.
 fn merged(take visits: List<Visit>) -> List<Visit> {
   var colonies = Map<(Shore, Number), Visit>()
   for visit in take visits {
     edit kept = colonies.get_or_insert((visit.level, visit.number), visit)
     if visit.marks.size > kept.marks.size { kept.marks = visit.marks }
-    if visit.is_won { kept.is_won = true }
+    if visit.is_won or visit.star == :earned { kept.is_won = true }
+    if visit.star == :earned or kept.star == :to_be_had { kept.star = visit.star }
   }
 
   colonies.values()

@@ -3,11 +3,22 @@ import ./logbook { Visit }
 import ./playing { winning_marks }
 
 const visits: List<Visit> = [
-  Visit { level: :sandbar, number: 1, marks: winning_marks, is_won: true },
-  Visit { level: :dunes, number: 12, marks: [:link(Pair(0, 1), :ruled_out), :guess(2, 0, :bow)] },
-  Visit { level: :dunes, number: 1, is_won: true },
-  Visit { level: :headland, number: 999, marks: [:link(Pair(20, 21), :couple)], is_won: true },
-  Visit { level: :sandbar, number: 2, marks: [:link(Pair(0, 1), :couple)] },
+  Visit { level: :sandbar, number: 1, star: :earned, marks: winning_marks, is_won: true },
+  Visit {
+    level: :dunes,
+    number: 12,
+    star: :to_be_had,
+    marks: [:link(Pair(0, 1), :ruled_out), :guess(2, 0, :bow)],
+  },
+  Visit { level: :dunes, number: 1, star: :earned, is_won: true },
+  Visit {
+    level: :headland,
+    number: 999,
+    star: :gone,
+    marks: [:link(Pair(20, 21), :couple)],
+    is_won: true,
+  },
+  Visit { level: :sandbar, number: 2, star: :gone, marks: [:link(Pair(0, 1), :couple)] },
 ]
 
 type Victim = Int where 0 <= it < 5
@@ -54,7 +65,15 @@ test "nor does any stretch of them that turns to noise" (
 }
 
 test "nor does noise that spells the name of a field" {
-  noise = each(`"is_settled":`, `,"is_settled":true}`, `,"is_settled":false}`, `{"level":"`)
+  noise = each(
+    `"is_settled":`,
+    `,"is_settled":true}`,
+    `,"is_settled":false}`,
+    `{"level":"`,
+    `"star":"earned",`,
+    `"star":"to_be_had",`,
+    `"marks":`,
+  )
   expect_the_rest(each(0..5), "[" + noise + "]")
 }
 
@@ -80,6 +99,7 @@ test "damage that spells another colony's whole heading takes nothing from that 
     kept = found.first_where(it => it.level == visit.level and it.number == visit.number)
     expect at == victim
       or (kept?.marks == visit.marks and (kept?.is_won == true or not visit.is_won))
+    expect kept?.star == :earned or visit.star != :earned
   }
 }
 
@@ -91,6 +111,10 @@ test "a slip at any place in the save costs one colony at most, and earns no win
     book = read_logbook(text) else Logbook {}
     expect visits.count(it => not book.visits.has(it)) <= 1
     expect book.visits.count(it => it.is_won) <= 3 and book.win_count(:sandbar) <= 1
+    expect book.visits.count(it => it.star == :earned) <= 2 and book.star_count(:sandbar) <= 1
+    expect book.visits.all(
+      it => it.star != :to_be_had or it.marks == visits[1].marks or it.number == 12
+    )
 
     // Colony 12 or 999 is still a colony without one of its digits, so that can't be noticed.
     is_shortened = slip == ""
@@ -115,4 +139,47 @@ test "a mark that has no place on its shore counts as damage" {
   mark = each(Move.link(Pair(0, 91), :couple), :link(Pair(0, 2), :couple), :guess(-1, 0, :bow))
   text = save_with(4, json.encode(visits[4].marks + [mark]))
   expect read_logbook(text) == Logbook { visits, unread: text }
+}
+
+// Sandbar 1 has had help, and has nothing else to show for it. Dunes 1 is only being looked at.
+const unplayed: List<Visit> = [
+  Visit { level: :sandbar, number: 1, star: :gone },
+  Visit { level: :dunes, number: 1, star: :to_be_had },
+]
+
+test "a colony whose record of help can't be read counts as helped" {
+  record = each(`"star":"gone",`, `"star":"to_be_had",`)
+  save = json.encode(Logbook { visits: unplayed })
+  var damaged: List<Text> = ["", `"star":null,`, `"star":true,`]
+  for at in 1..record.size - 2 {
+    for slip in ["", "x", "\""] {
+      if record[at..at + 1] != slip { damaged.push(record[..at] + slip + record[at + 1..]) }
+    }
+  }
+
+  for text in damaged {
+    stars = read_logbook(save.replace(record, text))?.visits.map(it => it.star)
+    expect stars == [:gone, if record.contains("gone") { :to_be_had } else { :gone }]
+  }
+}
+
+test "a star that can be read brings back a win that can't" {
+  text = json.encode(Logbook { visits: visits[..1] }).cut_text(`"couple"`).0
+  expect read_logbook(text)?.visits == [Visit { ..visits[0], marks: [] }]
+}
+
+test "in a save from before the stars, only a colony with no marks and no win can still earn one" {
+  marks = each(
+    `[{"guess":[3,1,"bow"]}]`,
+    `[{"guess":[3,1,"bw"]}]`,
+    `[{"guess":[99,1,"bow"]}]`,
+    "[squawk",
+    "null",
+  )
+  save = `{"visits":[{"level":"sandbar","number":1,"marks":[],"is_settled":true},`
+    + `{"level":"sandbar","number":2,"marks":`
+    + marks
+    + `,"is_settled":false},`
+    + `{"level":"dunes","number":1,"marks":[],"is_settled":false}]}`
+  expect read_logbook(save)?.visits.map(it => it.star) == [:gone, :gone, :to_be_had]
 }
