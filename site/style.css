@@ -80,7 +80,11 @@
   .shore { grid-template-columns: minmax(0, 1fr); align-content: start; gap: 0.25rem; padding: 0 0.75rem 1rem }
 }
 
-/* There's no room beside a shore's name, so its count of wins goes underneath. */
-@media (width < 30rem) {
+/* There's no room beside a shore's name, so its counts of wins and stars go underneath. */
+@media (width < 42rem) {
   .masthead [role="tab"] { flex-direction: column; justify-content: center; gap: 0; line-height: 1.15 }
+}
+
+@media (width < 24rem) {
+  .masthead [role="tab"] { padding: 0 0.35rem }
 }

@@ -10,7 +10,7 @@ import ./guide { Guide, Help }
 import ./island { Island }
 import ./profile { Profile }
 import ./session
-import ./status { Tally, Troubles }
+import ./status { StarStatus, Tally, Troubles }
 import ./theater
 import ./toolbar { Toolbar }
 import ./victory { Flypast, Victory }
@@ -59,6 +59,7 @@ view Puzzle() {
     <section class="leaf" class.nudging={nudge is not none} aria-label="Progress">
       <Toolbar/>
       <Tally current={current}/>
+      <StarStatus star={session.star}/>
       if not is_settled {
         <div class="offers">
           <button on.click={session.ask_for_nudge()}>

@@ -25,6 +25,7 @@ test "the rules are on the first screen, and in a dialog afterward" {
   tab.click(css(nest_of(:ada)))
   expect tab.count(css(".rule")) == 0
   tab.click("How to play")
+  for topic in ["Nudges.", "Stars.", "Show a nudge"] { expect tab.has_text(css("dialog"), topic) }
   expect tab.count(css("dialog .rule")) == 4
   tab.press("escape")
   expect tab.count(css("dialog")) == 0
@@ -41,10 +42,10 @@ test "on a phone, every nest and card of the largest colony is within the screen
   }
 }
 
-// Saves this many wins on each shore, and opens the last colony.
+// Saves this many wins and stars on each shore, and opens the last colony.
 fn store_wins(tab: BrowserTab, wins: Int) {
   var visits = Shore.all.flat_map(level => {
-    List.filled_by(wins, i => Visit { level, number: i + 1, is_won: true })
+    List.filled_by(wins, i => Visit { level, number: i + 1, star: :earned, is_won: true })
   })
 
   visits.push(Visit { level: :headland, number: 999 })
@@ -64,7 +65,9 @@ test "on any screen, with any number of wins, nothing is cut off at the sides" {
   tab = open_tab("/")
   store_wins(tab, each(0, 1, 998))
   tab.click(css("#bird-10"))
-  for (width, height) in screens {
+
+  // At these widths, a shore's counts have only just moved up beside its name.
+  for (width, height) in screens + [(480, 800), (672, 800)] {
     tab.resize(width, height)
     for box in tab.bounding_boxes(css("h1, button, .nest, .leaf")) {
       expect box.x >= 0.0 and box.x + box.width <= F64(width)

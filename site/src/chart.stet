@@ -17,8 +17,13 @@ pub view Chart() {
       view label(level) {
         {level.label}
         wins = session.book.win_count(level)
+        stars = session.book.star_count(level)
         if wins > 0 {
-          <span class="settled">" ♥{wins}"<span class="sr-only">" settled"</span></span>
+          <span class="settled">
+            " ♥{wins}"
+            if stars > 0 { " ★{stars}" }
+            <span class="sr-only">" settled"</span>
+          </span>
         }
       }
     </tabs.Tabs>

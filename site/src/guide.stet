@@ -69,6 +69,10 @@ pub view Help(on.close) {
         <strong>"Nudges."</strong>
         " The first says how many of your marks are wrong. Ask again, and it lights a bird and says what a hint would do there, but leaves the doing to you."
       </p>
+      <p>
+        <strong>"Stars."</strong>
+        " A colony that you settle earns a ♥. Settle it before any nudge or hint, and it earns a ★ too, for good. Starting over doesn’t take help back. Red flags and these rules aren’t help."
+      </p>
       <h3>"Keys"</h3>
       <p>
         "On the island, the arrow keys choose a bird, 1 to 4 fill its blanks, and Enter goes to its card."

@@ -87,7 +87,7 @@ pub fn open_save(text: Str) -> BrowserTab {
   tab
 }
 
-// The count of wins on each shore that has any.
+// The count of wins, and of any stars, on each shore that has any.
 pub fn hearts(tab: BrowserTab) -> List<Text> {
   tab.texts(css(".settled")).map(count => count.trim_suffix(" settled"))
 }

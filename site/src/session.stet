@@ -16,13 +16,14 @@ live saved = storage.slot(
   "albatross-reunion",
   Logbook {},
   from_text: salvage.read_logbook,
-  on.outside_change: forget_steps(),
+  on.outside_change: hear_other_tab(),
 )
 
 pub live book = @saved.value
 pub live level = @book.current().level
 pub live number = @book.current().number
 pub live marks = @book.current().marks
+pub live star = @book.star(@level, @number)
 pub live puzzle = generate.puzzle(@level, @number)
 pub live current = Game(@puzzle.start, @marks)
 
@@ -31,6 +32,9 @@ pub var tool = Link.couple
 pub var selected: Int? = none
 pub var nudge: Nudge? = none
 pub var shows_damage = false
+
+// The colony and the marks that this tab last saved or heard of.
+var last_seen = (@level, @number, @marks)
 
 task notice_damage {
   restart on @book.unread
@@ -51,6 +55,7 @@ fn set_aside(text: Str) { _ = Storage.set(:local, "albatross-reunion.unread", te
 fn save<R: Owned>(change: pure fn(edit Logbook) -> R) -> R {
   noticed = copy @book.unread
   (outcome, unread) = @saved.change(it => (change(edit it), it.unread.take()))
+  @last_seen = (@level, @number, @marks)
   if unread is some(text) {
     set_aside(text)
 
@@ -71,6 +76,12 @@ pub fn move_on(colonies: Int) {
   if Number.of(@number + colonies) is some(next) { open(@level, next) }
 }
 
+// Another tab that has only asked for help has made no move.
+fn hear_other_tab() {
+  if @last_seen != (@level, @number, @marks) { forget_steps() }
+  @last_seen = (@level, @number, @marks)
+}
+
 // Undo mustn't bring one colony's marks to another, or erase what another tab has done.
 fn forget_steps() {
   @history.clear()
@@ -86,7 +97,16 @@ pub fn select(bird: Int) {
   theater.close()
 }
 
+// A tab that was frozen catches up here, so that the help is about the latest marks.
+fn note_help() {
+  if @current.position.is_settled() { return }
+  (shore_shown, number_shown, seen) = (@level, @number, copy @marks)
+  save(it => it.note_help(shore_shown, number_shown))
+  if @marks != seen { forget_steps() }
+}
+
 pub fn ask_for_hint() {
+  note_help()
   found = hints.hint(@puzzle, @current) else return
   @nudge = none
   theater.show(found)
@@ -94,6 +114,7 @@ pub fn ask_for_hint() {
 
 // If the screen has no room for both the island and the nudge, the nudge is what was asked for.
 pub fn ask_for_nudge() {
+  note_help()
   @nudge = nudges.nudge(@puzzle, @current, @nudge is none) else return
   theater.close()
   Window.scroll_into_view("island")

@@ -17,6 +17,17 @@
   dd { margin: 0; font-weight: 600 }
 }
 
+#star {
+  display: flex;
+  align-items: center;
+  gap: 0.4rem;
+  margin: 0;
+  font-size: 0.875rem;
+
+  &:not(.star-gone) :global(svg) { color: var(--gold) }
+  &.star-earned :global(svg) { fill: currentColor }
+}
+
 #troubles {
   margin: 0;
   padding: 0.6rem 1rem;

@@ -1,6 +1,8 @@
 // How far the player has got, and what's wrong on the board.
+import icons { Icon }
 import ./board { Board }
 import ./game { Game }
+import ./logbook { Star }
 import ./rules
 import ./words
 
@@ -12,6 +14,18 @@ pub view Tally(current: Game) {
     <Count label="Couples" done={flock.couples().size} total={flock.birds.size / 2}/>
     <Count label="Blanks filled" done={hidden - game.empty_places(flock)} total={hidden}/>
   </dl>
+}
+
+table standing(star: Star) -> Str {
+  :to_be_had => "This colony’s star is still to be had."
+  :gone      => "This colony’s star is gone."
+  :earned    => "This colony’s star is earned."
+}
+
+pub view StarStatus(star: Star) {
+  <p id="star" class="star-{star.name}">
+    <Icon name={if star == :gone { icons.star_off } else { icons.star }}/>{standing(star)}
+  </p>
 }
 
 view Count(label: Str, done: Int, total: Int) {

@@ -24,7 +24,7 @@ test "a full board wins only when nobody would elope" {
   expect tab.is_visible("The colony is settled") and tab.has_text(css("#victory"), "All 4 couples")
   expect tab.count(css("#profile, #guide")) == 0
   tab.click("Try the Dunes")
-  expect tally(tab)[0] == "0 of 7" and tab.texts(css(".settled")) == ["♥1 settled"]
+  expect tally(tab)[0] == "0 of 7" and tab.texts(css(".settled")) == ["♥1 ★1 settled"]
 }
 
 test "a colony that's started over keeps its win, and isn't counted again" {
