@@ -22,7 +22,12 @@ view Page() {
 
   <div
     class="reunion"
-    on.keydown={if @listener.press(event, toolbar.commands) is some(id) { toolbar.run(id) }}
+    on.keydown={
+      id = @listener.press(event, toolbar.commands) else return
+
+      // A key that's held down a little too long mustn't give the second nudge away.
+      if id != :nudge or not event.repeat { toolbar.run(id) }
+    }
   >
     <header class="masthead">
       <h1>"The Albatross Reunion"</h1>

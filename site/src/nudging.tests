@@ -85,6 +85,13 @@ test "after a nudge has been closed, the next is a first one" {
   expect nudged(tab) == ["No mark is wrong."]
 }
 
+test "holding the key down is one press" {
+  tab = open_tab("/")
+  tab.key_down("n")
+  tab.key_repeat("n")
+  expect shown(tab) == ["No mark is wrong."]
+}
+
 test "a settled colony has no nudge" {
   tab = open_tab("/")
   expect tab.is_visible("Nudge me")
