@@ -2,6 +2,7 @@
 import ./board { Board, solves }
 import ./colony { Colony }
 import ./game { Move }
+import ./hints { is_borne_out }
 import ./refute { Outcome }
 import ./solver { Step, follows_from }
 
@@ -19,6 +20,9 @@ spec fn all_follow(position: Board, steps: [Step]) -> Bool {
 // The board has to have no wrong marks, and this one mustn't be in its answer.
 pub fn against(position: Board, mark: Move) -> Argument {
   claim all_follow(position, result.earlier)
+  claim every answer: Colony {
+    if solves(answer, position) { not is_borne_out(mark, answer) }
+  }
 
   earlier = trimmed(position, steps_until_refuted(position, mark), mark)
   Argument { earlier, dead_ends: direct_dead_ends(after(position, earlier), mark) }
@@ -26,6 +30,13 @@ pub fn against(position: Board, mark: Move) -> Argument {
 
 // A link is one board. A guess is one for each way to fill in the bird's other blanks.
 fn ways(take position: Board, mark: Move) -> List<Board> {
+  // No way is left out.
+  claim every answer: Colony {
+    if solves(answer, old position) and is_borne_out(mark, answer) {
+      any way in result { solves(answer, way) }
+    }
+  }
+
   match mark {
     :link(pair, :couple) => position.flock.join(pair.low, pair.high)
     :link(pair, _) => position.ruled_out.push(pair)
@@ -45,6 +56,10 @@ fn ways(take position: Board, mark: Move) -> List<Board> {
 
 // Returns none unless every way for the mark to be right ends in trouble.
 fn dead_ends(position: Board, mark: Move, ignored: [Int] = []) -> List<DeadEnd>? {
+  claim every answer: Colony {
+    if solves(answer, position) and is_borne_out(mark, answer) { result is none }
+  }
+
   // A chain of forced couples may be any length here, so that no step is told just to shorten one.
   // A guess forces none, so the couples that it needs are among the earlier steps.
   depth = if mark is :link(_, _) { position.flock.birds.size } else { 0 }

@@ -62,6 +62,16 @@ pub fn hint(puzzle: Puzzle, current: Game) -> Hint? {
     }
   }
 
+  // It only pairs two birds if one of them has nobody else left.
+  claim if result is some(found) {
+    every move in found.moves {
+      if move is :link(pair, :couple) {
+        current.position.options(pair.low).size == 1
+          or current.position.options(pair.high).size == 1
+      }
+    }
+  }
+
   // It never erases a mark with nothing but a verdict.
   claim if result is some(found) {
     every move in found.moves {

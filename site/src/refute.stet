@@ -78,6 +78,7 @@ pub fn follow(
 
 pub fn forced_among(position: Board, birds: [Int]) -> List<Forced> {
   claim every it in result { side_by_side(position.flock, it.bird, it.mate) }
+  claim every it in result { position.options(it.bird).size == 1 }
   claim every answer: Colony {
     if solves(answer, position) {
       every it in result { are_paired(answer, it.bird, it.mate) }
@@ -140,6 +141,10 @@ fn find_trouble(position: Board, birds: [Int]) -> Trouble? {
 fn is_hopeless(position: Board, bird: Int, glance: Glance) -> Bool {
   claim every answer: Colony {
     if solves(answer, position) and position.glances.has(glance) { not result }
+  } by {
+    if solves(answer, position) and answer.has(bird) and answer.partners[bird] is some(mate) {
+      prove are_paired(answer, bird, mate)
+    }
   }
 
   glance.pair().has(bird) and position.options(bird).all(mate => {
