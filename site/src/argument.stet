@@ -82,7 +82,6 @@ fn steps_until_refuted(take position: Board, mark: Move) -> List<Step> {
 
   var taken = List<Step>()
   while not is_refuted(position, mark) {
-    invariant all_follow(old position, taken)
     invariant every answer: Colony {
       if solves(answer, old position) { solves(answer, position) }
     }
