@@ -79,15 +79,15 @@ The brief left some things open, and these are the choices made here.
   win in it counts as helped.
 - Start over doesn't ask first. It can be undone until the player opens another colony or reloads.
 - A tab that has missed another's moves in a colony, as a frozen tab does, catches up at its next
-  move, and doesn't make that move. If it's asked for help, it catches up first, and then helps.
+  move, and doesn't make that move. It also catches up just before help that would cost a star.
 - Damage within one colony's saved marks costs those marks at most. The other colonies keep theirs,
   and every win and star that can be read is kept. A colony whose record of help can't be read counts
   as helped. If nothing can be read, the page starts afresh.
 - A save that's lost, or can't be read at all, forgets every mark, heart and star, and also who had
   help, so every star can be had again. So does one colony, if its shore or number can't be read.
 - After any damage, the page says that saved progress couldn't be read, until the player dismisses
-  that or makes a move. The text is kept under "albatross-reunion.unread". A move, help or opening
-  another colony saves what could be read, and the message doesn't come back after that.
+  that or makes a move. The text is kept under "albatross-reunion.unread". A move, a lost star or
+  opening another colony saves what could be read, and the message doesn't come back after that.
 - A colony is made afresh from its shore and number, and only the marks are saved. So a shore and a
   number must always give the same birds and clues. published.tests holds their checksums. Run
   slow/every_colony.sh after any change to the generator or the solver, or to Stet's version.

@@ -97,9 +97,10 @@ pub fn select(bird: Int) {
   theater.close()
 }
 
-// A tab that was frozen catches up here, so that the help is about the latest marks.
+// A large save is slow to write, so only the help that costs a star is noted. A tab that was frozen
+// catches up as it writes, and its help is then about the latest marks.
 fn note_help() {
-  if @current.position.is_settled() { return }
+  if @star != :to_be_had { return }
   (shore_shown, number_shown, seen) = (@level, @number, copy @marks)
   save(it => it.note_help(shore_shown, number_shown))
   if @marks != seen { forget_steps() }
