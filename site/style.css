@@ -81,10 +81,10 @@
 }
 
 /* There's no room beside a shore's name, so its counts of wins and stars go underneath. */
-@media (width < 42rem) {
+@media (width < 46rem) {
   .masthead [role="tab"] { flex-direction: column; justify-content: center; gap: 0; line-height: 1.15 }
 }
 
-@media (width < 24rem) {
-  .masthead [role="tab"] { padding: 0 0.35rem }
+@media (width < 26rem) {
+  .masthead [role="tab"] { padding: 0 0.35rem; font-size: 0.875rem }
 }

@@ -40,3 +40,8 @@ main { display: grid }
   /* On a phone that's on its side, the island makes room for a hint's line. */
   .sea.staged { max-height: calc(100svh - 7rem) }
 }
+
+/* A short phone has no room for the buttons between them either. */
+@media (width < 52rem) and (height < 40rem) {
+  #nudge { order: -1 }
+}

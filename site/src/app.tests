@@ -4,7 +4,9 @@ import ./colony { Pair }
 import ./game { Move }
 import ./logbook { Logbook, Visit }
 import ./shore { Shore }
-import ./playing { click_between, nest_of, ranking_shown, screens, store_marks, troubles }
+import ./playing {
+  click_between, nest_of, open_device, ranking_shown, screens, store_marks, troubles,
+}
 
 with test_tabs
 
@@ -62,12 +64,12 @@ test "on a phone, the island still fits once there are wins on every shore" {
 
 test "on any screen, with any number of wins, nothing is cut off at the sides" {
   set_time_limit(120s)
-  tab = open_tab("/")
+  tab = open_device(each(false, true))
   store_wins(tab, each(0, 1, 998))
   tab.click(css("#bird-10"))
 
-  // At these widths, a shore's counts have only just moved up beside its name.
-  for (width, height) in screens + [(480, 800), (672, 800)] {
+  // The last two are the narrowest screens that get each roomier style of tab.
+  for (width, height) in screens + [(416, 800), (736, 800)] {
     tab.resize(width, height)
     for box in tab.bounding_boxes(css("h1, button, .nest, .leaf")) {
       expect box.x >= 0.0 and box.x + box.width <= F64(width)

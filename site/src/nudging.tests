@@ -1,8 +1,8 @@
 // Nudges on the page. nudges.tests has what they say of other boards.
 import test_tabs { BrowserTab, css, open_tab, role }
 import ./playing {
-  choose, click_between, click_place, link_shown, nest_of, open_save, pair_everyone, ranking_shown,
-  screens, store_marks, tally, winning_marks,
+  choose, click_between, click_place, link_shown, nest_of, open_device, pair_everyone,
+  ranking_shown, screens, store_marks, tally, winning_marks,
 }
 
 with test_tabs
@@ -102,8 +102,10 @@ test "a settled colony has no nudge" {
 test "on any screen, however it was scrolled, the nudge and the island are in view together" {
   set_time_limit(120s)
 
+  tab = open_device(each(false, true))
+
   // A damaged save puts one more card under the island.
-  tab = if each(false, true) { open_save("[squawk") } else { open_tab("/") }
+  if each(false, true) { tab.store(:local, "albatross-reunion", "[squawk") }
   tab.click(css(nest_of(:eli)))
   for (width, height) in screens + [(390, 700)] {
     tab.resize(width, height)

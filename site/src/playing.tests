@@ -80,6 +80,14 @@ pub const settled_in_first_save = `{"level":"sandbar","number":1,"marks":[`
   + `{"guess":[4,2,"sky_call"]},{"guess":[6,0,"wing_fan"]},{"guess":[6,3,"bow"]}`
   + `],"is_settled":true}`
 
+// A touch screen gets larger buttons and text.
+pub fn open_device(is_touch: Bool) -> BrowserTab {
+  tab = open_blank_tab()
+  if is_touch { tab.add_touch_screen() }
+  tab.visit("/")
+  tab
+}
+
 pub fn open_save(text: Str) -> BrowserTab {
   tab = open_blank_tab()
   tab.store(:local, "albatross-reunion", text)
