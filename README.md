@@ -28,7 +28,10 @@ been tried in Chromium.
 - Two tabs share one colony, so opening a colony in one opens it in the other.
 - A browser that's killed may lose the last minute of play.
 - The save is one value in the browser's local storage. Settling every colony by its hints would fill
-  about 4.2 MB of the 5 MB there is. The copy of a damaged save is only kept if there's room for it.
+  about 4.3 MB of the 5 MB there is. The copy of a damaged save is only kept if there's room for it.
+- If the browser can't save, a reload forgets the help that was shown since, as it does the marks.
+- A version of the page from before the stars takes a newer save for a damaged one. It keeps the
+  marks and the wins, but a move in it drops the stars, and the record of help.
 - Damage that still spells a possible save, such as one bird's number for another's, isn't noticed.
 
 ## The rules
@@ -124,13 +127,31 @@ The proofs are about calls that return. None says that a call ends, or that it d
 - A write is refused, and changes nothing, exactly when the logbook has that colony with marks other
   than those that the caller says it saw. That the page passes the marks on its screen is only tested.
 
+**Stars**
+
+- A star that's still to be had is earned by a write that wins its colony, and is gone once help is
+  noted for that colony. No other write, help or opening of a colony changes any star. So one that's
+  earned is kept, and one that's gone never comes back.
+- Noting help opens the colony, and keeps the marks and the wins just as opening it does.
+- That the page notes help before it shows any, and that a tab counts its stars, is only tested.
+
 **Hints**
 
 - Each couple, cross or place that the solver concludes holds in every answer that the board allows.
 - Each move that a hint offers either makes a mark that's in the answer, or erases one that isn't.
-- A hint never parts a couple with its verdict alone, and each deduction that's found for a story
-  holds in every answer that the board allows. That the story ends in trouble is only tested.
+- A hint only pairs two birds if one of them has nobody else left.
+- A hint never erases a mark with its verdict alone. Each deduction that's found for a story holds in
+  every answer that the board allows, and the trouble that's found for a supposed mark keeps it out of
+  them all, however the bird's other blanks are filled. That the story tells this is only tested.
 - A hint's scene has two birds fly off only if the rules would flag them on the board that it shows.
+
+**Nudges**
+
+- There's a nudge unless the colony is settled. A first one counts those of the game's marks that
+  aren't in the answer. That no cross is listed twice, and so counted twice, is only tested.
+- A later one holds just a bird and one of four errands. They're those of every move that the hint
+  would offer, with the bird chosen as the rules above say.
+- Either kind tells of a mistake exactly when there's a wrong mark. Their words are only tested.
 
 ## What's checked on every call
 
@@ -147,15 +168,17 @@ slow/every_colony.sh checks the first three for all 3,996 colonies.
 - Each colony is the one that was published. `stet test` checks them all as native code, and one from
   each shore in the page. The script checks them all as JavaScript.
 - The solver always finds a step, each sentence of a hint is true of the board that it's about, its
-  reasons lead to its conclusion, and its button does what it says. A story that parts a couple ends
-  in trouble, and falls apart without any one of its earlier deductions. fact_check.tests reads the
-  words back to check all that, for each wrong couple by itself, and from a fresh board and two
-  half-played ones. `stet test` tries 110 colonies that way, and random boards that are full of
-  wrong guesses.
+  reasons lead to its conclusion, and its button does what it says. A story that erases a mark ends
+  in trouble, in each way that the bird's other blanks can go, and falls apart without any one of its
+  earlier deductions. fact_check.tests reads the words back to check all that, for each wrong couple,
+  cross and guess by itself, and from a fresh board and two half-played ones. `stet test` tries 110
+  colonies that way, and random boards that are full of wrong guesses.
 - Each move of a hint erases one mistake while there are any, and after that adds one right mark.
 - Damage to one colony's saved marks costs nothing else. The tests slip and cut them at every place,
   and put noise and other JSON there. If the damage breaks the JSON and also spells a colony's whole
-  heading, then the damaged colony's win goes to that one.
+  heading, then the damaged colony's win goes to that one, which then counts as helped.
+- A colony counts as helped if its record of help can't be read, or if it has marks or a win in a
+  save from before the stars.
 - A glance is called broken at once if one bird's partner dances as the other bird does.
 - All that the page draws and does, and so that it shows what the rules say: clicks, drags, keys,
   undo, the browser's storage, two tabs and five sizes of screen. Neighbors are drawn side by side
@@ -168,7 +191,7 @@ It's all in site/src. The longer lemmas are in site/src/proofs.
 | Part | Files |
 |-|-|
 | The rules | dance, ranking, hex, colony, rules, board, game |
-| Reasoning, puzzles and hints | demands, refute, solver, argument, shore, generate, hints, scenes, words |
+| Reasoning, puzzles and hints | demands, refute, solver, argument, shore, generate, hints, scenes, nudges, words |
 | State | logbook, salvage, session, theater |
 | The island | layout, island, ground, nest, albatross, token, borders, acting |
 | Around it | app, chart, toolbar, status, profile, captions, guide, victory, damage |
@@ -178,3 +201,4 @@ extra/sortable, because a ranking has fixed places and empty ones, and so isn't 
 It leaves out extra/zoomable too, because that pans on a drag or an arrow key, and here those pair
 and choose birds. On a phone, the browser's own pinch zooms in. The message about a damaged save is a
 card and not one of widgets/toasts, since on a phone a toast would float over a hint's lines.
+Nor is a nudge a toast, since it has to stay until it's closed, and mustn't cover the island.

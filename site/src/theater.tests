@@ -211,7 +211,7 @@ test "on any screen, however it was scrolled, the line that's acted is in view w
   tab.set_frame_rate(4)
   tab.resize(width, height)
 
-  // This is the longest story on any fresh board.
+  // This is the longest story of a wrong couple on any fresh board.
   store_marks(tab, :headland, 230, [:link(Pair(2, 3), :couple)])
   tab.scroll_by(css("#island"), 0.0, 2000.0)
   tab.press("h")
