@@ -191,7 +191,8 @@ It's all in site/src. The longer lemmas are in site/src/proofs.
 | Part | Files |
 |-|-|
 | The rules | dance, ranking, hex, colony, rules, board, game |
-| Reasoning, puzzles and hints | demands, refute, solver, argument, shore, generate, hints, scenes, nudges, words |
+| Reasoning and puzzles | demands, refute, solver, argument, shore, generate |
+| Help | hints, scenes, nudges, words |
 | State | logbook, salvage, session, theater |
 | The island | layout, island, ground, nest, albatross, token, borders, acting |
 | Around it | app, chart, toolbar, status, profile, captions, guide, victory, damage |

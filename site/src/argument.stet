@@ -17,8 +17,17 @@ spec fn all_follow(position: Board, steps: [Step]) -> Bool {
   every step in steps { follows_from(position, step) }
 }
 
+spec fn supposes(way: Board, mark: Move) -> Bool {
+  if mark is :link(pair, :ruled_out) {
+    way.ruled_out.has(pair)
+  } else {
+    mark is :link(_, :open) | :guess(_, _, none) or is_borne_out(mark, way.flock)
+  }
+}
+
 // The board has to have no wrong marks, and this one mustn't be in its answer.
 pub fn against(position: Board, mark: Move) -> Argument {
+  claim every end in result.dead_ends { supposes(end.position, mark) }
   claim all_follow(position, result.earlier)
   claim every answer: Colony {
     if solves(answer, position) { not is_borne_out(mark, answer) }
@@ -30,6 +39,8 @@ pub fn against(position: Board, mark: Move) -> Argument {
 
 // A link is one board. A guess is one for each way to fill in the bird's other blanks.
 fn ways(take position: Board, mark: Move) -> List<Board> {
+  claim every way in result { supposes(way, mark) }
+
   // No way is left out.
   claim every answer: Colony {
     if solves(answer, old position) and is_borne_out(mark, answer) {
@@ -43,11 +54,14 @@ fn ways(take position: Board, mark: Move) -> List<Board> {
     :guess(bird, place, dance) => {
       var guessed = copy position.flock.birds[bird].ranking
       guessed.set(place, dance)
-      return guessed.completions().map(full => {
+      var boards = List<Board>()
+      for full in guessed.completions() {
         var way = copy position
         way.flock.set_ranking(bird, full)
-        way
-      })
+        boards.push(way)
+      }
+
+      return boards
     }
   }
 
