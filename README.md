@@ -11,6 +11,7 @@ blanks, so that no two neighbors would both rather dance with each other than wi
 - **Ask for a hint,** and the birds act out what a wrong couple, cross or guess would lead to. Hints
   also give the next step, and explain the blanks.
 - **Earn a star** by settling a colony before any nudge or hint.
+- **Save your progress** to a file, and load it in another browser, from "How to play".
 - There are four shores, of 8 to 22 birds, with 999 colonies on each. The browser saves your marks.
   It can all be played by keyboard, and `?` lists the keys.
 
@@ -23,6 +24,14 @@ been tried in Chromium.
     stet release            # writes the site to site/dist
     slow/every_colony.sh    # checks all 3,996 puzzles, which takes a few minutes
 
+## A question for the owner
+
+Should loading an older file take away the hearts and stars that were earned since, and give back a
+star that help has cost since? The ticket for loading says that every heart and star goes back to how
+it was. But two earlier rules must always hold, and it lifts neither: nothing that a player does takes
+away a win or a star, and only a win before any help earns a star. So where they clash, those rules
+are kept, and the page says so before it loads. In a new browser, a load gives exactly the file.
+
 ## Limits
 
 - Two tabs share one colony, so opening a colony in one opens it in the other.
@@ -33,6 +42,7 @@ been tried in Chromium.
 - A version of the page from before the stars takes a newer save for a damaged one. It keeps the
   marks and the wins, but a move in it drops the stars, and the record of help.
 - Damage that still spells a possible save, such as one bird's number for another's, isn't noticed.
+- Nor is a progress file that was edited by hand and can still be read. It loads as it stands.
 
 ## The rules
 
@@ -80,7 +90,8 @@ The brief left some things open, and these are the choices made here.
 - Asking for help isn't a move. It leaves the marks, Undo and Redo as they were, in every tab.
 - A save from before there were stars doesn't say who had help, so each colony that has marks or a
   win in it counts as helped.
-- Start over doesn't ask first. It can be undone until the player opens another colony or reloads.
+- Start over doesn't ask first. It can be undone until the player opens another colony, loads a file
+  or reloads.
 - A tab that has missed another's moves in a colony, as a frozen tab does, catches up at its next
   move, and doesn't make that move. It also catches up just before help that would cost a star.
 - Damage within one colony's saved marks costs those marks at most. The other colonies keep theirs,
@@ -89,8 +100,24 @@ The brief left some things open, and these are the choices made here.
 - A save that's lost, or can't be read at all, forgets every mark, heart and star, and also who had
   help, so every star can be had again. So does one colony, if its shore or number can't be read.
 - After any damage, the page says that saved progress couldn't be read, until the player dismisses
-  that or makes a move. The text is kept under "albatross-reunion.unread". A move, a lost star or
-  opening another colony saves what could be read, and the message doesn't come back after that.
+  that, makes a move or loads a file. The text is kept under "albatross-reunion.unread". A move, a
+  lost star or opening another colony saves what could be read, and the message doesn't come back
+  after that.
+- Save progress downloads one file with all four shores, and changes nothing in the game. The file
+  has any moves that the browser couldn't save, and of a damaged save it has what could be read.
+- Load progress says how many hearts and stars a file holds, and asks first. Load then opens the
+  file's colony, replaces every colony's marks with the file's, and gives back each heart and star
+  that it holds.
+- A load takes away no heart or star that this browser has, and forgets no help that was shown in
+  it. So a colony is won if it's won in either, and its star is earned if it's earned in either.
+  Otherwise the star is gone if either has had help. A file can't know of help that was shown
+  in some other browser since it was saved.
+- A load closes "How to play". In every tab it closes any nudge or hint and leaves nothing to undo or
+  redo, even if the board looks the same. A tab that slept through a load catches up at its next
+  move, and doesn't make that move.
+- A file is refused whole if any of it can't be read, or if a mark in it has no place on its shore.
+  One that the browser has no room for is refused when Load is pressed. A load that's canceled or
+  refused changes nothing.
 - A colony is made afresh from its shore and number, and only the marks are saved. So a shore and a
   number must always give the same birds and clues. published.tests holds their checksums. Run
   slow/every_colony.sh after any change to the generator or the solver, or to Stet's version.
