@@ -23,7 +23,7 @@ pub fn read_logbook(text: Str) -> Logbook? {
 }
 
 // A mark with a damaged number may name a bird that isn't there, or two that aren't neighbors.
-fn has_a_place(mark: Move, cells: [Cell]) -> Bool {
+pub fn has_a_place(mark: Move, cells: [Cell]) -> Bool {
   match mark {
     :link(pair, _) =>
       cells.get(pair.low) is some(low) and cells.get(pair.high) is some(high) and low.touches(high)

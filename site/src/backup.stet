@@ -1,0 +1,29 @@
+// The file that a player saves their progress to, and loads it back from.
+import json { Json }
+import ./hex
+import ./logbook { Logbook, Visit }
+import ./salvage
+
+pub const file_name = "albatross-reunion.json"
+
+// The field has the game's name and no default, so that other JSON, such as {}, can't pass for a
+// file with no progress in it.
+data Backup { visits: List<Visit> }
+
+Backup is Json {
+  visits as "albatross_reunion"
+  is_saved = true
+}
+
+pub fn write(book: Logbook) -> Text { json.encode(Backup { visits: book.visits }) }
+
+// Nothing is salvaged from a damaged file, since it would replace a game that may be whole.
+pub fn read(text: Str) -> Logbook? {
+  file = json.decode_strict<Backup>(text) catch _ { return none }
+  if file.visits.all(fits_its_shore) { Logbook { visits: file.visits } } else { none }
+}
+
+fn fits_its_shore(visit: Visit) -> Bool {
+  cells = hex.cells_of(visit.level.map)
+  visit.marks.all(mark => salvage.has_a_place(mark, cells))
+}
