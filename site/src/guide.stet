@@ -4,6 +4,7 @@ import widgets/shortcuts
 import ./albatross { Albatross }
 import ./borders { ElopementSign, GlanceSign }
 import ./dance { Dance }
+import ./progress { Progress }
 import ./token { InlineToken, Token }
 import ./toolbar
 
@@ -73,6 +74,7 @@ pub view Help(on.close) {
         <strong>"Stars."</strong>
         " A colony that you settle earns a ♥. Settle it before any nudge or hint, and it earns a ★ too, for good. Starting over doesn’t take help back. Red flags and these rules aren’t help."
       </p>
+      <Progress/>
       <h3>"Keys"</h3>
       <p>
         "On the island, the arrow keys choose a bird, 1 to 4 fill its blanks, and Enter goes to its card."

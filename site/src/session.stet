@@ -66,6 +66,9 @@ fn save<R: Owned>(change: pure fn(edit Logbook) -> R) -> R {
   outcome
 }
 
+// A tab that was frozen may have missed what another has saved.
+pub fn catch_up() { @saved.read_again() }
+
 pub fn open(shore_to_open: Shore, colony_number: Number) {
   if shore_to_open == @level and colony_number == @number { return }
   save(it => it.open(shore_to_open, colony_number))
