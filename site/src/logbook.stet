@@ -204,6 +204,38 @@ pub fn Logbook.write(edit self, seen: [Move], take visit: Visit) -> Bool {
   true
 }
 
+// The marks and the open colony become the file's. Nothing that a player does takes away a win or a
+// star, or makes the page forget help, so those are kept beside the file's own.
+pub fn Logbook.loaded(self, file: Logbook) -> Logbook {
+  listed = if file.visits.is_empty() {
+    [Visit { level: :sandbar, number: 1, star: :to_be_had }]
+  } else {
+    file.visits
+  }
+
+  var visits = List<Visit>()
+  for own in @visits {
+    if not own.is_won and own.star == :to_be_had { continue }
+    if listed.any(it => it.level == own.level and it.number == own.number) { continue }
+    visits.push(Visit { ..own, marks: [] })
+  }
+
+  for visit in listed { visits.push(@credited(visit)) }
+
+  Logbook { visits }
+}
+
+// The visit, with this logbook's win, star or help for its colony too.
+fn Logbook.credited(self, take visit: Visit) -> Visit {
+  for own in @visits {
+    if own.level != visit.level or own.number != visit.number { continue }
+    if own.is_won { visit.is_won = true }
+    if own.star == :earned or visit.star == :to_be_had { visit.star = own.star }
+  }
+
+  visit
+}
+
 // A colony with no marks, win or help is forgotten once the player moves on to another on its
 // shore.
 fn Logbook.put(edit self, take visit: Visit) {

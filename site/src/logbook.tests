@@ -36,3 +36,53 @@ test "help on an empty board is remembered, and only a win before help earns a s
   expect book.star(:dunes, 3) == :to_be_had and book.star(:lagoon, 1) == :to_be_had
   expect book.win_count(:dunes) == 2 and book.star_count(:dunes) == 1
 }
+
+const a_couple: List<Move> = [:link(Pair(0, 1), :couple)]
+const a_cross: List<Move> = [:link(Pair(1, 2), :ruled_out)]
+
+test "a load takes the file's marks and open colony, and keeps each win, star and help" {
+  own = Logbook {
+    visits: [
+      Visit { level: :dunes, number: 1, star: :earned, marks: a_couple, is_won: true },
+      Visit { level: :dunes, number: 2, star: :to_be_had, marks: a_couple },
+      Visit { level: :dunes, number: 3, star: :gone, marks: a_couple, is_won: true },
+      Visit { level: :lagoon, number: 1, star: :gone, marks: a_couple },
+    ],
+  }
+
+  file = Logbook {
+    visits: [
+      Visit { level: :sandbar, number: 3, star: :earned, marks: a_cross, is_won: true },
+      Visit { level: :dunes, number: 3, star: :to_be_had, marks: a_cross },
+    ],
+  }
+
+  expect Logbook {}.loaded(file) == file
+  expect own.loaded(file).visits == [
+    Visit { level: :dunes, number: 1, star: :earned, is_won: true },
+    Visit { level: :lagoon, number: 1, star: :gone },
+    Visit { level: :sandbar, number: 3, star: :earned, marks: a_cross, is_won: true },
+    Visit { level: :dunes, number: 3, star: :gone, marks: a_cross, is_won: true },
+  ]
+}
+
+test "after a load, a star that's earned on either side is earned, and otherwise any help counts" {
+  (one, other, fate) = each(
+    (Star.to_be_had, Star.to_be_had, Star.to_be_had),
+    (:to_be_had, :gone, :gone),
+    (:to_be_had, :earned, :earned),
+    (:gone, :gone, :gone),
+    (:gone, :earned, :earned),
+    (:earned, :earned, :earned),
+  )
+
+  books = [one, other].map(star => Logbook { visits: [Visit { level: :dunes, number: 1, star }] })
+  own = each(0, 1)
+  expect books[own].loaded(books[1 - own]).visits.map(it => it.star) == [fate]
+}
+
+test "a file that was saved before any play opens Sandbar 1" {
+  won = Visit { level: :dunes, number: 5, star: :earned, is_won: true }
+  expect Logbook { visits: [won] }.loaded(Logbook {}).visits
+    == [won, Visit { level: :sandbar, number: 1, star: :to_be_had }]
+}
