@@ -1,5 +1,6 @@
 import icons { Icon }
 import site
+import widgets/dialog
 import widgets/shortcuts
 import widgets/tabs
 import widgets/tooltips
@@ -48,6 +49,7 @@ view Page() {
       </tabs.Panel>
     </main>
     if toolbar.shows_help { <Help on.close={toolbar.close_help()}/> }
+    <dialog.ConfirmDialog/>
     <tooltips.Tooltips/>
   </div>
 }

@@ -74,7 +74,7 @@ pub view Help(on.close) {
         <strong>"Stars."</strong>
         " A colony that you settle earns a ♥. Settle it before any nudge or hint, and it earns a ★ too, for good. Starting over doesn’t take help back. Red flags and these rules aren’t help."
       </p>
-      <Progress/>
+      <Progress on.loaded={on.close()}/>
       <h3>"Keys"</h3>
       <p>
         "On the island, the arrow keys choose a bird, 1 to 4 fill its blanks, and Enter goes to its card."

@@ -8,8 +8,10 @@ import json
 import test_tabs { BrowserTab, css, open_blank_tab }
 import ./colony { Pair }
 import ./game { Move }
+import ./generate
 import ./logbook { Logbook, Number, Visit }
 import ./shore { Shore }
+import ./words { ordinal }
 
 pub type Who = ada | ben | cleo | dot | eli | finn | gus | hana
 
@@ -105,4 +107,32 @@ pub fn settle_by_hints(tab: BrowserTab) {
     tab.press("h")
     tab.click(css("#advice"))
   }
+}
+
+pub fn star(tab: BrowserTab) -> Text {
+  tab.texts(css("#star"))[0].trim_prefix("This colony’s star is ").trim_suffix(".")
+}
+
+pub fn colony_shown(tab: BrowserTab) -> Int {
+  tab.texts(css("#colony-number"))[0].trim_prefix("Colony ").to_int() else panic("it's a number")
+}
+
+// Makes whichever of the answer's marks the Sandbar's open colony lacks.
+pub fn settle_unaided(tab: BrowserTab) {
+  puzzle = generate.puzzle(:sandbar, colony_shown(tab))
+  for pair in puzzle.answer.couples() {
+    border = css("#border-{pair.low}-{pair.high}")
+    while tab.attribute(border, "data-link") != "couple" { tab.click(border) }
+  }
+
+  for id, bird in puzzle.start.flock.birds {
+    if bird.ranking.is_complete() or tab.count(css("#victory")) > 0 { continue }
+    tab.click(css("#bird-{id}"))
+    for place, dance in puzzle.answer.birds[id].ranking.places {
+      choice = "{dance?.label else ""} {ordinal(place)}"
+      if bird.ranking.places[place] is none { tab.click(choice) }
+    }
+  }
+
+  expect tab.is_visible("The colony is settled")
 }

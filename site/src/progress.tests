@@ -2,7 +2,9 @@ import json
 import test_tabs { BrowserTab, css, open_tab, role }
 import ./colony { Pair }
 import ./logbook { Logbook, Visit }
-import ./playing { click_between }
+import ./playing {
+  click_between, hearts, link_shown, open_device, open_save, screens, settle_unaided, star, tally,
+}
 
 with test_tabs
 
@@ -14,6 +16,29 @@ fn save(tab: BrowserTab) -> Text {
   tab.click("Save progress")
   tab.click("Back to the birds")
   tab.downloads().last()?.text() else panic("a file was downloaded")
+}
+
+// Chooses a file with these contents, in "How to play".
+fn choose(tab: BrowserTab, contents: [u8]) {
+  if tab.count(css("dialog")) == 0 { tab.click("How to play") }
+  tab.add_file("progress.json", "application/json", contents)
+  tab.type("Load progress", "progress.json")
+}
+
+fn load(tab: BrowserTab, file: Str) {
+  choose(tab, file)
+  tab.click("Load")
+  expect tab.count(css("dialog")) == 0
+}
+
+fn offer(tab: BrowserTab) -> List<Text> { tab.texts(css("dialog.confirm h2")) }
+
+fn has_no_steps(tab: BrowserTab) -> Bool { tab.is_disabled("Undo") and tab.is_disabled("Redo") }
+
+fn has_just_ada_and_dot(tab: BrowserTab) -> Bool {
+  link_shown(tab, :ada, :dot) == "couple"
+    and tally(tab) == ["1 of 4", "0 of 6"]
+    and tab.count(css(".cross")) == 0
 }
 
 test "one file holds all four shores, and saving it changes nothing" {
@@ -48,4 +73,230 @@ test "the file has what another tab saved while this one slept" {
   tab.store(:local, "albatross-reunion", json.encode(newer), is_heard: false)
   expect backup.read(save(tab)) == newer
   expect tab.is_visible("Colony 7") and tab.is_disabled("Undo")
+}
+
+test "a new browser gets the open colony, the marks, the heart and the star" {
+  set_time_limit(120s)
+  first = open_tab("/")
+  settle_unaided(first)
+  first.click("Next colony")
+  click_between(first, :ada, :ben)
+  tab = open_tab("/", browser: "new")
+  choose(tab, save(first))
+  expect offer(tab) == ["This file holds ♥1 ★1"] and stored(tab) is none
+  tab.click("Load")
+  for _ in 0..2 {
+    expect tab.count(css("dialog")) == 0 and tab.is_visible("Colony 2")
+    expect link_shown(tab, :ada, :ben) == "couple" and has_no_steps(tab)
+    expect tab.texts(css("[role='tab'][aria-selected='true']")) == ["Sandbar ♥1 ★1 settled"]
+    tab.reload()
+  }
+
+  tab.click("Previous colony")
+  expect tab.is_visible("The colony is settled") and star(tab) == "earned"
+}
+
+test "a new browser gets the record of help on an empty board" {
+  set_time_limit(120s)
+  first = open_tab("/")
+  first.press("n")
+  first.click(role(:tab, "Dunes"))
+  tab = open_tab("/", browser: "new")
+  load(tab, save(first))
+  expect hearts(tab) == [] and tab.texts(css("[role='tab'][aria-selected='true']")) == ["Dunes"]
+  expect tab.is_visible("Colony 1") and star(tab) == "still to be had"
+  tab.click(role(:tab, "Sandbar"))
+  expect tab.is_visible("Colony 1") and tab.is_disabled("Start over") and star(tab) == "gone"
+}
+
+test "a load erases later marks in both tabs, and leaves nothing to undo or redo" {
+  set_time_limit(120s)
+  first = open_tab("/")
+  click_between(first, :ada, :dot)
+  file = save(first)
+  first.click("Undo")
+  expect link_shown(first, :ada, :dot) == "open"
+  first.click("Redo")
+  expect has_just_ada_and_dot(first)
+  click_between(first, :ben, :cleo)
+  first.right_click(css("#border-5-6"))
+  second = open_tab("/")
+  expect second.count(css(".cross")) == 1
+  load(first, file)
+  for tab in [first, second] {
+    expect has_just_ada_and_dot(tab) and has_no_steps(tab) and star(tab) == "still to be had"
+  }
+}
+
+// Returns a file in which Ada and Dot are the only mark.
+fn save_then_pair_more(tab: BrowserTab) -> Text {
+  click_between(tab, :ada, :dot)
+  file = save(tab)
+  click_between(tab, :ben, :cleo)
+  file
+}
+
+test "a load that's canceled changes nothing" {
+  tab = open_tab("/")
+  file = save_then_pair_more(tab)
+  tab.press("n")
+  before = stored(tab)
+  choose(tab, file)
+  if each(true, false) { tab.click("Cancel") } else { tab.press("escape") }
+  tab.click("Back to the birds")
+  expect tally(tab)[0] == "2 of 4" and stored(tab) == before and tab.count(css("#nudge")) == 1
+  tab.click("Undo")
+  expect has_just_ada_and_dot(tab)
+}
+
+test "a file that can't be read in full is refused, and another can then be chosen" {
+  set_time_limit(120s)
+  tab = open_tab("/")
+  file = save_then_pair_more(tab)
+  before = stored(tab)
+  not_text: List<u8> = [0xff, 0xd8, 0xff]
+  for contents in [[], concat(["hello"]), concat([file[..file.size / 2]]), not_text] {
+    choose(tab, contents)
+    expect tab.has_text(css("#refusal"), "can’t be read") and tab.count(role(:button, "Load")) == 0
+    tab.click("Back to the birds")
+    expect stored(tab) == before and tab.is_enabled("Undo")
+  }
+
+  tab.reload()
+  expect tally(tab)[0] == "2 of 4" and tab.count(css("#damage")) == 0
+  choose(tab, "hello")
+  choose(tab, file)
+  expect tab.count(css("#refusal")) == 0 and tab.count(role(:button, "Load")) == 1
+  tab.click("Load")
+  expect has_just_ada_and_dot(tab)
+}
+
+test "a file that's loaded twice counts once" {
+  set_time_limit(120s)
+  first = open_tab("/")
+  settle_unaided(first)
+  (file, tab) = (save(first), open_tab("/", browser: "new"))
+  for _ in 0..2 { load(tab, file) }
+  expect hearts(tab) == ["♥1 ★1"]
+}
+
+test "the offer counts the file's hearts and stars over all shores, and not the browser's" {
+  tab = open_save(json.encode(Logbook {
+    visits: [Visit { level: :dunes, number: 9, is_won: true }],
+  }))
+
+  visits = [
+    Visit { level: :sandbar, number: 1, star: :earned, is_won: true },
+    Visit { level: :lagoon, number: 1, star: :gone, is_won: true },
+    Visit { level: :headland, number: 4, star: :earned, is_won: true },
+    Visit { level: :dunes, number: 1, star: :gone },
+  ]
+
+  choose(tab, backup.write(Logbook { visits }))
+  expect offer(tab) == ["This file holds ♥3 ★2"]
+}
+
+test "a file that the browser has no room for is refused, and loads once there is room" {
+  set_time_limit(120s)
+  tab = open_tab("/")
+  file = save_then_pair_more(tab)
+  before = stored(tab)
+  tab.set_storage_full(true)
+  choose(tab, file.replace(`"number":1`, `"number":100`))
+  tab.click("Load")
+  expect tab.has_text(css("#refusal"), "no room") and stored(tab) == before
+  tab.click("Back to the birds")
+  expect tab.is_visible("Colony 1") and tally(tab)[0] == "2 of 4" and tab.is_enabled("Undo")
+  tab.set_storage_full(false)
+  load(tab, file)
+  expect has_just_ada_and_dot(tab)
+}
+
+test "an older file takes away no heart or star, and gives back no star that help has cost" {
+  set_time_limit(120s)
+  tab = open_tab("/")
+  click_between(tab, :ada, :dot)
+  file = save(tab)
+  tab.press("h")
+  tab.click("Next colony")
+  settle_unaided(tab)
+  load(tab, file)
+  tab.reload()
+  expect has_just_ada_and_dot(tab) and star(tab) == "gone" and hearts(tab) == ["♥1 ★1"]
+  settle_unaided(tab)
+  tab.click("Next colony")
+  expect tab.is_disabled("Start over") and star(tab) == "earned" and hearts(tab) == ["♥2 ★1"]
+}
+
+test "a load keeps a win that the browser couldn't save, and one that this tab slept through" {
+  set_time_limit(120s)
+  tab = open_tab("/")
+  file = save(tab)
+  tab.set_storage_full(true)
+  settle_unaided(tab)
+  tab.set_storage_full(false)
+  newer = Logbook { visits: [Visit { level: :dunes, number: 7, is_won: true }] }
+  tab.store(:local, "albatross-reunion", json.encode(newer), is_heard: false)
+  load(tab, file)
+  expect hearts(tab) == ["♥1 ★1", "♥1"] and tally(tab)[0] == "0 of 4"
+  click_between(tab, :ada, :dot)
+  tab.reload()
+  expect hearts(tab) == ["♥1 ★1", "♥1"] and has_just_ada_and_dot(tab)
+}
+
+test "a load replaces a damaged save, whose text is still kept aside" {
+  tab = open_tab("/")
+  file = save_then_pair_more(tab)
+  tab.store(:local, "albatross-reunion", "[squawk", is_heard: each(true, false))
+  load(tab, file)
+  for _ in 0..2 {
+    expect has_just_ada_and_dot(tab) and tab.count(css("#damage")) == 0
+    expect tab.stored(:local, "albatross-reunion.unread") == "[squawk"
+    tab.reload()
+  }
+}
+
+test "saving and loading work by keyboard" {
+  set_time_limit(120s)
+  tab = open_tab("/")
+  click_between(tab, :ada, :dot)
+  tab.press("?")
+  for key in ["tab", "enter", "escape"] { tab.press(key) }
+  click_between(tab, :ben, :cleo)
+  tab.focus("How to play")
+  for key in ["enter", "tab", "tab"] { tab.press(key) }
+  expect tab.is_focused("Load progress")
+  choose(tab, tab.downloads()[0].body)
+  expect tab.is_focused("Cancel")
+  tab.press("enter")
+  expect tab.is_focused("Load progress")
+  choose(tab, tab.downloads()[0].body)
+  for key in ["tab", "enter"] { tab.press(key) }
+  expect has_just_ada_and_dot(tab) and tab.is_focused("How to play")
+}
+
+fn is_in_view(tab: BrowserTab, target: Str, width: Int, height: Int) -> Bool {
+  box = tab.bounding_box(target)
+  box.x >= 0.0
+    and box.x + box.width <= F64(width)
+    and box.y >= 0.0
+    and box.y + box.height <= F64(height)
+}
+
+test "on any screen, the buttons, a refusal and the offer are all in view" {
+  set_time_limit(120s)
+  tab = open_device(each(false, true))
+  file = save(tab)
+  for (width, height) in screens {
+    tab.resize(width, height)
+    choose(tab, "hello")
+    for target in ["Save progress", "Load progress", css("#refusal")] {
+      expect is_in_view(tab, target, width, height)
+    }
+
+    choose(tab, file)
+    expect is_in_view(tab, css("dialog.confirm"), width, height)
+    expect not tab.overflows_horizontally(css("dialog"))
+    tab.click("Load")
+  }
 }

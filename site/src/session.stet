@@ -1,4 +1,5 @@
 // The game that's on the screen.
+import json
 import storage
 import extra/undo
 import ./colony { Pair }
@@ -12,8 +13,10 @@ import ./salvage
 import ./shore { Shore }
 import ./theater
 
+const save_key = "albatross-reunion"
+
 live saved = storage.slot(
-  "albatross-reunion",
+  save_key,
   Logbook {},
   from_text: salvage.read_logbook,
   on.outside_change: hear_other_tab(),
@@ -50,8 +53,8 @@ pub fn dismiss_damage() { @shows_damage = false }
 // The game goes on even if there's no room for the copy.
 fn set_aside(text: Str) { _ = Storage.set(:local, "albatross-reunion.unread", text) }
 
-// Every change to the logbook goes through here. It replaces a damaged save with what could be
-// read.
+// Every change to the logbook but a load goes through here. It replaces a damaged save with what
+// could be read.
 fn save<R: Owned>(change: pure fn(edit Logbook) -> R) -> R {
   noticed = copy @book.unread
   (outcome, unread) = @saved.change(it => (change(edit it), it.unread.take()))
@@ -68,6 +71,27 @@ fn save<R: Owned>(change: pure fn(edit Logbook) -> R) -> R {
 
 // A tab that was frozen may have missed what another has saved.
 pub fn catch_up() { @saved.read_again() }
+
+// The slot's value may be behind this, if the tab was frozen, or ahead of it, if a save has failed.
+fn stored_book() -> Logbook {
+  text = Storage.get(:local, save_key) else return Logbook {}
+  salvage.read_logbook(text) else Logbook {}
+}
+
+// Returns false, and changes nothing, if the browser can't keep the result.
+pub fn load(file: Logbook) -> Bool {
+  stored = stored_book()
+  loaded = @book.loaded(stored.loaded(file))
+
+  // The slot would show a value that it had failed to save, so the browser is asked first.
+  if not Storage.set(:local, save_key, json.encode(loaded)) { return false }
+  @saved.set(loaded)
+  if stored.unread is some(text) { set_aside(text) }
+  @last_seen = (@level, @number, @marks)
+  forget_steps()
+  dismiss_damage()
+  true
+}
 
 pub fn open(shore_to_open: Shore, colony_number: Number) {
   if shore_to_open == @level and colony_number == @number { return }

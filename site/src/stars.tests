@@ -2,43 +2,13 @@ import json
 import random
 import test_tabs { BrowserTab, css, open_tab }
 import ./colony { Pair }
-import ./generate
 import ./logbook { Logbook, Visit }
 import ./playing {
-  click_between, hearts, link_shown, open_save, settle_by_hints, settled_in_first_save, tally,
-  winning_marks,
+  click_between, colony_shown, hearts, link_shown, open_save, settle_by_hints, settle_unaided,
+  settled_in_first_save, star, tally, winning_marks,
 }
-import ./words { ordinal }
 
 with test_tabs
-
-fn star(tab: BrowserTab) -> Text {
-  tab.texts(css("#star"))[0].trim_prefix("This colony’s star is ").trim_suffix(".")
-}
-
-fn colony_shown(tab: BrowserTab) -> Int {
-  tab.texts(css("#colony-number"))[0].trim_prefix("Colony ").to_int() else panic("it's a number")
-}
-
-// Makes whichever of the answer's marks the Sandbar's open colony lacks.
-fn settle_unaided(tab: BrowserTab) {
-  puzzle = generate.puzzle(:sandbar, colony_shown(tab))
-  for pair in puzzle.answer.couples() {
-    border = css("#border-{pair.low}-{pair.high}")
-    while tab.attribute(border, "data-link") != "couple" { tab.click(border) }
-  }
-
-  for id, bird in puzzle.start.flock.birds {
-    if bird.ranking.is_complete() or tab.count(css("#victory")) > 0 { continue }
-    tab.click(css("#bird-{id}"))
-    for place, dance in puzzle.answer.birds[id].ranking.places {
-      choice = "{dance?.label else ""} {ordinal(place)}"
-      if bird.ranking.places[place] is none { tab.click(choice) }
-    }
-  }
-
-  expect tab.is_visible("The colony is settled")
-}
 
 test "a win without help earns a star, which a replay by hints doesn't take or count again" {
   set_time_limit(120s)

@@ -1,0 +1,1 @@
+#refusal { scroll-margin-bottom: 1rem }
