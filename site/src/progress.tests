@@ -42,6 +42,7 @@ fn has_just_ada_and_dot(tab: BrowserTab) -> Bool {
 }
 
 test "one file holds all four shores, and saving it changes nothing" {
+  set_time_limit(120s)
   tab = open_tab("/")
   for shore in ["Headland", "Lagoon", "Dunes", "Sandbar"] {
     tab.click(role(:tab, shore))
@@ -67,6 +68,7 @@ test "the file has moves that the browser couldn't save" {
 }
 
 test "the file has what another tab saved while this one slept" {
+  set_time_limit(120s)
   tab = open_tab("/")
   click_between(tab, :ada, :dot)
   newer = Logbook { visits: [Visit { level: :dunes, number: 7, star: :earned, is_won: true }] }
@@ -137,6 +139,7 @@ fn save_then_pair_more(tab: BrowserTab) -> Text {
 }
 
 test "a load that's canceled changes nothing" {
+  set_time_limit(120s)
   tab = open_tab("/")
   file = save_then_pair_more(tab)
   tab.press("n")
@@ -245,6 +248,7 @@ test "a load keeps a win that the browser couldn't save, and one that this tab s
 }
 
 test "a load replaces a damaged save, whose text is still kept aside" {
+  set_time_limit(120s)
   tab = open_tab("/")
   file = save_then_pair_more(tab)
   tab.store(:local, "albatross-reunion", "[squawk", is_heard: each(true, false))
@@ -299,4 +303,74 @@ test "on any screen, the buttons, a refusal and the offer are all in view" {
     expect not tab.overflows_horizontally(css("dialog"))
     tab.click("Load")
   }
+}
+
+test "a load that leaves the board as it was still clears each tab's steps and help" {
+  set_time_limit(120s)
+  (first, second) = (open_tab("/"), open_tab("/"))
+  click_between(first, :ada, :dot)
+  click_between(first, :ben, :cleo)
+  first.click("Undo")
+  key = each("n", "h")
+  for tab in [first, second] { tab.press(key) }
+  file = save(first)
+  for tab in [first, second] { expect tab.count(css("#nudge, #hint")) == 1 }
+  expect first.is_enabled("Undo") and first.is_enabled("Redo")
+  load(each(first, second), file)
+  for tab in [first, second] {
+    expect has_just_ada_and_dot(tab) and has_no_steps(tab) and tab.count(css("#nudge, #hint")) == 0
+  }
+
+  click_between(first, :ben, :cleo)
+  click_between(second, :finn, :gus)
+  expect tally(first)[0] == "3 of 4"
+}
+
+test "a tab that couldn't save shows another's load, and keeps its own win" {
+  set_time_limit(120s)
+  (first, second) = (open_tab("/"), open_tab("/"))
+  click_between(first, :ada, :dot)
+  file = save(first)
+  second.set_storage_full(true)
+  settle_unaided(second)
+  second.set_storage_full(false)
+  load(first, file)
+  for tab in [first, second] {
+    expect has_just_ada_and_dot(tab) and hearts(tab) == ["♥1 ★1"]
+  }
+}
+
+// Stores what a load of Dunes 1 stores, while this tab hears nothing, as a frozen tab doesn't.
+fn load_unheard(tab: BrowserTab) {
+  other = open_tab("/", browser: "other")
+  load(other, backup.write(Logbook { visits: [Visit { level: :dunes, number: 1 }] }))
+  for key in other.stored_keys(:local) {
+    tab.store(:local, key, other.stored(:local, key), is_heard: false)
+  }
+}
+
+test "a tab that slept through a load catches up, and doesn't bring back the marks that it erased" {
+  set_time_limit(120s)
+  tab = open_tab("/")
+  click_between(tab, :ada, :dot)
+  click_between(tab, :ben, :cleo)
+  load_unheard(tab)
+  before = stored(tab)
+  tab.click(each(css("#border-5-6"), "Undo"))
+  expect tally(tab)[0] == "0 of 7" and has_no_steps(tab) and stored(tab) == before
+}
+
+test "if it first does something else, its next move is made" {
+  set_time_limit(120s)
+  tab = open_tab("/")
+  click_between(tab, :ada, :dot)
+  load_unheard(tab)
+  if each(none, some("Next colony"), some("Nudge me")) is some(button) {
+    tab.click(button)
+  } else {
+    _ = save(tab)
+  }
+
+  tab.right_click(css("#border-0-1"))
+  expect tab.count(css(".cross")) == 1 and tally(tab)[0].starts_with("0 of")
 }

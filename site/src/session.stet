@@ -1,5 +1,6 @@
 // The game that's on the screen.
 import json
+import page
 import storage
 import extra/undo
 import ./colony { Pair }
@@ -14,6 +15,9 @@ import ./shore { Shore }
 import ./theater
 
 const save_key = "albatross-reunion"
+
+// Each load leaves a new id here, since the save alone may not show other tabs that there was one.
+const load_key = "albatross-reunion.load"
 
 live saved = storage.slot(
   save_key,
@@ -39,6 +43,9 @@ pub var shows_damage = false
 // The colony and the marks that this tab last saved or heard of.
 var last_seen = (@level, @number, @marks)
 
+var last_load = Storage.get(:local, load_key)
+live loads = storage.watch(load_key, on.outside_change: _ = hear_of_load())
+
 task notice_damage {
   restart on @book.unread
 
@@ -56,6 +63,7 @@ fn set_aside(text: Str) { _ = Storage.set(:local, "albatross-reunion.unread", te
 // Every change to the logbook but a load goes through here. It replaces a damaged save with what
 // could be read.
 fn save<R: Owned>(change: pure fn(edit Logbook) -> R) -> R {
+  _ = hear_of_load()
   noticed = copy @book.unread
   (outcome, unread) = @saved.change(it => (change(edit it), it.unread.take()))
   @last_seen = (@level, @number, @marks)
@@ -70,7 +78,9 @@ fn save<R: Owned>(change: pure fn(edit Logbook) -> R) -> R {
 }
 
 // A tab that was frozen may have missed what another has saved.
-pub fn catch_up() { @saved.read_again() }
+pub fn catch_up() {
+  if not hear_of_load() { @saved.read_again() }
+}
 
 // The slot's value may be behind this, if the tab was frozen, or ahead of it, if a save has failed.
 fn stored_book() -> Logbook {
@@ -86,11 +96,30 @@ pub fn load(file: Logbook) -> Bool {
   // The slot would show a value that it had failed to save, so the browser is asked first.
   if not Storage.set(:local, save_key, json.encode(loaded)) { return false }
   @saved.set(loaded)
+
+  // If the save left no room even for this, other tabs still hear of any change to their board.
+  _ = Storage.set(:local, load_key, page.uuid())
   if stored.unread is some(text) { set_aside(text) }
+  start_from_load()
+  true
+}
+
+// Catches up if another tab has loaded a file since this one last heard, and says whether it has.
+fn hear_of_load() -> Bool {
+  latest = Storage.get(:local, load_key) else return false
+  if @last_load == latest { return false }
+
+  // A slot whose save has failed takes no other tab's value by itself.
+  if @saved.has_failed { @saved.set(@book.loaded(stored_book())) } else { @saved.read_again() }
+  start_from_load()
+  true
+}
+
+fn start_from_load() {
+  @last_load = Storage.get(:local, load_key)
   @last_seen = (@level, @number, @marks)
   forget_steps()
   dismiss_damage()
-  true
 }
 
 pub fn open(shore_to_open: Shore, colony_number: Number) {
@@ -181,6 +210,7 @@ pub fn step_forward() {
 }
 
 fn keep(changed: [Move]) {
+  if hear_of_load() { return }
   is_settled = Game(@puzzle.start, changed).position.is_settled()
   visit = Visit { level: @level, number: @number, marks: changed, is_won: is_settled }
   seen = copy @marks
