@@ -1,7 +1,10 @@
 import json
 import test_tabs { BrowserTab, css, open_tab, role }
 import ./colony { Pair }
+import ./game { Move }
+import ./generate
 import ./logbook { Logbook, Visit }
+import ./shore { Shore }
 import ./playing {
   click_between, hearts, link_shown, open_device, open_save, screens, settle_unaided, star, tally,
 }
@@ -373,4 +376,28 @@ test "if it first does something else, its next move is made" {
 
   tab.right_click(css("#border-0-1"))
   expect tab.count(css(".cross")) == 1 and tally(tab)[0].starts_with("0 of")
+}
+
+// Every colony is won, and has enough crosses to make the file as large as it is once every colony
+// has been settled by its hints.
+fn crowded_file() -> Text {
+  visits = Shore.all.flat_map(level => {
+    borders = generate.puzzle(level, 1).answer.neighbor_pairs()
+    marks = borders[..min(28, borders.size)].map(pair => Move.link(pair, :ruled_out))
+    List.filled_by(999, i => Visit { level, number: i + 1, star: :earned, marks, is_won: true })
+  })
+
+  backup.write(Logbook { visits })
+}
+
+test "a file with every colony in it loads, and is saved again just as it was" {
+  set_time_limit(180s)
+  (file, tab) = (crowded_file(), open_tab("/"))
+  expect file.size > 4_300_000
+  choose(tab, file)
+  expect offer(tab) == ["This file holds ♥3996 ★3996"]
+  tab.click("Load")
+  tab.reload()
+  expect hearts(tab) == List.filled(4, "♥999 ★999") and tab.is_visible("Colony 999")
+  expect save(tab) == file
 }
