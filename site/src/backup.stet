@@ -19,6 +19,10 @@ pub fn write(book: Logbook) -> Text { json.encode(Backup { visits: book.visits }
 
 // Nothing is salvaged from a damaged file, since it would replace a game that may be whole.
 pub fn read(text: Str) -> Logbook? {
+  claim if result is some(book) {
+    json.means_strictly(json.unmarked(text), Backup { visits: book.visits })
+  }
+
   file = json.decode_strict<Backup>(text) catch _ { return none }
   if file.visits.all(fits_its_shore) { Logbook { visits: file.visits } } else { none }
 }
@@ -26,4 +30,10 @@ pub fn read(text: Str) -> Logbook? {
 fn fits_its_shore(visit: Visit) -> Bool {
   cells = hex.cells_of(visit.level.map)
   visit.marks.all(mark => salvage.has_a_place(mark, cells))
+}
+
+// A file gives back every colony just as it was saved, and in the same order.
+pub proof fn reads_back(book: Logbook) {
+  require every visit in book.visits { fits_its_shore(visit) }
+  claim read(write(book))?.visits == book.visits
 }

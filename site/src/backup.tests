@@ -1,4 +1,7 @@
 import ./colony { Pair }
+import ./game { Move }
+import ./generate
+import ./shore { Shore }
 
 const book = Logbook {
   visits: [
@@ -25,6 +28,15 @@ expect read(first_file) == book
 expect read(write(book)) == book
 expect read(write(Logbook {})) == Logbook {}
 expect read(write(Logbook { ..book, unread: "[squawk" })) == book
+
+test "a mark on any border or bird of any shore reads back" {
+  level = each(Shore.all)
+  flock = generate.puzzle(level, 1).start.flock
+  marks = flock.neighbor_pairs().map(pair => Move.link(pair, :ruled_out))
+    + flock.ids().map(bird => Move.guess(bird, 3, :bow))
+  marked = Logbook { visits: [Visit { level, number: 1, marks }] }
+  expect read(write(marked)) == marked
+}
 
 test "a file that's cut short anywhere, or has a stray letter anywhere, is refused" {
   for at in 0..first_file.size {

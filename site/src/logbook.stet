@@ -204,9 +204,39 @@ pub fn Logbook.write(edit self, seen: [Move], take visit: Visit) -> Bool {
   true
 }
 
+// Each colony that has marks in `other` has the same ones in `book`.
+spec fn has_the_marks(book: Logbook, other: Logbook) -> Bool {
+  every visit in other.visits {
+    visit.marks.is_empty() or any it in book.visits {
+      is_to(it, visit.level, visit.number) and it.marks == visit.marks
+    }
+  }
+}
+
 // The marks and the open colony become the file's. Nothing that a player does takes away a win or a
 // star, or makes the page forget help, so those are kept beside the file's own.
 pub fn Logbook.loaded(self, file: Logbook) -> Logbook {
+  claim is_to(result.current(), file.current().level, file.current().number)
+  claim result.current().marks == file.current().marks
+  claim has_the_marks(result, file) and has_the_marks(file, result)
+
+  claim every level: Shore {
+    every number: Number {
+      has_won(result, level, number)
+        == (has_won(self, level, number) or has_won(file, level, number))
+    }
+  }
+
+  // No star is lost or made up, and a load is no way to earn one after help.
+  claim every level: Shore {
+    every number: Number {
+      (own, filed) = (star_of(self, level, number), star_of(file, level, number))
+      star = star_of(result, level, number)
+      (star == :earned) == (own == :earned or filed == :earned)
+        and (star == :to_be_had) == (own == :to_be_had and filed == :to_be_had)
+    }
+  }
+
   listed = if file.visits.is_empty() {
     [Visit { level: :sandbar, number: 1, star: :to_be_had }]
   } else {
@@ -214,26 +244,42 @@ pub fn Logbook.loaded(self, file: Logbook) -> Logbook {
   }
 
   var visits = List<Visit>()
-  for own in @visits {
+  for at, own in @visits {
+    invariant every it in visits {
+      any earlier in @visits { it == Visit { ..earlier, marks: [] } }
+    }
+
+    invariant every earlier in @visits[..at] {
+      (not earlier.is_won and earlier.star == :to_be_had)
+        or (any it in listed { is_to(it, earlier.level, earlier.number) })
+        or visits.has(Visit { ..earlier, marks: [] })
+    }
+
     if not own.is_won and own.star == :to_be_had { continue }
     if listed.any(it => it.level == own.level and it.number == own.number) { continue }
     visits.push(Visit { ..own, marks: [] })
   }
 
-  for visit in listed { visits.push(@credited(visit)) }
+  visits.append(listed.map(visit => @credited(visit)))
 
   Logbook { visits }
 }
 
 // The visit, with this logbook's win, star or help for its colony too.
-fn Logbook.credited(self, take visit: Visit) -> Visit {
-  for own in @visits {
-    if own.level != visit.level or own.number != visit.number { continue }
-    if own.is_won { visit.is_won = true }
-    if own.star == :earned or visit.star == :to_be_had { visit.star = own.star }
-  }
+fn Logbook.credited(self, visit: Visit) -> Visit {
+  spec own_star = star_of(self, visit.level, visit.number)
+  claim is_to(result, visit.level, visit.number) and result.marks == visit.marks
+  claim result.is_won == (visit.is_won or has_won(self, visit.level, visit.number))
+  claim (result.star == :earned) == (visit.star == :earned or own_star == :earned)
+  claim (result.star == :to_be_had) == (visit.star == :to_be_had and own_star == :to_be_had)
 
-  visit
+  own = @star(visit.level, visit.number)
+  has_win = @visits.any(it => it.level == visit.level and it.number == visit.number and it.is_won)
+  Visit {
+    ..visit,
+    star: if own == :earned or visit.star == :to_be_had { own } else { visit.star },
+    is_won: visit.is_won or has_win,
+  }
 }
 
 // A colony with no marks, win or help is forgotten once the player moves on to another on its
