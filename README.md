@@ -42,7 +42,7 @@ are kept, and the page says so before it loads. In a new browser, a load gives e
 - A version of the page from before the stars takes a newer save for a damaged one. It keeps the
   marks and the wins, but a move in it drops the stars, and the record of help.
 - Damage that still spells a possible save, such as one bird's number for another's, isn't noticed.
-- Nor is a progress file that was edited by hand and can still be read. It loads as it stands.
+- The page doesn't notice a progress file that was edited by hand and can still be read.
 
 ## The rules
 
@@ -162,6 +162,18 @@ The proofs are about calls that return. None says that a call ends, or that it d
 - Noting help opens the colony, and keeps the marks and the wins just as opening it does.
 - That the page notes help before it shows any, and that a tab counts its stars, is only tested.
 
+**Progress files**
+
+- A file that's written from a logbook reads back with every colony as it was, in the same order, so
+  long as each mark passes the check that it has a place on its shore. That the marks which a player
+  can make do pass it is only tested.
+- A text is only read as progress if all of it is JSON that stands for just those colonies.
+- The logbook after a load is open at the file's colony, and has the file's marks and no others.
+- In it, a colony is won exactly when it's won in the file or in the logbook before, and its star is
+  earned exactly when it's earned in either. A star is still to be had only if it is in both.
+- That the page asks first, shows the right counts and saves that logbook is only tested. So is that
+  a load that's canceled or refused changes nothing, and that a second load counts nothing twice.
+
 **Hints**
 
 - Each couple, cross or place that the solver concludes holds in every answer that the board allows.
@@ -208,8 +220,8 @@ slow/every_colony.sh checks the first three for all 3,996 colonies.
   save from before the stars.
 - A glance is called broken at once if one bird's partner dances as the other bird does.
 - All that the page draws and does, and so that it shows what the rules say: clicks, drags, keys,
-  undo, the browser's storage, two tabs and five sizes of screen. Neighbors are drawn side by side
-  on every shore. Of the animations, only the end of the lovers' flight is tested.
+  undo, the browser's storage, progress files, two tabs and five sizes of screen. Neighbors are drawn
+  side by side on every shore. Of the animations, only the end of the lovers' flight is tested.
 
 ## The code
 
@@ -220,13 +232,16 @@ It's all in site/src. The longer lemmas are in site/src/proofs.
 | The rules | dance, ranking, hex, colony, rules, board, game |
 | Reasoning and puzzles | demands, refute, solver, argument, shore, generate |
 | Help | hints, scenes, nudges, words |
-| State | logbook, salvage, session, theater |
+| State | logbook, salvage, backup, session, theater |
 | The island | layout, island, ground, nest, albatross, token, borders, acting |
-| Around it | app, chart, toolbar, status, profile, captions, guide, victory, damage |
+| Around it | app, chart, toolbar, status, profile, captions, guide, progress, victory, damage |
 
-The page uses Stet's look, icons, tabs, dialog, tooltips, shortcuts and extra/undo. It leaves out
-extra/sortable, because a ranking has fixed places and empty ones, and so isn't a list to reorder.
+The page uses Stet's look, icons, tabs, dialog, tooltips, shortcuts, extra/undo and the file button
+of uploads. It leaves out the rest of uploads, since a file is only read, and isn't sent anywhere. It
+leaves out extra/sortable, because a ranking has fixed places and empty ones, and so isn't a list to
+reorder.
 It leaves out extra/zoomable too, because that pans on a drag or an arrow key, and here those pair
 and choose birds. On a phone, the browser's own pinch zooms in. The message about a damaged save is a
 card and not one of widgets/toasts, since on a phone a toast would float over a hint's lines.
-Nor is a nudge a toast, since it has to stay until it's closed, and mustn't cover the island.
+Nor is a nudge a toast, since it has to stay until it's closed, and mustn't cover the island. A file's
+refusal isn't one either, so that it stays by the button that chooses another.
