@@ -124,7 +124,10 @@ The brief left some things open, and these are the choices made here.
 
 ## What's proved
 
-The proofs are about calls that return. None says that a call ends, or that it doesn't panic.
+The proofs cover the game's rules and the logbook, which is its record of each colony's marks, heart
+and star. They don't cover the page. So it's only tested that the page uses the right board, shows
+what the rules say, and keeps the logbook in the browser and in step between tabs. REVIEWS.md has two
+cases where that keeping goes wrong. Nor does any proof rule out a hang or a panic.
 
 **The rules**
 
@@ -133,11 +136,11 @@ The proofs are about calls that return. None says that a call ends, or that it d
 - No ranking holds a dance twice, and a complete one puts any two dances in exactly one order.
 - The rules flag two birds exactly when they're neighbors and both strictly prefer each other's
   dance to their partner's, whatever their blanks turn out to hold.
-- If the rules call a glance met, then rule 3 holds of it, however the blanks are filled and the
-  single birds are paired. If they call it broken, then it fails in all of those ways. It's called met
-  as soon as both birds are paired and sure to feel as rule 3 says, and broken as soon as one is
-  paired and sure to feel the opposite. Once both are paired and have no blanks, it's one or the
-  other.
+- A glance that's called met keeps rule 3, however the blanks are filled and the single birds are
+  paired. One that's called broken can't keep it in any of those ways.
+- A glance is called met as soon as both birds are paired and sure to feel as rule 3 says, and broken
+  as soon as one is paired and sure to feel the opposite. Once both are paired and have no blanks,
+  it's one or the other.
 - A colony counts as settled exactly when rule 4 holds.
 
 **Moves and marks**
@@ -147,49 +150,52 @@ The proofs are about calls that return. None says that a call ends, or that it d
   its former partners single, and a guessed dance leaves its former place. Any other move does
   nothing, and nor does one that repeats a mark.
 - A game that's rebuilt from its marks has the same couples, crosses and rankings.
-- Writing a colony in the logbook, or opening one, leaves every other colony's marks alone. One
-  that's in the logbook opens with the marks that were written.
-- Neither takes away any colony's win, and the only win that's ever added is one that a write asks
-  for, for its own colony. That the page asks just when the board is settled is only tested.
-- A write is refused, and changes nothing, exactly when the logbook has that colony with marks other
-  than those that the caller says it saw. That the page passes the marks on its screen is only tested.
+- Recording a move, or opening a colony, leaves every other colony's marks alone. A colony opens with
+  the marks that were recorded for it.
+- Neither takes away a heart. A heart is only added by a move that's recorded as a win, and only to
+  that move's colony. That the page records a win just when the board is settled is only tested.
+- A move is refused, and changes nothing, exactly when the logbook has marks for its colony other
+  than those that it was made from, as when another tab has moved first.
 
 **Stars**
 
-- A star that's still to be had is earned by a write that wins its colony, and is gone once help is
-  noted for that colony. No other write, help or opening of a colony changes any star. So one that's
-  earned is kept, and one that's gone never comes back.
-- Noting help opens the colony, and keeps the marks and the wins just as opening it does.
-- That the page notes help before it shows any, and that a tab counts its stars, is only tested.
+- A star that's still to be had is earned when a win is recorded for its colony, and is gone when help
+  is. No other move, help or opening of a colony changes any star.
+- So play never takes away an earned star, or brings back one that's gone. A load can bring one back,
+  if it's earned in the file.
+- Recording help changes no marks and no hearts.
+- That the page records help before it shows any is only tested. So are the counts of hearts and stars,
+  on the tabs and for a file.
 
 **Progress files**
 
-- A file that's written from a logbook reads back with every colony as it was, in the same order, so
-  long as each mark passes the check that it has a place on its shore. That the marks which a player
-  can make do pass it is only tested.
-- A text is only read as progress if all of it is JSON that stands for just those colonies.
-- The logbook after a load is open at the file's colony, and has the file's marks and no others.
-- In it, a colony is won exactly when it's won in the file or in the logbook before, and its star is
-  earned exactly when it's earned in either. A star is still to be had only if it is in both.
-- That the page asks first, shows the right counts and saves that logbook is only tested. So is that
-  a load that's canceled or refused changes nothing, and that a second load counts nothing twice.
+- A saved file reads back with every colony as it was, so long as each mark passes the check that it
+  fits its shore. That check is only tested: that it passes the marks a player can make, and no mark
+  that names a missing bird or border.
+- A file is read whole or not at all. That doesn't show that it makes sense: it may list a colony
+  twice, for instance.
+- After a load, the file's colony is open, and the marks are the file's and no others.
+- A colony then has a heart exactly when it had one before or has one in the file, and likewise a
+  star. A star is still to be had only if it is in both.
+- That the page asks first, and that a canceled or refused load changes nothing, is only tested.
 
 **Hints**
 
-- Each couple, cross or place that the solver concludes holds in every answer that the board allows.
+- Each couple, cross or place that the solver deduces holds in every answer that the board allows. So
+  does each earlier deduction that's found for a story.
 - Each move that a hint offers either makes a mark that's in the answer, or erases one that isn't.
 - A hint only pairs two birds if one of them has nobody else left.
-- A hint never erases a mark with its verdict alone. Each deduction that's found for a story holds in
-  every answer that the board allows, and the trouble that's found for a supposed mark keeps it out of
-  them all, however the bird's other blanks are filled. That the story tells this is only tested.
+- A hint that erases a mark has at least one line before its verdict.
 - A hint's scene has two birds fly off only if the rules would flag them on the board that it shows.
+- The rest of a story is only tested: that its words are true, that the trouble it names really
+  follows, and that it tries every way to fill a bird's other blanks.
 
 **Nudges**
 
-- There's a nudge unless the colony is settled. A first one counts those of the game's marks that
-  aren't in the answer. That no cross is listed twice, and so counted twice, is only tested.
-- A later one holds just a bird and one of four errands. They're those of every move that the hint
-  would offer, with the bird chosen as the rules above say.
+- There's a nudge unless the colony is settled. A first one counts the player's marks that aren't in
+  the answer. That no cross is counted twice is only tested.
+- A later one gives just one bird and what the hint would do there: fix a mistake, find its partner,
+  rule out a neighbor or fill in its ranking. The bird is chosen as the rules above say.
 - Either kind tells of a mistake exactly when there's a wrong mark. Their words are only tested.
 
 ## What's checked on every call
