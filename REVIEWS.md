@@ -75,3 +75,65 @@ All but the last were in Chromium, on the released site.
 - Opening all 999 Headland colonies. The slowest took half a second.
 - fact_check.tests' reader, on the hints for 40 boards of every colony, each with a random share of
   the right marks and up to three wrong ones. No hint panicked or said anything false.
+
+## 2027-01-08, a second review, at 16919c1
+
+This one looked where the first didn't. It found one more bug, which needs a large save that's been
+damaged. The code hasn't changed since the first review, so that one's two bugs are still open.
+
+### Bugs
+
+**1. After a large save is damaged, the page's own copy of it stops a good backup from loading, and
+can stop saving too.** Start with a save that has all 3,996 colonies won. (Mine was 4.4 MB, and gave
+each colony the marks that hints leave in its shore's first.) Press Save progress. Cut the browser's
+save to its first half, and reload. The page reports the damage, and about 1,400 hearts are gone.
+Choose the file, and press Load.
+
+- Right: the file loads, and every heart and star is back. This browser held just that progress
+  before the damage, and holds nothing but the game's own data. The ticket asks for loading to work
+  with every colony settled, and README.md says that the copy of a damaged save is only kept if
+  there's room for it.
+- Seen: "This browser has no room to keep that progress, so nothing was loaded." It's the same after
+  Dismiss, a move and a reload, and with a save that's cut to a third. Nothing on the page frees the
+  room, or says what has taken it. With "albatross-reunion.unread" removed by hand, the file loads.
+- It also happens with no file. In a 2.6 MB save, with 2,898 colonies won, misspell one "couple",
+  reload, and settle Headland colonies by hints. At the ninth, the page says that changes couldn't be
+  saved, and a reload loses that heart. The save is then half the size that the browser allows.
+
+### For the owner to decide
+
+Each of these was tried. The first two come from limits and rules that README.md gives.
+
+- **A player who crosses off every other couple outgrows the save.** README.md's 4.3 MB is for the
+  few crosses that hints make. With all of them, every colony comes to 6.8 MB, and even a new browser
+  refuses that file. There's no way to load just its hearts and stars.
+- **One wrong letter outside a colony's marks can cost its heart or star.** In its shore's name it
+  costs the whole colony, and in "star" an earned star. In "is_settled", for a colony with no star, it
+  leaves a board that says "The colony is settled" and has no heart. The damage is reported.
+- **An eye's tip hides the two rankings that it's about.** On Sandbar 1 at 1280 by 800, point at the
+  eye between Dot and Eli. The tip covers three of their four blanks, stays while the pointer moves to
+  one of those, and takes the first click there.
+- **A small phone cuts off the longest lines of a hint.** On Headland 353, rule out Kai and Otto, and
+  ask. The 11th line overflows its box by 31 pixels at 568 by 320, and by 10 at 667 by 375. No line
+  that I tried was cut at 390 by 700, which is the size that the owner asked for.
+
+### What was tried
+
+All of it was in Chromium, on the released site.
+
+- About 1,900 random steps shared between two tabs: drags, a card's buttons, Undo, Redo, Start over,
+  help, other colonies, reloads, saves and loads. After each, both tabs agreed with a separate model
+  of the marks, hearts, stars, Undo, Redo and which nudge is showing.
+- A tap on every bird, blank and eyeless border of Headland 1 at 320 and 390 wide, with three sizes of
+  finger. Double taps on "Try the Dunes", Dismiss, Cancel and "Back to the birds", on 12 screens. None
+  made a stray mark or cost a star.
+- Moves and hints by keyboard, and where the focus goes. Keys, the right button and a release off the
+  island in the middle of a drag. Dark mode, forced colors, and the shores' tabs in large type.
+- About 8,000 hints, nearly all after one random mark, on some 180 Lagoon and Headland colonies. The
+  slowest took 0.16 s, and the longest had 31 lines. Five of the longest were followed on 16 screens.
+- Deleting and replacing each character of a three-colony save that's outside its marks. Each slip
+  was reported, and cost no other colony anything.
+- A real save from the version at 34c690e, which keeps its birds, marks and wins on all four shores.
+- Loading a file over plain HTTP, and with the site in a subfolder.
+- With every colony won, a move, a save, and a load over the full save, each in under a second. Going
+  through 800 colonies in one visit, with help in each, left the page using 5 MB of script memory.
