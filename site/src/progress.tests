@@ -11,10 +11,10 @@ import ./playing {
 
 with test_tabs
 
-fn stored(tab: BrowserTab) -> Text? { tab.stored(:local, "albatross-reunion") }
+pub fn stored(tab: BrowserTab) -> Text? { tab.stored(:local, "albatross-reunion") }
 
 // Returns the file's text.
-fn save(tab: BrowserTab) -> Text {
+pub fn save(tab: BrowserTab) -> Text {
   tab.click("How to play")
   tab.click("Save progress")
   tab.click("Back to the birds")
@@ -22,19 +22,19 @@ fn save(tab: BrowserTab) -> Text {
 }
 
 // Chooses a file with these contents, in "How to play".
-fn choose(tab: BrowserTab, contents: [u8]) {
+pub fn choose(tab: BrowserTab, contents: [u8]) {
   if tab.count(css("dialog")) == 0 { tab.click("How to play") }
   tab.add_file("progress.json", "application/json", contents)
   tab.type("Load progress", "progress.json")
 }
 
-fn load(tab: BrowserTab, file: Str) {
+pub fn load(tab: BrowserTab, file: Str) {
   choose(tab, file)
   tab.click("Load")
   expect tab.count(css("dialog")) == 0
 }
 
-fn offer(tab: BrowserTab) -> List<Text> { tab.texts(css("dialog.confirm h2")) }
+pub fn offer(tab: BrowserTab) -> List<Text> { tab.texts(css("dialog.confirm h2")) }
 
 fn has_no_steps(tab: BrowserTab) -> Bool { tab.is_disabled("Undo") and tab.is_disabled("Redo") }
 
