@@ -39,6 +39,7 @@ are kept, and the page says so before it loads. In a new browser, a load gives e
 - The save is one value in the browser's local storage. Settling every colony by its hints would fill
   about 4.3 MB of the 5 MB there is. The copy of a damaged save is only kept if there's room for it.
 - If the browser can't save, a reload forgets the help that was shown since, as it does the marks.
+- Marks that a tab couldn't save may be lost as soon as another tab saves.
 - A version of the page from before the stars takes a newer save for a damaged one. It keeps the
   marks and the wins, but a move in it drops the stars, and the record of help.
 - Damage that still spells a possible save, such as one bird's number for another's, isn't noticed.
@@ -94,6 +95,11 @@ The brief left some things open, and these are the choices made here.
   or reloads.
 - A tab that has missed another's moves in a colony, as a frozen tab does, catches up at its next
   move, and doesn't make that move. It also catches up just before help that would cost a star.
+- A tab whose save has failed catches up when another tab saves. It takes the open colony and the marks
+  from the browser's save, and keeps the hearts, stars and help of both, as a load does. Its own unsaved
+  marks may be lost then. They stay if no other tab has saved.
+- While the browser has room, a move saves every heart and star that its tab shows. That holds too for
+  a tab that slept while the save was damaged or lost.
 - Damage within one colony's saved marks costs those marks at most. The other colonies keep theirs,
   and every win and star that can be read is kept. A colony whose record of help can't be read counts
   as helped. If nothing can be read, the page starts afresh.
@@ -104,7 +110,9 @@ The brief left some things open, and these are the choices made here.
   lost star or opening another colony saves what could be read, and the message doesn't come back
   after that.
 - Save progress downloads one file with all four shores, and changes nothing in the game. The file
-  has any moves that the browser couldn't save, and of a damaged save it has what could be read.
+  has every heart and star that the browser has saved or the tab shows. It has any moves that the
+  browser couldn't save, unless another tab has saved since, and of a damaged save it has what could
+  be read.
 - Load progress says how many hearts and stars a file holds, and asks first. Load then opens the
   file's colony, replaces every colony's marks with the file's, and gives back each heart and star
   that it holds.

@@ -26,7 +26,20 @@ live saved = storage.slot(
   on.outside_change: hear_other_tab(),
 )
 
-pub live book = @saved.value
+// The save as this tab last wrote it or took it in.
+var last_text = Storage.get(:local, save_key)
+
+// Another tab's save, with this one's hearts, stars and help too. It waits for this tab's next
+// move, since a save in answer to another tab's could land on top of that tab's next.
+var joined: Logbook? = none
+
+// Whether this tab may show something that the save lacks.
+live is_ahead = @saved.has_failed or @joined is not none
+
+// A slot whose save has failed takes no other tab's value by itself.
+live saves = storage.watch(save_key, on.outside_change: if @is_ahead { catch_up() })
+
+pub live book = @joined else @saved.value
 pub live level = @book.current().level
 pub live number = @book.current().number
 pub live marks = @book.current().marks
@@ -65,7 +78,10 @@ fn set_aside(text: Str) { _ = Storage.set(:local, "albatross-reunion.unread", te
 fn save<R: Owned>(change: pure fn(edit Logbook) -> R) -> R {
   _ = hear_of_load()
   noticed = copy @book.unread
-  (outcome, unread) = @saved.change(it => (change(edit it), it.unread.take()))
+  join_save()
+  var changed = copy @book
+  (outcome, unread) = (change(edit changed), changed.unread.take())
+  write(changed)
   @last_seen = (@level, @number, @marks)
   if unread is some(text) {
     set_aside(text)
@@ -77,12 +93,31 @@ fn save<R: Owned>(change: pure fn(edit Logbook) -> R) -> R {
   outcome
 }
 
-// A tab that was frozen may have missed what another has saved.
-pub fn catch_up() {
-  if not hear_of_load() { @saved.read_again() }
+// The tab shows this logbook from now on, even if the browser can't keep it.
+fn write(latest: Logbook) {
+  @saved.set(latest)
+  @joined = none
+  @last_text = Storage.get(:local, save_key)
 }
 
-// The slot's value may be behind this, if the tab was frozen, or ahead of it, if a save has failed.
+// A tab that was frozen, or couldn't save, may have missed what another has saved.
+pub fn catch_up() {
+  if hear_of_load() { return }
+  join_save()
+  notice_moves()
+}
+
+// Takes in a save that this tab hasn't seen, as it would load a file.
+fn join_save() {
+  text = Storage.get(:local, save_key) else return
+  if @last_text == text { return }
+  stored = stored_book()
+  @joined = Logbook { ..@book.loaded(stored), unread: stored.unread }
+  @last_text = text
+}
+
+// The tab's logbook may be behind this, if the tab was frozen, or ahead of it, if a save has
+// failed.
 fn stored_book() -> Logbook {
   text = Storage.get(:local, save_key) else return Logbook {}
   salvage.read_logbook(text) else Logbook {}
@@ -95,7 +130,7 @@ pub fn load(file: Logbook) -> Bool {
 
   // The slot would show a value that it had failed to save, so the browser is asked first.
   if not Storage.set(:local, save_key, json.encode(loaded)) { return false }
-  @saved.set(loaded)
+  write(loaded)
 
   // If the save left no room even for this, other tabs still hear of any change to their board.
   _ = Storage.set(:local, load_key, page.uuid())
@@ -109,8 +144,8 @@ fn hear_of_load() -> Bool {
   latest = Storage.get(:local, load_key) else return false
   if @last_load == latest { return false }
 
-  // A slot whose save has failed takes no other tab's value by itself.
-  if @saved.has_failed { @saved.set(@book.loaded(stored_book())) } else { @saved.read_again() }
+  // A load replaces a tab's unsaved marks even if it leaves the save as it was.
+  if @saved.has_failed { write(@book.loaded(stored_book())) } else { join_save() }
   start_from_load()
   true
 }
@@ -132,8 +167,13 @@ pub fn move_on(colonies: Int) {
   if Number.of(@number + colonies) is some(next) { open(@level, next) }
 }
 
-// Another tab that has only asked for help has made no move.
 fn hear_other_tab() {
+  if @is_ahead { join_save() } else { @last_text = Storage.get(:local, save_key) }
+  notice_moves()
+}
+
+// Another tab that has only asked for help has made no move.
+fn notice_moves() {
   if @last_seen != (@level, @number, @marks) { forget_steps() }
   @last_seen = (@level, @number, @marks)
 }
