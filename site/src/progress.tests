@@ -380,7 +380,7 @@ test "if it first does something else, its next move is made" {
 
 // Every colony is won, and has enough crosses to make the file as large as it is once every colony
 // has been settled by its hints.
-fn crowded_file() -> Text {
+pub fn crowded_file() -> Text {
   visits = Shore.all.flat_map(level => {
     borders = generate.puzzle(level, 1).answer.neighbor_pairs()
     marks = borders[..min(28, borders.size)].map(pair => Move.link(pair, :ruled_out))
