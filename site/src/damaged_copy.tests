@@ -1,6 +1,9 @@
 // The copy of a damaged save, in a browser that's short of room.
+import json
 import test_tabs { BrowserTab, css, open_tab }
+import ./backup
 import ./full_browser { says_unsaved }
+import ./logbook { Logbook, Visit }
 import ./playing { Who, click_between, hearts, open_save, settle_unaided, tally }
 import ./progress { choose, crowded_file, load, stored }
 
@@ -65,4 +68,49 @@ test "the copy stays for a file that wouldn't fit anyway, and gives way to moves
   tab.reload()
   expect tally(tab)[0] == "4 of 4" and hearts(tab) == ["♥1 ★1"]
   expect tab.stored(:local, "filler") == filler
+}
+
+// The page keeps the first of these, and Stet's slot keeps the second when it saves over damage.
+const copy_keys: List<Text> = ["albatross-reunion.unread", "albatross-reunion.replaced"]
+
+type Shortage = has_room | copies_fill_it | too_full_anyway | refuses_all
+type Deed = move | help | other_colony | load
+
+test "whatever is saved, copies give way if that lets it fit, and only as far as it takes" {
+  set_time_limit(120s)
+  (shortage, deed) = (each(Shortage.all), each(Deed.all))
+  keys = each(copy_keys[..1], copy_keys[1..], copy_keys[..])
+  text = if shortage == :too_full_anyway { "[" } else { "[squawk".repeat(300) }
+  before = json.encode(Logbook {})
+  tab = open_save(before)
+  for key in keys { tab.store(:local, key, text) }
+  filler = leave_room(tab, if shortage == :has_room { 1000 } else { 0 })
+  tab.set_storage_full(shortage == :refuses_all)
+  match deed {
+    :move => click_between(tab, :ada, :dot)
+    :help => tab.press("n")
+    :other_colony => tab.click("Next colony")
+    :load => {
+      choose(tab, backup.write(Logbook { visits: [Visit { level: :dunes, number: 1 }] }))
+      tab.click("Load")
+    }
+  }
+
+  fits = shortage is :has_room | :copies_fill_it
+  expect (stored(tab) != before) == fits and tab.stored(:local, "filler") == filler
+  expect (says_unsaved(tab) or tab.count(css("#refusal")) == 1) == not fits
+  kept = keys.filter(key => tab.stored(:local, key) == text)
+  expect kept == if shortage == :copies_fill_it { keys[..keys.size - 1] } else { keys }
+}
+
+test "the copy also gives way to the word that tells other tabs of a load" {
+  set_time_limit(120s)
+  book = Logbook { visits: [Visit { level: :sandbar, number: 1 }] }
+  (first, second) = (open_save(json.encode(book)), open_tab("/"))
+  first.store(:local, copy_keys[0], "[squawk".repeat(300))
+  _ = leave_room(first, 0)
+  second.press("n")
+  expect second.count(css("#nudge")) == 1
+  load(first, backup.write(book))
+  expect second.count(css("#nudge")) == 0
 }
