@@ -109,6 +109,9 @@ The brief left some things open, and these are the choices made here.
   that, makes a move or loads a file. The text is kept under "albatross-reunion.unread". A move, a
   lost star or opening another colony saves what could be read, and the message doesn't come back
   after that.
+- That copy gives way whenever saving or loading needs its room, and otherwise stays. If a move or a
+  file wouldn't fit even then, the copy stays. Stet keeps a second copy, under
+  "albatross-reunion.replaced", which goes by the same rule and gives way first.
 - Save progress downloads one file with all four shores, and changes nothing in the game. The file
   has every heart and star that the browser has saved or the tab shows. It has any moves that the
   browser couldn't save, unless another tab has saved since, and of a damaged save it has what could
@@ -246,7 +249,7 @@ It's all in site/src. The longer lemmas are in site/src/proofs.
 | The rules | dance, ranking, hex, colony, rules, board, game |
 | Reasoning and puzzles | demands, refute, solver, argument, shore, generate |
 | Help | hints, scenes, nudges, words |
-| State | logbook, salvage, backup, session, theater |
+| State | logbook, salvage, copies, backup, session, theater |
 | The island | layout, island, ground, nest, albatross, token, borders, acting |
 | Around it | app, chart, toolbar, status, profile, captions, guide, progress, victory, damage |
 

@@ -4,6 +4,7 @@ import page
 import storage
 import extra/undo
 import ./colony { Pair }
+import ./copies
 import ./game { Game, Link, Move }
 import ./generate
 import ./hints
@@ -63,15 +64,12 @@ task notice_damage {
   restart on @book.unread
 
   if @book.unread is some(text) {
-    set_aside(text)
+    copies.set_aside(text)
     @shows_damage = true
   }
 }
 
 pub fn dismiss_damage() { @shows_damage = false }
-
-// The game goes on even if there's no room for the copy.
-fn set_aside(text: Str) { _ = Storage.set(:local, "albatross-reunion.unread", text) }
 
 // Every change to the logbook but a load goes through here. It replaces a damaged save with what
 // could be read.
@@ -84,7 +82,7 @@ fn save<R: Owned>(change: pure fn(edit Logbook) -> R) -> R {
   write(changed)
   @last_seen = (@level, @number, @marks)
   if unread is some(text) {
-    set_aside(text)
+    copies.set_aside(text)
 
     // A tab that was frozen only comes across the damage now.
     if unread != noticed { @shows_damage = true }
@@ -95,7 +93,11 @@ fn save<R: Owned>(change: pure fn(edit Logbook) -> R) -> R {
 
 // The tab shows this logbook from now on, even if the browser can't keep it.
 fn write(latest: Logbook) {
-  @saved.set(latest)
+  _ = copies.with_room(() => {
+    @saved.set(latest)
+    not @saved.has_failed
+  })
+
   @joined = none
   @last_text = Storage.get(:local, save_key)
 }
@@ -129,15 +131,17 @@ pub fn load(file: Logbook) -> Bool {
   loaded = @book.loaded(stored.loaded(file))
 
   // The slot would show a value that it had failed to save, so the browser is asked first.
-  if not Storage.set(:local, save_key, json.encode(loaded)) { return false }
+  if not store(save_key, json.encode(loaded)) { return false }
   write(loaded)
 
   // If the save left no room even for this, other tabs still hear of any change to their board.
-  _ = Storage.set(:local, load_key, page.uuid())
-  if stored.unread is some(text) { set_aside(text) }
+  _ = store(load_key, page.uuid())
+  if stored.unread is some(text) { copies.set_aside(text) }
   start_from_load()
   true
 }
+
+fn store(key: Str, text: Str) -> Bool { copies.with_room(() => Storage.set(:local, key, text)) }
 
 // Catches up if another tab has loaded a file since this one last heard, and says whether it has.
 fn hear_of_load() -> Bool {
