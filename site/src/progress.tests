@@ -177,6 +177,20 @@ test "a file that can't be read in full is refused, and another can then be chos
   expect has_just_ada_and_dot(tab)
 }
 
+test "a file that lists a colony twice is refused" {
+  set_time_limit(120s)
+  tab = open_tab("/")
+  settle_unaided(tab)
+  tab.click("Next colony")
+  click_between(tab, :ada, :ben)
+  before = stored(tab)
+  choose(tab, save(tab).replace(`"number":2`, `"number":1`))
+  expect tab.count(role(:button, "Load")) == 0 and tab.has_text(css("#refusal"), "can’t be read")
+  tab.click("Back to the birds")
+  expect stored(tab) == before and tab.is_visible("Colony 2") and hearts(tab) == ["♥1 ★1"]
+  expect link_shown(tab, :ada, :ben) == "couple" and tab.is_enabled("Undo")
+}
+
 test "a file that's loaded twice counts once" {
   set_time_limit(120s)
   first = open_tab("/")

@@ -1,7 +1,7 @@
 import json
 import test_tabs { BrowserTab, css, open_tab, role, wait }
 import ./playing {
-  Who, click_between, click_place, hearts, link_shown, nest_of, open_save, screens,
+  Who, click_between, click_place, hearts, link_shown, nest_of, open_save, screens, settle_unaided,
   settled_in_first_save, tally,
 }
 
@@ -139,6 +139,24 @@ test "a tab that's open when the save is damaged says so, even if it slept throu
   click_between(tab, :ada, :ben)
   tab.reload()
   expect hearts(tab) == ["♥1"] and tally(tab)[0] == "1 of 4" and not is_warning(tab)
+}
+
+test "a colony that's listed twice is damage, and can still be played" {
+  set_time_limit(120s)
+  tab = open_tab("/")
+  settle_unaided(tab)
+  tab.click("Next colony")
+  if each(true, false) { click_between(tab, :ada, :ben) } else { settle_unaided(tab) }
+  damaged = (tab.stored(:local, "albatross-reunion") else "").replace(`"number":2`, `"number":1`)
+  tab.store(:local, "albatross-reunion", damaged, is_heard: false)
+  tab.reload()
+  expect is_warning(tab) and hearts(tab) == ["♥1 ★1"]
+  expect tab.is_visible("Colony 1") and tab.is_visible("The colony is settled")
+  tab.click("Start over")
+  for _ in 0..2 {
+    expect tally(tab) == ["0 of 4", "0 of 6"] and hearts(tab) == ["♥1 ★1"] and not is_warning(tab)
+    tab.reload()
+  }
 }
 
 test "on any screen, the warning is in view when the page opens" {
