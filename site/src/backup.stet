@@ -1,7 +1,7 @@
 // The file that a player saves their progress to, and loads it back from.
 import json { Json }
 import ./hex
-import ./logbook { Logbook, Visit }
+import ./logbook { Logbook, Visit, lists_each_once }
 import ./salvage
 
 pub const file_name = "albatross-reunion.json"
@@ -22,6 +22,8 @@ pub fn read(text: Str) -> Logbook? {
   claim if result is some(book) {
     json.means_strictly(json.unmarked(text), Backup { visits: book.visits })
   }
+
+  claim if result is some(book) { lists_each_once(book.visits) }
 
   file = json.decode_strict<Backup>(text) catch _ { return none }
   if file.visits.all(fits_its_shore) { Logbook { visits: file.visits } } else { none }

@@ -45,6 +45,12 @@ test "a file that's cut short anywhere, or has a stray letter anywhere, is refus
   }
 }
 
+test "a file is refused if it lists any colony twice, even alike" {
+  var visits = copy book.visits
+  visits.insert(each(0..4), book.visits[each(0..3)])
+  expect read(write(Logbook { visits })) is none
+}
+
 test "other text is refused, even if it's JSON" {
   expect read(each("hello", "null", "[]", `{}`, `{"visits":[]}`, first_file + first_file)) is none
 }

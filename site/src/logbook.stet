@@ -76,6 +76,11 @@ spec fn is_to(visit: Visit, level: Shore, number: Number) -> Bool {
   visit.level == level and visit.number == number
 }
 
+// The counts of hearts and stars rely on this, and so does a move.
+pub spec fn lists_each_once(visits: [Visit]) -> Bool {
+  visits.all_distinct(it => (it.level, it.number))
+}
+
 spec fn has_won(book: Logbook, level: Shore, number: Number) -> Bool {
   any visit in book.visits { is_to(visit, level, number) and visit.is_won }
 }
@@ -133,6 +138,7 @@ spec fn is_opened(before: Logbook, after: Logbook, level: Shore, number: Number)
 pub fn Logbook.open(edit self, level: Shore, number: Number) {
   claim is_opened(old self, self, level, number)
   claim decides(old self, self, level, number, :to_be_had)
+  claim if lists_each_once(old @visits) { lists_each_once(@visits) }
 
   @reopen(level, number, @star(level, number))
 }
@@ -141,6 +147,7 @@ pub fn Logbook.open(edit self, level: Shore, number: Number) {
 pub fn Logbook.note_help(edit self, level: Shore, number: Number) {
   claim decides(old self, self, level, number, :gone)
   claim is_opened(old self, self, level, number)
+  claim if lists_each_once(old @visits) { lists_each_once(@visits) }
 
   @reopen(level, number, if @star(level, number) == :earned { :earned } else { :gone })
 }
@@ -170,11 +177,17 @@ pub fn Logbook.write(edit self, seen: [Move], take visit: Visit) -> Bool {
     self == old self
   }
 
+  // The open colony can always be played, from the marks that it shows.
+  claim if lists_each_once(old @visits) and is_to(old @current(), visit.level, visit.number) {
+    result or seen != old @current().marks
+  }
+
   // The colony is listed once, so its win is counted once.
   claim if result {
     @visits.count(it => is_to(it, visit.level, visit.number)) == 1
   }
 
+  claim if lists_each_once(old @visits) { lists_each_once(@visits) }
   claim keeps_the_rest(old self, self, visit.level, visit.number)
 
   // No win is lost, and the only one that's gained is the visit's own.
@@ -219,6 +232,9 @@ pub fn Logbook.loaded(self, file: Logbook) -> Logbook {
   claim is_to(result.current(), file.current().level, file.current().number)
   claim result.current().marks == file.current().marks
   claim has_the_marks(result, file) and has_the_marks(file, result)
+  claim if lists_each_once(@visits) and lists_each_once(file.visits) {
+    lists_each_once(result.visits)
+  }
 
   claim every level: Shore {
     every number: Number {

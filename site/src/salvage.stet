@@ -2,11 +2,13 @@
 import json
 import ./game { Move }
 import ./hex { Cell }
-import ./logbook { Logbook, Number, Star, Visit }
+import ./logbook { Logbook, Number, Star, Visit, lists_each_once }
 import ./shore { Shore }
 
 // The result is an optional only because a slot asks for one.
 pub fn read_logbook(text: Str) -> Logbook? {
+  claim result is some(found) and lists_each_once(found.visits)
+
   // A lenient reader would skip a field whose name is damaged, and lose it without a word.
   var book = json.decode_strict<Logbook>(text) catch _ {
     visits = visits_in_json(text) catch _ { visits_in_text(text) }

@@ -124,6 +124,42 @@ test "a slip at any place in the save costs one colony at most, and earns no win
   }
 }
 
+// Whichever entry takes another's heading, the last one still says which colony is open.
+test "a colony that's listed twice keeps the fuller entry's marks, and what either has earned" (
+  stars: (Star, Star),
+  wins: (Bool, Bool),
+  sizes: (Victim, Victim),
+  places: (Victim, Victim),
+) {
+  (early, late) = (min(places.0, places.1), max(places.0, places.1) + 1)
+  first = Visit {
+    level: :sandbar,
+    number: 7,
+    star: stars.0,
+    marks: winning_marks[..sizes.0],
+    is_won: wins.0 or stars.0 == :earned,
+  }
+
+  second = Visit {
+    ..first,
+    star: stars.1,
+    marks: winning_marks[5..5 + sizes.1],
+    is_won: wins.1 or stars.1 == :earned,
+  }
+
+  var listed = copy visits
+  listed.insert(early, first)
+  listed.insert(late, second)
+  text = json.encode(Logbook { visits: listed })
+  listed[late] = Visit {
+    ..Logbook { visits: [first] }.loaded(Logbook { visits: [second] }).current(),
+    marks: if sizes.1 > sizes.0 { second.marks } else { first.marks },
+  }
+
+  listed.remove(early)
+  expect read_logbook(text) == Logbook { visits: listed, unread: text }
+}
+
 test "a save that's cut short keeps the colonies before the cut" {
   save = json.encode(Logbook { visits })
   cut = save.cut_text(`"high":21`).0
