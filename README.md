@@ -103,6 +103,9 @@ The brief left some things open, and these are the choices made here.
 - Damage within one colony's saved marks costs those marks at most. The other colonies keep theirs,
   and every win and star that can be read is kept. A colony whose record of help can't be read counts
   as helped. If nothing can be read, the page starts afresh.
+- Whatever the save holds, the open colony can be played, and no colony counts twice. A colony that's
+  listed twice is damage. It keeps the entry with more marks that can be read, or the earlier on a tie,
+  and its heart, star and help combine as in a load. The last entry still says which colony is open.
 - A save that's lost, or can't be read at all, forgets every mark, heart and star, and also who had
   help, so every star can be had again. So does one colony, if its shore or number can't be read.
 - After any damage, the page says that saved progress couldn't be read, until the player dismisses
@@ -126,9 +129,9 @@ The brief left some things open, and these are the choices made here.
 - A load closes "How to play". In every tab it closes any nudge or hint and leaves nothing to undo or
   redo, even if the board looks the same. A tab that slept through a load catches up at its next
   move, and doesn't make that move.
-- A file is refused whole if any of it can't be read, or if a mark in it has no place on its shore.
-  One that the browser has no room for is refused when Load is pressed. A load that's canceled or
-  refused changes nothing.
+- A file is refused whole if any of it can't be read, if a mark in it has no place on its shore, or if
+  it lists a colony twice. One that the browser has no room for is refused when Load is pressed. A load
+  that's canceled or refused changes nothing.
 - A colony is made afresh from its shore and number, and only the marks are saved. So a shore and a
   number must always give the same birds and clues. published.tests holds their checksums. Run
   slow/every_colony.sh after any change to the generator or the solver, or to Stet's version.
@@ -167,6 +170,9 @@ cases where that keeping goes wrong. Nor does any proof rule out a hang or a pan
   that move's colony. That the page records a win just when the board is settled is only tested.
 - A move is refused, and changes nothing, exactly when the logbook has marks for its colony other
   than those that it was made from, as when another tab has moved first.
+- Whatever text the save holds, the logbook that's read from it lists each colony once. Moves, help,
+  opening a colony and loads keep it so. Such a logbook never refuses a move that's made from the open
+  colony's own marks. Which of two entries is kept, and that the damage is reported, is only tested.
 
 **Stars**
 
@@ -180,11 +186,10 @@ cases where that keeping goes wrong. Nor does any proof rule out a hang or a pan
 
 **Progress files**
 
-- A saved file reads back with every colony as it was, so long as each mark passes the check that it
-  fits its shore. That check is only tested: that it passes the marks a player can make, and no mark
-  that names a missing bird or border.
-- A file is read whole or not at all. That doesn't show that it makes sense: it may list a colony
-  twice, for instance.
+- A saved file reads back with every colony as it was, so long as each is listed once, and each mark
+  passes the check that it fits its shore. That check is only tested: that it passes the marks a player
+  can make, and no mark that names a missing bird or border.
+- A file is read whole or not at all, and one that lists a colony twice is never read.
 - After a load, the file's colony is open, and the marks are the file's and no others.
 - A colony then has a heart exactly when it had one before or has one in the file, and likewise a
   star. A star is still to be had only if it is in both.

@@ -26,6 +26,7 @@ pub fn read(text: Str) -> Logbook? {
   claim if result is some(book) { lists_each_once(book.visits) }
 
   file = json.decode_strict<Backup>(text) catch _ { return none }
+  if logbook.repeats_a_colony(file.visits) { return none }
   if file.visits.all(fits_its_shore) { Logbook { visits: file.visits } } else { none }
 }
 
@@ -36,6 +37,7 @@ fn fits_its_shore(visit: Visit) -> Bool {
 
 // A file gives back every colony just as it was saved, and in the same order.
 pub proof fn reads_back(book: Logbook) {
+  require lists_each_once(book.visits)
   require every visit in book.visits { fits_its_shore(visit) }
   claim read(write(book))?.visits == book.visits
 }

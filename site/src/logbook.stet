@@ -81,6 +81,25 @@ pub spec fn lists_each_once(visits: [Visit]) -> Bool {
   visits.all_distinct(it => (it.level, it.number))
 }
 
+pub fn repeats_a_colony(visits: [Visit]) -> Bool {
+  claim result == not lists_each_once(visits)
+
+  var colonies = Set<(Shore, Number)>()
+  for at, visit in visits {
+    invariant lists_each_once(visits[..at])
+    invariant every colony: (Shore, Number) {
+      colonies.has(colony) == any earlier in 0..at {
+        (visits[earlier].level, visits[earlier].number) == colony
+      }
+    }
+
+    if colonies.has((visit.level, visit.number)) { return true }
+    colonies.add((visit.level, visit.number))
+  }
+
+  false
+}
+
 spec fn has_won(book: Logbook, level: Shore, number: Number) -> Bool {
   any visit in book.visits { is_to(visit, level, number) and visit.is_won }
 }

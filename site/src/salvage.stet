@@ -12,7 +12,7 @@ pub fn read_logbook(text: Str) -> Logbook? {
   // A lenient reader would skip a field whose name is damaged, and lose it without a word.
   var book = json.decode_strict<Logbook>(text) catch _ {
     visits = visits_in_json(text) catch _ { visits_in_text(text) }
-    Logbook { visits: merged(visits), unread: text }
+    Logbook { visits, unread: text }
   }
 
   for edit visit in book.visits {
@@ -21,7 +21,8 @@ pub fn read_logbook(text: Str) -> Logbook? {
     if visit.marks.size < size { book.unread = text }
   }
 
-  book
+  if book.unread is none and not logbook.repeats_a_colony(book.visits) { return book }
+  Logbook { visits: merged(book.visits), unread: text }
 }
 
 // A mark with a damaged number may name a bird that isn't there, or two that aren't neighbors.
@@ -106,15 +107,20 @@ fn star_in(body: Str) -> Star {
 }
 
 // Damage can spell another colony's heading, which mustn't then lose its own marks, win or star.
-// A star vouches for a win that can't be read.
-fn merged(take visits: List<Visit>) -> List<Visit> {
+// A star vouches for a win that can't be read. This goes backward, so that the last entry's colony
+// is still the open one.
+fn merged(visits: [Visit]) -> List<Visit> {
+  claim lists_each_once(result)
+
   var colonies = Map<(Shore, Number), Visit>()
-  for visit in take visits {
+  for visit in reverse visits {
+    invariant every colony, it in colonies { colony == (it.level, it.number) }
+
     edit kept = colonies.get_or_insert((visit.level, visit.number), visit)
-    if visit.marks.size > kept.marks.size { kept.marks = visit.marks }
+    if visit.marks.size >= kept.marks.size { kept.marks = visit.marks }
     if visit.is_won or visit.star == :earned { kept.is_won = true }
     if visit.star == :earned or kept.star == :to_be_had { kept.star = visit.star }
   }
 
-  colonies.values()
+  colonies.values().reversed()
 }

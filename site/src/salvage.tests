@@ -109,6 +109,14 @@ test "a slip at any place in the save costs one colony at most, and earns no win
   for at in 0..save.size {
     text = save[..at] + slip + save[at + 1..]
     book = read_logbook(text) else Logbook {}
+
+    // Without its 2, Dunes 12 is a second Dunes 1, and has more marks than the real one.
+    if text == save.replace(`"number":12,`, `"number":1,`) {
+      both = Visit { ..visits[2], marks: visits[1].marks }
+      expect book == Logbook { visits: [visits[0], both, visits[3], visits[4]], unread: text }
+      continue
+    }
+
     expect visits.count(it => not book.visits.has(it)) <= 1
     expect book.visits.count(it => it.is_won) <= 3 and book.win_count(:sandbar) <= 1
     expect book.visits.count(it => it.star == :earned) <= 2 and book.star_count(:sandbar) <= 1
