@@ -62,6 +62,8 @@ The brief left some things open, and these are the choices made here.
 - A single bird doesn't elope, since it has no partner to leave. Nor is a bird tempted by the dance
   that its partner does too.
 - Only some of the true glances are shown, so the lack of one says nothing.
+- Pointing at an eye or a flag shows its words above or below the two nests, clear of both rankings
+  and dance badges. A click goes through any tooltip to what's under it.
 - When a hint shows two birds eloping on the player's board, it blames a guess that gave one of them
   a false liking. It blames a couple only if both likings are real.
 - A hint that parts a couple always tells a story that ends in trouble: an elopement, a glance that

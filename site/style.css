@@ -66,6 +66,9 @@
   outline: none;
 }
 
+/* A tooltip may lie over the island, and mustn't take a click that's meant for that. */
+.floating-panel:has([role="tooltip"]) { pointer-events: none }
+
 /* Whatever has no part in a hint fades back. */
 .offstage { opacity: 0.28; transition: opacity 0.4s }
 

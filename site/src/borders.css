@@ -5,6 +5,7 @@
 
 .border { cursor: pointer }
 .reach { fill: transparent }
+.span { fill: none; pointer-events: none }
 .heart { fill: var(--love); stroke: #fff; stroke-width: 2.5; stroke-linejoin: round }
 .cross { stroke: var(--ink); stroke-width: 4; stroke-linecap: round }
 .moot { opacity: 0.3 }

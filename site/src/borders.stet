@@ -52,9 +52,13 @@ view Border(position: Board, pair: Pair, is_eloping: Bool) {
   >
     <circle class="reach" r="20"/>
     if is_eloping {
-      <ElopementFlag flock={position.flock} pair={pair}/>
+      <Explained flock={position.flock} pair={pair} sentence={words.elopement(pair)}>
+        <ElopementFlag flock={position.flock} pair={pair}/>
+      </Explained>
     } else if clue is some(glance) {
-      <Eye flock={position.flock} glance={glance}/>
+      <Explained flock={position.flock} pair={pair} sentence={words.glance(glance)}>
+        <Eye flock={position.flock} glance={glance}/>
+      </Explained>
     } else {
       match link {
         :couple => <path class="heart" d={heart}/>
@@ -91,8 +95,18 @@ fn is_offstage(pair: Pair) -> Bool {
   theater.is_offstage(pair.low) or theater.is_offstage(pair.high)
 }
 
+// A tooltip goes beside its element's box, so an unseen rectangle stretches that over both nests.
+view Explained(flock: Colony, pair: Pair, sentence: Str, children: view()) {
+  span = layout.span(flock, pair)
+
+  <g data-tip={sentence}>
+    <rect class="span" x={-span.x / 2.0} y={-span.y / 2.0} width={span.x} height={span.y}/>
+    children()
+  </g>
+}
+
 view ElopementFlag(flock: Colony, pair: Pair) {
-  <g class="elopement" data-tip={words.elopement(pair)}>
+  <g class="elopement">
     <ElopementSign bearing={layout.bearing(flock, pair.low, pair.high)}/>
   </g>
 }
@@ -118,7 +132,6 @@ view Eye(flock: Colony, glance: Glance) {
     transform="rotate({bearing}) translate({-setback} 0) rotate({-bearing})"
     class.met={glance.is_met(flock)}
     class.broken={glance.is_broken(flock)}
-    data-tip={words.glance(glance)}
   >
     <GlanceSign bearing={bearing}/>
     if glance.is_broken(flock) { <path class="slash" d="M-10 10L10-10"/> }

@@ -69,7 +69,7 @@ test "two birds are flagged only once the rankings show that both are tempted" {
 test "a glance points at the admired bird, and shows whether it fits" {
   tab = open_tab("/")
   expect tab.attribute(css("{border_of(:dot, :ben)} .pointer"), "transform") == "rotate(-60)"
-  expect tab.attribute(css("{border_of(:dot, :ben)} .glance"), "data-tip")
+  expect tab.attribute(css("{border_of(:dot, :ben)} :has(> .glance)"), "data-tip")
     == "Dot would rather have Ben, who is happier elsewhere."
   expect troubles(tab) == []
 

@@ -38,6 +38,15 @@ pub fn border(flock: Colony, pair: Pair) -> Point {
   nest(flock, pair.low).halfway_to(nest(flock, pair.high))
 }
 
+// The width and height of a box that holds two nests.
+pub fn span(flock: Colony, pair: Pair) -> Point {
+  (here, there) = (nest(flock, pair.low), nest(flock, pair.high))
+  Point {
+    x: (there.x - here.x).abs() + 2.0 * nest_radius,
+    y: (there.y - here.y).abs() + 2.0 * nest_radius,
+  }
+}
+
 // The direction from one bird to another, in degrees clockwise from the right.
 pub fn bearing(flock: Colony, bird: Int, other: Int) -> F64 {
   (here, there) = (nest(flock, bird), nest(flock, other))

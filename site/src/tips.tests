@@ -13,7 +13,7 @@ with test_tabs
 
 // Points at the eye or the flag between two birds, whose rankings and badges have to stay in sight.
 fn expect_words(tab: BrowserTab, pair: Pair, sentence: Str) {
-  tab.hover(css("#border-{pair.low}-{pair.high} :is(.eye circle, .alarm)"))
+  tab.hover(css("#border-{pair.low}-{pair.high} :is(.glance, .elopement)"))
   wait(1s)
   expect tab.texts(role(:tooltip)) == [sentence]
   tip = tab.bounding_box(role(:tooltip))
@@ -38,12 +38,16 @@ test "on any shore and screen, all such words can be read, hide no clue and let 
   (level, (width, height)) = (each(Shore.all), each((1280, 800), (320, 568), (568, 320)))
   puzzle = generate.puzzle(level, 1)
 
-  // Each bird in turn takes its first single neighbor, which leaves several that would elope.
+  // Each bird in turn takes its first single neighbor, and with no blanks some are seen to elope.
   var current = Game(puzzle.start)
   for pair in puzzle.answer.neighbor_pairs() {
     if [pair.low, pair.high].all(bird => current.position.flock.partners[bird] is none) {
       current.play(:link(pair, :couple))
     }
+  }
+
+  for id, bird in puzzle.answer.birds {
+    for place, dance in bird.ranking.places { current.play(:guess(id, place, dance)) }
   }
 
   flags = rules.elopements(current.position.flock)
