@@ -1,7 +1,8 @@
 import test_tabs { BoundingBox, BrowserTab, css, open_tab, role, wait }
 import ./colony { Pair }
 import ./playing {
-  choose, click_between, link_shown, pair_everyone, ranking_shown, screens, store_marks, tally,
+  choose, click_between, link_shown, open_device, pair_everyone, ranking_shown, screens,
+  store_marks, tally,
 }
 
 with test_tabs
@@ -226,6 +227,25 @@ test "on any screen, however it was scrolled, the line that's acted is in view w
 
   tab.click("Act out a hint")
   expect_in_view(tab, width, height)
+}
+
+fn expect_line_and_island(tab: BrowserTab, width: Int, height: Int) {
+  expect_in_view(tab, width, height)
+  screen = BoundingBox { x: 0.0, y: 0.0, width: F64(width), height: F64(height) }
+  expect is_within(tab.bounding_box(css("#island")), screen)
+}
+
+test "on a small phone, a long line shows whole, with the whole island" {
+  set_time_limit(120s)
+  (width, height) = each((568, 320), (667, 375), (320, 568))
+  tab = open_device(true)
+  tab.resize(width, height)
+  store_marks(tab, :headland, 353, [:link(Pair(10, 14), :ruled_out)])
+  tab.click("Act out a hint")
+  tab.click(css("#line-10 button"))
+  expect caption(tab)[0].starts_with("Gus has to rank the Sky Call 1st")
+  expect caption(tab)[0].ends_with("or Cleo’s glance at Gus wouldn’t fit.")
+  expect_line_and_island(tab, width, height)
 }
 
 // A page test sees each animation at its end.
