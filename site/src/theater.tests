@@ -1,5 +1,7 @@
 import test_tabs { BoundingBox, BrowserTab, css, open_tab, role, wait }
 import ./colony { Pair }
+import ./game { Move }
+import ./shore { Shore }
 import ./playing {
   choose, click_between, link_shown, open_device, pair_everyone, ranking_shown, screens,
   store_marks, tally,
@@ -246,6 +248,40 @@ test "on a small phone, a long line shows whole, with the whole island" {
   expect caption(tab)[0].starts_with("Gus has to rank the Sky Call 1st")
   expect caption(tab)[0].ends_with("or Cleo’s glance at Gus wouldn’t fit.")
   expect_line_and_island(tab, width, height)
+}
+
+// The smallest screen of each layout, and the shortest that has the cards beside the island.
+const tight_screens: List<(Int, Int)> = [(568, 320), (320, 568), (480, 480), (832, 320)]
+
+test "on any tight screen, every line shows whole with the island, even after the screen turns" {
+  set_time_limit(180s)
+
+  // Each story has one of the longest lines on its shore. A cross has the widest button.
+  (level, number, mark) = each(
+    (Shore.sandbar, 353, Move.guess(7, 0, :sky_call)),
+    (:dunes, 249, :link(Pair(0, 1), :couple)),
+    (:lagoon, 178, :guess(15, 0, :strut)),
+    (:headland, 353, :link(Pair(10, 14), :ruled_out)),
+  )
+
+  tab = open_device(each(true, false))
+  tab.set_frame_rate(4)
+  store_marks(tab, level, number, [mark])
+  for (width, height) in tight_screens {
+    tab.resize(width, height)
+    tab.press("h")
+    for line in tab.texts(css("#hint li")) {
+      expect caption(tab) == [line]
+      expect_line_and_island(tab, width, height)
+      wait(if line.starts_with("So ") { 4500ms } else { 2800ms })
+    }
+  }
+
+  tab.click(tab.texts(css("#hint li")).max_by(line => line.size) else "")
+  for (width, height) in tight_screens {
+    tab.resize(width, height)
+    expect_line_and_island(tab, width, height)
+  }
 }
 
 // A page test sees each animation at its end.
