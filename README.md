@@ -77,8 +77,9 @@ The brief left some things open, and these are the choices made here.
   the two birds stay apart, or that the guess is right. If the bird's other blanks could then go two
   ways, it tries both, even if they fail alike. A guess that makes two birds elope on the player's
   own board needs no supposing, so that elopement is its story.
-- At each line of a hint, the page scrolls if it has to, so that the line and the island are on the
-  screen together.
+- At each line of a hint, the page scrolls if it has to, so that the whole line and the whole island
+  are on the screen together, down to 568 by 320 and 320 by 568. The island shrinks if the hint's
+  tallest line needs the room. The page scrolls there again when the screen is turned.
 - The first nudge says how many marks are wrong, where each couple, cross and guessed place is one.
   Later ones name and light one bird, and say what the hint would do there: fix a mistake, find its
   partner, rule out a neighbor or fill in its ranking. Of two birds that the hint would pair, it's

@@ -23,6 +23,7 @@ view Page() {
 
   <div
     class="reunion"
+    style.--tallest-line="{theater.tallest_line}px"
     on.keydown={
       id = @listener.press(event, toolbar.commands) else return
 

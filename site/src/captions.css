@@ -1,6 +1,6 @@
 /* A long story scrolls by itself, so that the island and the buttons can stay on the screen. */
 ol {
-  max-height: max(7rem, 100svh - 24rem);
+  max-height: max(7rem, var(--line-room), 100svh - 24rem);
   margin: 0;
   padding: 0;
   overflow-y: auto;
@@ -8,7 +8,7 @@ ol {
   list-style: none;
 }
 
-li { margin: 0 }
+li { margin: 0; scroll-margin-block: 1px }
 
 li button {
   display: block;
@@ -29,7 +29,7 @@ li button {
 /* On a phone, the words go right under the scene that they tell. */
 @media (width < 52rem) {
   #hint { order: -2 }
-  ol { max-height: max(5.5rem, 100svh - 100vw - 6.5rem) }
+  ol { max-height: max(var(--line-room), 100svh - 100vw - 6.5rem) }
   li button { font-size: 1rem }
 }
 
@@ -38,4 +38,5 @@ li button {
   #hint { flex-direction: row; padding-block: 0.5rem }
   ol { flex: 1 }
   .row { flex-direction: column; gap: 0.25rem }
+  #advice { max-width: 11rem; line-height: 1.15; white-space: normal }
 }

@@ -5,6 +5,18 @@ import ./session
 import ./theater
 
 pub view Captions(hint: Hint) {
+  // A phone's height changes as its bars slide away, which mustn't undo a scroll by hand.
+  task keep_fitted {
+    restart on hint
+
+    _ = await Window.next_frame()
+    loop {
+      theater.fit_lines()
+      width = Window.size().0
+      while Window.size().0 == width { await Window.wait_for(["resize"]) }
+    }
+  }
+
   <section id="hint" class="leaf" aria-label="The hint’s story">
     <ol>
       for index, beat in hint.beats key index {
