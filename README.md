@@ -24,20 +24,14 @@ been tried in Chromium.
     stet release            # writes the site to site/dist
     slow/every_colony.sh    # checks all 3,996 puzzles, which takes a few minutes
 
-## A question for the owner
-
-Should loading an older file take away the hearts and stars that were earned since, and give back a
-star that help has cost since? The ticket for loading says that every heart and star goes back to how
-it was. But two earlier rules must always hold, and it lifts neither: nothing that a player does takes
-away a win or a star, and only a win before any help earns a star. So where they clash, those rules
-are kept, and the page says so before it loads. In a new browser, a load gives exactly the file.
-
 ## Limits
 
 - Two tabs share one colony, so opening a colony in one opens it in the other.
 - A browser that's killed may lose the last minute of play.
 - The save is one value in the browser's local storage. Settling every colony by its hints would fill
-  about 4.3 MB of the 5 MB there is. The copy of a damaged save is only kept if there's room for it.
+  about 4.3 MB of the 5 MB there is. Crossing off every other couple in every colony comes to about
+  6.8 MB, and so outgrows the browser.
+- The copy of a damaged save is only kept while there's room for it.
 - If the browser can't save, a reload forgets the help that was shown since, as it does the marks.
 - Marks that a tab couldn't save may be lost as soon as another tab saves.
 - A version of the page from before the stars takes a newer save for a damaged one. It keeps the
@@ -143,8 +137,8 @@ The brief left some things open, and these are the choices made here.
 
 The proofs cover the game's rules and the logbook, which is its record of each colony's marks, heart
 and star. They don't cover the page. So it's only tested that the page uses the right board, shows
-what the rules say, and keeps the logbook in the browser and in step between tabs. REVIEWS.md has two
-cases where that keeping goes wrong. Nor does any proof rule out a hang or a panic.
+what the rules say, and keeps the logbook in the browser and in step between tabs. Nor does any proof
+rule out a hang or a panic.
 
 **The rules**
 
@@ -244,6 +238,11 @@ slow/every_colony.sh checks the first three for all 3,996 colonies.
 - A colony counts as helped if its record of help can't be read, or if it has marks or a win in a
   save from before the stars.
 - A glance is called broken at once if one bird's partner dances as the other bird does.
+- While the browser has room, a move saves every heart and star that its tab shows, and a file has
+  those and the browser's. Two tabs take random turns against a model, while room comes and goes.
+- The copies of a damaged save give way just when that makes room, under Chromium's real limit.
+- The words of eyes and flags hide no clue of their two birds, on one colony of each shore and three
+  screens. A hint's lines show whole, for one of each shore's wordiest stories on four tight screens.
 - All that the page draws and does, and so that it shows what the rules say: clicks, drags, keys,
   undo, the browser's storage, progress files, two tabs and five sizes of screen. Neighbors are drawn
   side by side on every shore. Of the animations, only the end of the lovers' flight is tested.
