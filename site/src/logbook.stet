@@ -86,7 +86,6 @@ pub fn repeats_a_colony(visits: [Visit]) -> Bool {
 
   var colonies = Set<(Shore, Number)>()
   for at, visit in visits {
-    invariant lists_each_once(visits[..at])
     invariant every colony: (Shore, Number) {
       colonies.has(colony) == any earlier in 0..at {
         (visits[earlier].level, visits[earlier].number) == colony
