@@ -96,7 +96,7 @@ The brief left some things open, and these are the choices made here.
   from the browser's save, and keeps the hearts, stars and help of both, as a load does. Its own unsaved
   marks may be lost then. They stay if no other tab has saved.
 - While the browser has room, a move saves every heart and star that its tab shows. That holds too for
-  a tab that slept while the save was damaged or lost.
+  a tab that slept while the save was damaged or lost. If the save is gone, it saves its marks again.
 - Damage within one colony's saved marks costs those marks at most. The other colonies keep theirs,
   and every win and star that can be read is kept. A colony whose record of help can't be read counts
   as helped. If nothing can be read, the page starts afresh.
