@@ -1,5 +1,6 @@
 // A hint's words. Choosing a line holds the scene there.
 import icons { Icon }
+import page
 import ./hints { Hint }
 import ./session
 import ./theater
@@ -12,8 +13,8 @@ pub view Captions(hint: Hint) {
     _ = await Window.next_frame()
     loop {
       theater.fit_lines()
-      width = Window.size().0
-      while Window.size().0 == width { await Window.wait_for(["resize"]) }
+      width = page.rect("html")?.width
+      while page.rect("html")?.width == width { await Window.wait_for(["resize"]) }
     }
   }
 

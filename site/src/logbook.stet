@@ -87,9 +87,8 @@ pub fn repeats_a_colony(visits: [Visit]) -> Bool {
   var colonies = Set<(Shore, Number)>()
   for at, visit in visits {
     invariant every colony: (Shore, Number) {
-      colonies.has(colony) == any earlier in 0..at {
-        (visits[earlier].level, visits[earlier].number) == colony
-      }
+      colonies.has(colony)
+        == any earlier in 0..at { (visits[earlier].level, visits[earlier].number) == colony }
     }
 
     if colonies.has((visit.level, visit.number)) { return true }
