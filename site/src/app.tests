@@ -1,5 +1,5 @@
 import json
-import test_tabs { BrowserTab, css, open_tab, role }
+import test_tabs { BoundingBox, BrowserTab, css, open_tab, role }
 import ./colony { Pair }
 import ./game { Move }
 import ./logbook { Logbook, Visit }
@@ -106,7 +106,13 @@ test "on any screen, no card or list covers another, or the island" {
   if each(none, some(css("#bird-10")), some("Act out a hint")) is some(target) { tab.click(target) }
   for (width, height) in screens {
     tab.resize(width, height)
-    boxes = tab.bounding_boxes(css(".masthead, #island, .notebook > *"))
+
+    // Beside the island, the cards scroll to a hint's line, so they're measured from where they
+    // start.
+    cards = tab.bounding_boxes(css(".notebook > *"))
+    scrolled = if width >= 832 { tab.bounding_box(css(".notebook")).y - cards[0].y } else { 0.0 }
+    boxes = tab.bounding_boxes(css(".masthead, #island"))
+      + cards.map(card => BoundingBox { ..card, y: card.y + scrolled })
     for at, box in boxes { expect not boxes[..at].any(other => other.overlaps(box)) }
   }
 }

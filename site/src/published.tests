@@ -105,7 +105,7 @@ test "a game that was saved by the first version opens on the same birds" with t
 
     expect tab.count(css("#island .glance")) == start.glances.size
     for glance in start.glances {
-      eye = css("#border-{glance.pair().low}-{glance.pair().high} .glance")
+      eye = css("#border-{glance.pair().low}-{glance.pair().high} :has(> .glance)")
       expect tab.attribute(eye, "data-tip") == words.glance(glance)
     }
   }
