@@ -4,9 +4,8 @@ import ./colony { Pair }
 import ./game { Move }
 import ./logbook { Logbook, Visit }
 import ./shore { Shore }
-import ./playing {
-  click_between, nest_of, open_device, ranking_shown, screens, store_marks, troubles,
-}
+import ./playing { click_between, nest_of, open_device, ranking_shown, screens, troubles }
+import ./storing { store_marks, store_text }
 
 with test_tabs
 
@@ -51,7 +50,7 @@ fn store_wins(tab: BrowserTab, wins: Int) {
   })
 
   visits.push(Visit { level: :headland, number: 999 })
-  tab.store(:local, "albatross-reunion", json.encode(Logbook { visits }))
+  store_text(tab, json.encode(Logbook { visits }))
 }
 
 test "on a phone, the island still fits once there are wins on every shore" {

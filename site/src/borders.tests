@@ -5,9 +5,9 @@ import ./generate
 import ./hints
 import ./shore { Shore }
 import ./playing {
-  border_of, click_between, click_place, link_shown, nest_of, ranking_shown, store_marks, tally,
-  troubles,
+  border_of, click_between, click_place, link_shown, nest_of, ranking_shown, tally, troubles,
 }
+import ./storing { store_marks }
 
 with test_tabs
 

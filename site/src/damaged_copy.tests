@@ -2,17 +2,17 @@
 import json
 import test_tabs { BrowserTab, css, open_tab }
 import ./backup
-import ./full_browser { says_unsaved }
 import ./logbook { Logbook, Visit }
-import ./playing { Who, click_between, hearts, open_save, settle_unaided, tally }
-import ./progress { choose, crowded_file, load, stored }
+import ./playing { Who, click_between, hearts, settle_unaided, tally }
+import ./storing {
+  choose_file, crowded_file, load_file, open_save, save_key, says_unsaved, store_text, stored,
+  unread, unread_key,
+}
 
 with test_tabs
 
 // Chromium keeps this many characters for a site, counting the keys.
 const quota = 5_242_880
-
-fn unread(tab: BrowserTab) -> Text? { tab.stored(:local, "albatross-reunion.unread") }
 
 fn room_used(tab: BrowserTab) -> Int {
   tab.stored_keys(:local).sum(key => key.size + (tab.stored(:local, key)?.size else 0))
@@ -29,14 +29,14 @@ fn leave_room(tab: BrowserTab, room: Int) -> Text {
 test "a file with every colony in it replaces a save that was cut short, even after more play" {
   set_time_limit(180s)
   (file, tab) = (crowded_file(), open_tab("/"))
-  load(tab, file)
+  load_file(tab, file)
   whole = stored(tab) else ""
   (share, plays_on) = each((2, false), (3, true))
-  tab.store(:local, "albatross-reunion", whole[..whole.size / share], is_heard: false)
+  store_text(tab, whole[..whole.size / share], is_heard: false)
   tab.reload()
   expect tab.count(css("#damage")) == 1 and unread(tab) is not none
   if plays_on { tab.click("Next colony") }
-  load(tab, file)
+  load_file(tab, file)
   for _ in 0..2 {
     expect hearts(tab) == List.filled(4, "♥999 ★999") and tab.count(css("#damage")) == 0
     tab.reload()
@@ -55,7 +55,7 @@ test "the copy stays for a file that wouldn't fit anyway, and gives way to moves
   expect tab.count(css("#damage")) == 1 and unread(tab) == damaged
 
   filler = leave_room(tab, 39)
-  choose(tab, crowded_file())
+  choose_file(tab, crowded_file())
   tab.click("Load")
   expect tab.has_text(css("#refusal"), "no room")
   expect stored(tab) == damaged and unread(tab) == damaged
@@ -71,7 +71,7 @@ test "the copy stays for a file that wouldn't fit anyway, and gives way to moves
 }
 
 // The page keeps the first of these, and Stet's slot keeps the second when it saves over damage.
-const copy_keys: List<Text> = ["albatross-reunion.unread", "albatross-reunion.replaced"]
+const copy_keys: List<Text> = [unread_key, "{save_key}.replaced"]
 
 type Shortage = has_room | copies_fill_it | too_full_anyway | refuses_all
 type Deed = move | help | other_colony | load
@@ -91,7 +91,7 @@ test "whatever is saved, copies give way if that lets it fit, and only as far as
     :help => tab.press("n")
     :other_colony => tab.click("Next colony")
     :load => {
-      choose(tab, backup.write(Logbook { visits: [Visit { level: :dunes, number: 1 }] }))
+      choose_file(tab, backup.write(Logbook { visits: [Visit { level: :dunes, number: 1 }] }))
       tab.click("Load")
     }
   }
@@ -111,6 +111,6 @@ test "the copy also gives way to the word that tells other tabs of a load" {
   _ = leave_room(first, 0)
   second.press("n")
   expect second.count(css("#nudge")) == 1
-  load(first, backup.write(book))
+  load_file(first, backup.write(book))
   expect second.count(css("#nudge")) == 0
 }

@@ -6,14 +6,10 @@ import ./backup
 import ./game { Move }
 import ./generate
 import ./logbook { Logbook, Star, Visit }
-import ./playing {
-  click_between, colony_shown, hearts, link_shown, open_save, settle_unaided, star, tally,
-}
-import ./progress { choose, offer, save, stored }
+import ./playing { click_between, colony_shown, hearts, link_shown, settle_unaided, star, tally }
+import ./storing { choose_file, download_file, offer, open_save, says_unsaved, store_text, stored }
 
 with test_tabs
-
-pub fn says_unsaved(tab: BrowserTab) -> Bool { tab.has_text(css("body"), "couldn't be saved") }
 
 test "a tab whose save has failed shows another's move, and goes on saving" {
   set_time_limit(120s)
@@ -46,7 +42,7 @@ test "its file and its next move keep the hearts and stars of both tabs" {
   second.click("Next colony")
   settle_unaided(second)
   elsewhere = open_tab("/", browser: "new")
-  choose(elsewhere, save(first))
+  choose_file(elsewhere, download_file(first))
   expect offer(elsewhere) == ["This file holds ♥2 ★2"]
   first.click("Next colony")
   expect first.is_visible("Colony 3")
@@ -154,7 +150,7 @@ test "however two tabs play while room comes and goes, the tabs, the save and a 
         shown[actor].open = if goes_on { open + 1 } else { open - 1 }
       }
       :save_file => {
-        expect backup.read(save(tab)).map(record_in) == shown[actor]
+        expect backup.read(download_file(tab)).map(record_in) == shown[actor]
         has_played = false
       }
       :reload => {
@@ -185,9 +181,9 @@ test "a tab that slept through any save still puts its own heart and star in a f
   tab.set_storage_full(false)
   other = Logbook { visits: [Visit { level: :sandbar, number: 2, star: :earned, is_won: true }] }
   text = if is_other_won { some(json.encode(other)) } else { none }
-  tab.store(:local, "albatross-reunion", text, is_heard: false)
+  store_text(tab, text, is_heard: false)
   kept = if each(true, false) {
-    backup.read(save(tab)) else Logbook {}
+    backup.read(download_file(tab)) else Logbook {}
   } else {
     tab.click(last_border(1))
     json.decode<Logbook>(stored(tab) else "")

@@ -1,9 +1,10 @@
 // Nudges on the page. nudges.tests has what they say of other boards.
 import test_tabs { BrowserTab, css, open_tab, role }
 import ./playing {
-  choose, click_between, click_place, link_shown, nest_of, open_device, pair_everyone,
-  ranking_shown, screens, store_marks, tally, winning_marks,
+  click_between, click_place, fill_ranking, link_shown, nest_of, open_device, pair_everyone,
+  ranking_shown, screens, tally, winning_marks,
 }
+import ./storing { store_marks, store_text }
 
 with test_tabs
 
@@ -37,7 +38,7 @@ test "nudges point to the mistake that the hint erases, and neither is a step to
   click_between(tab, :ada, :ben)
   click_between(tab, :eli, :hana)
   tab.right_click(css("#border-5-6"))
-  choose(tab, :dot, ["Sky Call 2nd"])
+  fill_ranking(tab, :dot, ["Sky Call 2nd"])
   expect nudged(tab) == ["3 marks are wrong."]
   for _ in 0..2 {
     expect nudged(tab) == ["Look at Ada: there’s a mistake to fix there.", "Ada"]
@@ -105,7 +106,7 @@ test "on any screen, however it was scrolled, the nudge and the island are in vi
   tab = open_device(each(false, true))
 
   // A damaged save puts one more card under the island.
-  if each(false, true) { tab.store(:local, "albatross-reunion", "[squawk") }
+  if each(false, true) { store_text(tab, "[squawk") }
   tab.click(css(nest_of(:eli)))
   for (width, height) in screens + [(390, 700)] {
     tab.resize(width, height)

@@ -4,13 +4,10 @@
 //     Ada C:CSBW     Ben W:WSCB     Cleo W:CWBS
 //            Dot C:S?B?     Eli S:?W?S
 //     Finn S:BSCW    Gus B:?SC?     Hana B:BSWC
-import json
 import test_tabs { BrowserTab, css, open_blank_tab }
 import ./colony { Pair }
 import ./game { Move }
 import ./generate
-import ./logbook { Logbook, Number, Visit }
-import ./shore { Shore }
 import ./words { ordinal }
 
 pub type Who = ada | ben | cleo | dot | eli | finn | gus | hana
@@ -50,15 +47,10 @@ pub fn pair_everyone(tab: BrowserTab) {
   click_between(tab, :finn, :gus)
 }
 
-pub fn choose(tab: BrowserTab, bird: Who, choices: [Str]) {
+// Opens the bird's card, and presses these buttons there, such as "Bow 1st".
+pub fn fill_ranking(tab: BrowserTab, bird: Who, choices: [Str]) {
   tab.click(css(nest_of(bird)))
   for choice in choices { tab.click(choice) }
-}
-
-// Opens a colony with these marks, as another tab might.
-pub fn store_marks(tab: BrowserTab, level: Shore, number: Number, marks: [Move]) {
-  book = Logbook { visits: [Visit { level, number, marks }] }
-  tab.store(:local, "albatross-reunion", json.encode(book))
 }
 
 pub const winning_marks: List<Move> = [
@@ -74,25 +66,10 @@ pub const winning_marks: List<Move> = [
   :guess(6, 3, :bow),
 ]
 
-// These are the first version's own words for Sandbar 1 once it's settled.
-pub const settled_in_first_save = `{"level":"sandbar","number":1,"marks":[`
-  + `{"link":[{"low":0,"high":3},"couple"]},{"link":[{"low":1,"high":2},"couple"]},`
-  + `{"link":[{"low":4,"high":7},"couple"]},{"link":[{"low":5,"high":6},"couple"]},`
-  + `{"guess":[3,1,"wing_fan"]},{"guess":[3,3,"sky_call"]},{"guess":[4,0,"bow"]},`
-  + `{"guess":[4,2,"sky_call"]},{"guess":[6,0,"wing_fan"]},{"guess":[6,3,"bow"]}`
-  + `],"is_settled":true}`
-
 // A touch screen gets larger buttons and text.
 pub fn open_device(is_touch: Bool) -> BrowserTab {
   tab = open_blank_tab()
   if is_touch { tab.add_touch_screen() }
-  tab.visit("/")
-  tab
-}
-
-pub fn open_save(text: Str) -> BrowserTab {
-  tab = open_blank_tab()
-  tab.store(:local, "albatross-reunion", text)
   tab.visit("/")
   tab
 }

@@ -1,5 +1,6 @@
 import test_tabs { css, open_tab }
-import ./playing { link_shown, nest_of, ranking_shown, store_marks, winning_marks }
+import ./playing { link_shown, nest_of, ranking_shown, winning_marks }
+import ./storing { store_marks }
 
 with test_tabs
 

@@ -1,40 +1,15 @@
 import json
 import test_tabs { BrowserTab, css, open_tab, role }
 import ./colony { Pair }
-import ./game { Move }
-import ./generate
 import ./logbook { Logbook, Visit }
-import ./shore { Shore }
 import ./playing {
-  click_between, hearts, link_shown, open_device, open_save, screens, settle_unaided, star, tally,
+  click_between, hearts, link_shown, open_device, screens, settle_unaided, star, tally,
+}
+import ./storing {
+  choose_file, crowded_file, download_file, load_file, offer, open_save, store_text, stored, unread,
 }
 
 with test_tabs
-
-pub fn stored(tab: BrowserTab) -> Text? { tab.stored(:local, "albatross-reunion") }
-
-// Returns the file's text.
-pub fn save(tab: BrowserTab) -> Text {
-  tab.click("How to play")
-  tab.click("Save progress")
-  tab.click("Back to the birds")
-  tab.downloads().last()?.text() else panic("a file was downloaded")
-}
-
-// Chooses a file with these contents, in "How to play".
-pub fn choose(tab: BrowserTab, contents: [u8]) {
-  if tab.count(css("dialog")) == 0 { tab.click("How to play") }
-  tab.add_file("progress.json", "application/json", contents)
-  tab.type("Load progress", "progress.json")
-}
-
-pub fn load(tab: BrowserTab, file: Str) {
-  choose(tab, file)
-  tab.click("Load")
-  expect tab.count(css("dialog")) == 0
-}
-
-pub fn offer(tab: BrowserTab) -> List<Text> { tab.texts(css("dialog.confirm h2")) }
 
 fn has_no_steps(tab: BrowserTab) -> Bool { tab.is_disabled("Undo") and tab.is_disabled("Redo") }
 
@@ -54,7 +29,7 @@ test "one file holds all four shores, and saving it changes nothing" {
 
   tab.press("n")
   before = stored(tab)
-  book = backup.read(save(tab)) else Logbook {}
+  book = backup.read(download_file(tab)) else Logbook {}
   expect book.visits.map(it => (it.level, it.star, it.marks.size)) == [
     (:headland, :to_be_had, 1), (:lagoon, :to_be_had, 1), (:dunes, :to_be_had, 1),
     (:sandbar, :gone, 1),
@@ -67,7 +42,7 @@ test "the file has moves that the browser couldn't save" {
   tab = open_tab("/")
   tab.set_storage_full(true)
   click_between(tab, :ada, :dot)
-  expect backup.read(save(tab))?.current().marks == [:link(Pair(0, 3), :couple)]
+  expect backup.read(download_file(tab))?.current().marks == [:link(Pair(0, 3), :couple)]
 }
 
 test "the file has what another tab saved while this one slept" {
@@ -75,8 +50,8 @@ test "the file has what another tab saved while this one slept" {
   tab = open_tab("/")
   click_between(tab, :ada, :dot)
   newer = Logbook { visits: [Visit { level: :dunes, number: 7, star: :earned, is_won: true }] }
-  tab.store(:local, "albatross-reunion", json.encode(newer), is_heard: false)
-  expect backup.read(save(tab)) == newer
+  store_text(tab, json.encode(newer), is_heard: false)
+  expect backup.read(download_file(tab)) == newer
   expect tab.is_visible("Colony 7") and tab.is_disabled("Undo")
 }
 
@@ -87,7 +62,7 @@ test "a new browser gets the open colony, the marks, the heart and the star" {
   first.click("Next colony")
   click_between(first, :ada, :ben)
   tab = open_tab("/", browser: "new")
-  choose(tab, save(first))
+  choose_file(tab, download_file(first))
   expect offer(tab) == ["This file holds ♥1 ★1"] and stored(tab) is none
   tab.click("Load")
   for _ in 0..2 {
@@ -107,7 +82,7 @@ test "a new browser gets the record of help on an empty board" {
   first.press("n")
   first.click(role(:tab, "Dunes"))
   tab = open_tab("/", browser: "new")
-  load(tab, save(first))
+  load_file(tab, download_file(first))
   expect hearts(tab) == [] and tab.texts(css("[role='tab'][aria-selected='true']")) == ["Dunes"]
   expect tab.is_visible("Colony 1") and star(tab) == "still to be had"
   tab.click(role(:tab, "Sandbar"))
@@ -118,7 +93,7 @@ test "a load erases later marks in both tabs, and leaves nothing to undo or redo
   set_time_limit(120s)
   first = open_tab("/")
   click_between(first, :ada, :dot)
-  file = save(first)
+  file = download_file(first)
   first.click("Undo")
   expect link_shown(first, :ada, :dot) == "open"
   first.click("Redo")
@@ -127,7 +102,7 @@ test "a load erases later marks in both tabs, and leaves nothing to undo or redo
   first.right_click(css("#border-5-6"))
   second = open_tab("/")
   expect second.count(css(".cross")) == 1
-  load(first, file)
+  load_file(first, file)
   for tab in [first, second] {
     expect has_just_ada_and_dot(tab) and has_no_steps(tab) and star(tab) == "still to be had"
   }
@@ -136,7 +111,7 @@ test "a load erases later marks in both tabs, and leaves nothing to undo or redo
 // Returns a file in which Ada and Dot are the only mark.
 fn save_then_pair_more(tab: BrowserTab) -> Text {
   click_between(tab, :ada, :dot)
-  file = save(tab)
+  file = download_file(tab)
   click_between(tab, :ben, :cleo)
   file
 }
@@ -147,7 +122,7 @@ test "a load that's canceled changes nothing" {
   file = save_then_pair_more(tab)
   tab.press("n")
   before = stored(tab)
-  choose(tab, file)
+  choose_file(tab, file)
   if each(true, false) { tab.click("Cancel") } else { tab.press("escape") }
   tab.click("Back to the birds")
   expect tally(tab)[0] == "2 of 4" and stored(tab) == before and tab.count(css("#nudge")) == 1
@@ -162,7 +137,7 @@ test "a file that can't be read in full is refused, and another can then be chos
   before = stored(tab)
   not_text: List<u8> = [0xff, 0xd8, 0xff]
   for contents in [[], concat(["hello"]), concat([file[..file.size / 2]]), not_text] {
-    choose(tab, contents)
+    choose_file(tab, contents)
     expect tab.has_text(css("#refusal"), "can’t be read") and tab.count(role(:button, "Load")) == 0
     tab.click("Back to the birds")
     expect stored(tab) == before and tab.is_enabled("Undo")
@@ -170,8 +145,8 @@ test "a file that can't be read in full is refused, and another can then be chos
 
   tab.reload()
   expect tally(tab)[0] == "2 of 4" and tab.count(css("#damage")) == 0
-  choose(tab, "hello")
-  choose(tab, file)
+  choose_file(tab, "hello")
+  choose_file(tab, file)
   expect tab.count(css("#refusal")) == 0 and tab.count(role(:button, "Load")) == 1
   tab.click("Load")
   expect has_just_ada_and_dot(tab)
@@ -184,7 +159,7 @@ test "a file that lists a colony twice is refused" {
   tab.click("Next colony")
   click_between(tab, :ada, :ben)
   before = stored(tab)
-  choose(tab, save(tab).replace(`"number":2`, `"number":1`))
+  choose_file(tab, download_file(tab).replace(`"number":2`, `"number":1`))
   expect tab.count(role(:button, "Load")) == 0 and tab.has_text(css("#refusal"), "can’t be read")
   tab.click("Back to the birds")
   expect stored(tab) == before and tab.is_visible("Colony 2") and hearts(tab) == ["♥1 ★1"]
@@ -195,8 +170,8 @@ test "a file that's loaded twice counts once" {
   set_time_limit(120s)
   first = open_tab("/")
   settle_unaided(first)
-  (file, tab) = (save(first), open_tab("/", browser: "new"))
-  for _ in 0..2 { load(tab, file) }
+  (file, tab) = (download_file(first), open_tab("/", browser: "new"))
+  for _ in 0..2 { load_file(tab, file) }
   expect hearts(tab) == ["♥1 ★1"]
 }
 
@@ -212,7 +187,7 @@ test "the offer counts the file's hearts and stars over all shores, and not the 
     Visit { level: :dunes, number: 1, star: :gone },
   ]
 
-  choose(tab, backup.write(Logbook { visits }))
+  choose_file(tab, backup.write(Logbook { visits }))
   expect offer(tab) == ["This file holds ♥3 ★2"]
 }
 
@@ -222,13 +197,13 @@ test "a file that the browser has no room for is refused, and loads once there i
   file = save_then_pair_more(tab)
   before = stored(tab)
   tab.set_storage_full(true)
-  choose(tab, file.replace(`"number":1`, `"number":100`))
+  choose_file(tab, file.replace(`"number":1`, `"number":100`))
   tab.click("Load")
   expect tab.has_text(css("#refusal"), "no room") and stored(tab) == before
   tab.click("Back to the birds")
   expect tab.is_visible("Colony 1") and tally(tab)[0] == "2 of 4" and tab.is_enabled("Undo")
   tab.set_storage_full(false)
-  load(tab, file)
+  load_file(tab, file)
   expect has_just_ada_and_dot(tab)
 }
 
@@ -236,11 +211,11 @@ test "an older file takes away no heart or star, and gives back no star that hel
   set_time_limit(120s)
   tab = open_tab("/")
   click_between(tab, :ada, :dot)
-  file = save(tab)
+  file = download_file(tab)
   tab.press("h")
   tab.click("Next colony")
   settle_unaided(tab)
-  load(tab, file)
+  load_file(tab, file)
   tab.reload()
   expect has_just_ada_and_dot(tab) and star(tab) == "gone" and hearts(tab) == ["♥1 ★1"]
   settle_unaided(tab)
@@ -251,13 +226,13 @@ test "an older file takes away no heart or star, and gives back no star that hel
 test "a load keeps a win that the browser couldn't save, and one that this tab slept through" {
   set_time_limit(120s)
   tab = open_tab("/")
-  file = save(tab)
+  file = download_file(tab)
   tab.set_storage_full(true)
   settle_unaided(tab)
   tab.set_storage_full(false)
   newer = Logbook { visits: [Visit { level: :dunes, number: 7, is_won: true }] }
-  tab.store(:local, "albatross-reunion", json.encode(newer), is_heard: false)
-  load(tab, file)
+  store_text(tab, json.encode(newer), is_heard: false)
+  load_file(tab, file)
   expect hearts(tab) == ["♥1 ★1", "♥1"] and tally(tab)[0] == "0 of 4"
   click_between(tab, :ada, :dot)
   tab.reload()
@@ -268,11 +243,11 @@ test "a load replaces a damaged save, whose text is still kept aside" {
   set_time_limit(120s)
   tab = open_tab("/")
   file = save_then_pair_more(tab)
-  tab.store(:local, "albatross-reunion", "[squawk", is_heard: each(true, false))
-  load(tab, file)
+  store_text(tab, "[squawk", is_heard: each(true, false))
+  load_file(tab, file)
   for _ in 0..2 {
     expect has_just_ada_and_dot(tab) and tab.count(css("#damage")) == 0
-    expect tab.stored(:local, "albatross-reunion.unread") == "[squawk"
+    expect unread(tab) == "[squawk"
     tab.reload()
   }
 }
@@ -287,11 +262,11 @@ test "saving and loading work by keyboard" {
   tab.focus("How to play")
   for key in ["enter", "tab", "tab"] { tab.press(key) }
   expect tab.is_focused("Load progress")
-  choose(tab, tab.downloads()[0].body)
+  choose_file(tab, tab.downloads()[0].body)
   expect tab.is_focused("Cancel")
   tab.press("enter")
   expect tab.is_focused("Load progress")
-  choose(tab, tab.downloads()[0].body)
+  choose_file(tab, tab.downloads()[0].body)
   for key in ["tab", "enter"] { tab.press(key) }
   expect has_just_ada_and_dot(tab) and tab.is_focused("How to play")
 }
@@ -307,15 +282,15 @@ fn is_in_view(tab: BrowserTab, target: Str, width: Int, height: Int) -> Bool {
 test "on any screen, the buttons, a refusal and the offer are all in view" {
   set_time_limit(120s)
   tab = open_device(each(false, true))
-  file = save(tab)
+  file = download_file(tab)
   for (width, height) in screens {
     tab.resize(width, height)
-    choose(tab, "hello")
+    choose_file(tab, "hello")
     for target in ["Save progress", "Load progress", css("#refusal")] {
       expect is_in_view(tab, target, width, height)
     }
 
-    choose(tab, file)
+    choose_file(tab, file)
     expect is_in_view(tab, css("dialog.confirm"), width, height)
     expect not tab.overflows_horizontally(css("dialog"))
     tab.click("Load")
@@ -330,10 +305,10 @@ test "a load that leaves the board as it was still clears each tab's steps and h
   first.click("Undo")
   key = each("n", "h")
   for tab in [first, second] { tab.press(key) }
-  file = save(first)
+  file = download_file(first)
   for tab in [first, second] { expect tab.count(css("#nudge, #hint")) == 1 }
   expect first.is_enabled("Undo") and first.is_enabled("Redo")
-  load(each(first, second), file)
+  load_file(each(first, second), file)
   for tab in [first, second] {
     expect has_just_ada_and_dot(tab) and has_no_steps(tab) and tab.count(css("#nudge, #hint")) == 0
   }
@@ -347,22 +322,22 @@ test "a tab that couldn't save shows another's load, and keeps its own win" {
   set_time_limit(120s)
   (first, second) = (open_tab("/"), open_tab("/"))
   click_between(first, :ada, :dot)
-  file = save(first)
+  file = download_file(first)
   second.set_storage_full(true)
   settle_unaided(second)
   second.set_storage_full(false)
-  load(first, file)
+  load_file(first, file)
   for tab in [first, second] {
     expect has_just_ada_and_dot(tab) and hearts(tab) == ["♥1 ★1"]
   }
 }
 
-// Stores what a load of Dunes 1 stores, while this tab hears nothing, as a frozen tab doesn't.
-fn load_unheard(tab: BrowserTab) {
+// Another tab loads Dunes 1 while this one sleeps.
+fn sleep_through_a_load(tab: BrowserTab) {
   other = open_tab("/", browser: "other")
-  load(other, backup.write(Logbook { visits: [Visit { level: :dunes, number: 1 }] }))
+  load_file(other, backup.write(Logbook { visits: [Visit { level: :dunes, number: 1 }] }))
   for key in other.stored_keys(:local) {
-    tab.store(:local, key, other.stored(:local, key), is_heard: false)
+    store_text(tab, other.stored(:local, key), key: key, is_heard: false)
   }
 }
 
@@ -371,7 +346,7 @@ test "a tab that slept through a load catches up, and doesn't bring back the mar
   tab = open_tab("/")
   click_between(tab, :ada, :dot)
   click_between(tab, :ben, :cleo)
-  load_unheard(tab)
+  sleep_through_a_load(tab)
   before = stored(tab)
   tab.click(each(css("#border-5-6"), "Undo"))
   expect tally(tab)[0] == "0 of 7" and has_no_steps(tab) and stored(tab) == before
@@ -381,37 +356,25 @@ test "if it first does something else, its next move is made" {
   set_time_limit(120s)
   tab = open_tab("/")
   click_between(tab, :ada, :dot)
-  load_unheard(tab)
+  sleep_through_a_load(tab)
   if each(none, some("Next colony"), some("Nudge me")) is some(button) {
     tab.click(button)
   } else {
-    _ = save(tab)
+    _ = download_file(tab)
   }
 
   tab.right_click(css("#border-0-1"))
   expect tab.count(css(".cross")) == 1 and tally(tab)[0].starts_with("0 of")
 }
 
-// Every colony is won, and has enough crosses to make the file as large as it is once every colony
-// has been settled by its hints.
-pub fn crowded_file() -> Text {
-  visits = Shore.all.flat_map(level => {
-    borders = generate.puzzle(level, 1).answer.neighbor_pairs()
-    marks = borders[..min(28, borders.size)].map(pair => Move.link(pair, :ruled_out))
-    List.filled_by(999, i => Visit { level, number: i + 1, star: :earned, marks, is_won: true })
-  })
-
-  backup.write(Logbook { visits })
-}
-
 test "a file with every colony in it loads, and is saved again just as it was" {
   set_time_limit(180s)
   (file, tab) = (crowded_file(), open_tab("/"))
   expect file.size > 4_300_000
-  choose(tab, file)
+  choose_file(tab, file)
   expect offer(tab) == ["This file holds ♥3996 ★3996"]
   tab.click("Load")
   tab.reload()
   expect hearts(tab) == List.filled(4, "♥999 ★999") and tab.is_visible("Colony 999")
-  expect save(tab) == file
+  expect download_file(tab) == file
 }

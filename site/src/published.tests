@@ -8,6 +8,7 @@ import ./logbook
 import ./samples
 import ./shore { Shore }
 import ./words
+import ./storing { store_text }
 
 const batch_size = 27
 
@@ -86,7 +87,7 @@ expect clues(:sandbar, 1) == [
   "3>1 3>4",
 ]
 
-const first_save = `{"visits":[{"level":"SHORE","number":999,`
+const last_colony_save = `{"visits":[{"level":"SHORE","number":999,`
   + `"marks":[{"link":[{"low":0,"high":1},"couple"]}],"is_settled":false}]}`
 
 // The page runs as JavaScript, and the checksums are of native code.
@@ -94,7 +95,7 @@ test "a game that was saved by the first version opens on the same birds" with t
   set_time_limit(120s)
   tab = open_tab("/")
   for level in Shore.all {
-    tab.store(:local, "albatross-reunion", first_save.replace("SHORE", level.name))
+    store_text(tab, last_colony_save.replace("SHORE", level.name))
     tab.reload()
 
     var start = generate.puzzle(level, 999).start

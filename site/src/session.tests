@@ -1,9 +1,6 @@
-import json
 import test_tabs { BrowserTab, css, open_tab, role, wait }
-import ./playing {
-  Who, click_between, click_place, hearts, link_shown, nest_of, open_save, screens, settle_unaided,
-  settled_in_first_save, tally,
-}
+import ./playing { click_between, click_place, hearts, link_shown, screens, settle_unaided, tally }
+import ./storing { change_unheard, first_save, open_save, store_text, stored, unread }
 
 with test_tabs
 
@@ -42,23 +39,12 @@ test "two tabs share a game, and neither can undo the other's moves" {
 
 test "the game can be played when what's saved is garbled, or nothing can be saved" {
   tab = open_tab("/")
-  if each(true, false) {
-    tab.store(:local, "albatross-reunion", "[squawk")
-  } else {
-    tab.set_storage_full(true)
-  }
+  if each(true, false) { store_text(tab, "[squawk") } else { tab.set_storage_full(true) }
 
   tab.reload()
   click_between(tab, :ada, :dot)
   click_between(tab, :ben, :cleo)
   expect tally(tab)[0] == "2 of 4"
-}
-
-// Saves a couple as another tab would, while this one hears nothing, as a frozen tab doesn't.
-fn pair_unheard(tab: BrowserTab, a: Who, b: Who) {
-  var newer = json.decode<Logbook>(tab.stored(:local, "albatross-reunion") else "")
-  newer.visits[0].marks.push(:link(Pair(Int(a), Int(b)), :couple))
-  tab.store(:local, "albatross-reunion", json.encode(newer), is_heard: false)
 }
 
 test "a tab that slept through another's move catches up, and doesn't save over it" {
@@ -69,7 +55,7 @@ test "a tab that slept through another's move catches up, and doesn't save over 
   tab.press("ctrl+z")
   tab.press("h")
   tab.click(css("#hint li:last-child button"))
-  pair_unheard(tab, :ben, :cleo)
+  change_unheard(tab, book => book.visits[0].marks.push(:link(Pair(1, 2), :couple)))
   expect link_shown(tab, :ben, :cleo) == "open"
   tab.click(each(css("#border-5-6"), css("#advice"), "Undo", "Redo", "Start over"))
   expect link_shown(tab, :ben, :cleo) == "couple" and tally(tab)[0] == "2 of 4"
@@ -84,12 +70,6 @@ const warning = "saved progress couldn’t be read"
 
 fn is_warning(tab: BrowserTab) -> Bool { tab.has_text(css("main"), warning) }
 
-// Sandbar 1 is settled, and Sandbar 2 is open with Ada and Ben paired.
-const first_save = `{"visits":[`
-  + settled_in_first_save
-  + `,{"level":"sandbar","number":2,`
-  + `"marks":[{"link":[{"low":0,"high":1},"couple"]}],"is_settled":false}]}`
-
 const misspelled_save = first_save.replace(`"high":1},"couple"`, `"high":1},"cuple"`)
 
 test "the first version's save opens with all its marks and wins, and no warning" {
@@ -97,7 +77,7 @@ test "the first version's save opens with all its marks and wins, and no warning
   expect link_shown(tab, :ada, :ben) == "couple" and hearts(tab) == ["♥1"] and not is_warning(tab)
   tab.click("Previous colony")
   expect tab.is_visible("The colony is settled")
-  expect tab.stored_keys(:local) == ["albatross-reunion"]
+  expect tab.stored_keys(:local) == [storing.save_key]
 }
 
 test "a damaged mark costs only its own colony's marks, and the page says so" {
@@ -111,7 +91,7 @@ test "a damaged mark costs only its own colony's marks, and the page says so" {
   expect not is_warning(tab)
   tab.reload()
   expect link_shown(tab, :ada, :ben) == "couple" and hearts(tab) == ["♥1"] and not is_warning(tab)
-  expect tab.stored(:local, "albatross-reunion.unread") == misspelled_save
+  expect unread(tab) == misspelled_save
 }
 
 test "a save that can't be read at all starts afresh, and the page says so" {
@@ -124,17 +104,17 @@ test "a save that can't be read at all starts afresh, and the page says so" {
   expect not is_warning(tab)
   tab.reload()
   expect tally(tab)[0] == "1 of 4" and not is_warning(tab)
-  expect tab.stored(:local, "albatross-reunion.unread") == "[squawk"
+  expect unread(tab) == "[squawk"
 }
 
 test "a tab that's open when the save is damaged says so, even if it slept through that" {
   is_heard = each(true, false)
   damaged = each(misspelled_save, first_save.replace(`"high":1},"couple"]`, `"high":1},"cou`))
   tab = open_save(first_save)
-  tab.store(:local, "albatross-reunion", damaged, is_heard: is_heard)
+  store_text(tab, damaged, is_heard: is_heard)
   if not is_heard { tab.click("Start over") }
   expect is_warning(tab) and hearts(tab) == ["♥1"] and tally(tab)[0] == "0 of 4"
-  expect tab.stored(:local, "albatross-reunion.unread") == damaged
+  expect unread(tab) == damaged
 
   click_between(tab, :ada, :ben)
   tab.reload()
@@ -147,8 +127,8 @@ test "a colony that's listed twice is damage, and can still be played" {
   settle_unaided(tab)
   tab.click("Next colony")
   if each(true, false) { click_between(tab, :ada, :ben) } else { settle_unaided(tab) }
-  damaged = (tab.stored(:local, "albatross-reunion") else "").replace(`"number":2`, `"number":1`)
-  tab.store(:local, "albatross-reunion", damaged, is_heard: false)
+  damaged = (stored(tab) else "").replace(`"number":2`, `"number":1`)
+  store_text(tab, damaged, is_heard: false)
   tab.reload()
   expect is_warning(tab) and hearts(tab) == ["♥1 ★1"]
   expect tab.is_visible("Colony 1") and tab.is_visible("The colony is settled")

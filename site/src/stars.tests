@@ -4,9 +4,10 @@ import test_tabs { BrowserTab, css, open_tab }
 import ./colony { Pair }
 import ./logbook { Logbook, Visit }
 import ./playing {
-  click_between, colony_shown, hearts, link_shown, open_save, settle_by_hints, settle_unaided,
-  settled_in_first_save, star, tally, winning_marks,
+  click_between, colony_shown, hearts, link_shown, settle_by_hints, settle_unaided, star, tally,
+  winning_marks,
 }
+import ./storing { change_unheard, first_save, open_save, store_text, stored }
 
 with test_tabs
 
@@ -64,13 +65,6 @@ test "help in one tab leaves Undo, Redo and the card alone in both" {
   expect tally(second)[0] == "2 of 4" and second.count(css("#nudge, #hint")) == 0
 }
 
-// Changes the save as another tab would, while this one hears nothing, as a frozen tab doesn't.
-fn change_unheard(tab: BrowserTab, change: fn(edit Logbook)) {
-  var newer = json.decode<Logbook>(tab.stored(:local, "albatross-reunion") else "")
-  change(edit newer)
-  tab.store(:local, "albatross-reunion", json.encode(newer), is_heard: false)
-}
-
 test "a tab that slept through another's help earns no star with its winning move" {
   visit = Visit { level: :sandbar, number: 1, star: :to_be_had, marks: winning_marks[1..] }
   tab = open_save(json.encode(Logbook { visits: [visit] }))
@@ -98,13 +92,7 @@ test "a tab that slept through another's moves helps with its own colony's lates
 
 test "what was played before there were stars counts as helped, and damaged marks cost no star" {
   set_time_limit(120s)
-  tab = open_save(
-    `{"visits":[`
-      + settled_in_first_save
-      + `,{"level":"sandbar","number":2,`
-      + `"marks":[{"link":[{"low":0,"high":1},"couple"]}],"is_settled":false}]}`
-  )
-
+  tab = open_save(first_save)
   expect hearts(tab) == ["♥1"] and star(tab) == "gone" and tab.count(css("#damage")) == 0
   tab.click("Start over")
   settle_unaided(tab)
@@ -112,9 +100,9 @@ test "what was played before there were stars counts as helped, and damaged mark
   settle_unaided(tab)
   expect hearts(tab) == ["♥3 ★1"]
 
-  (before, some(after)) = (tab.stored(:local, "albatross-reunion") else "").cut_last_text("couple")
-    else panic("colony 3 is saved last")
-  tab.store(:local, "albatross-reunion", before + "cuple" + after)
+  (before, some(after)) =
+    (stored(tab) else "").cut_last_text("couple") else panic("colony 3 is saved last")
+  store_text(tab, before + "cuple" + after)
   tab.reload()
   expect tab.has_text(css("#damage"), "saved progress couldn’t be read")
   expect hearts(tab) == ["♥3 ★1"] and star(tab) == "earned"

@@ -3,9 +3,10 @@ import ./colony { Pair }
 import ./game { Move }
 import ./shore { Shore }
 import ./playing {
-  choose, click_between, link_shown, open_device, pair_everyone, ranking_shown, screens,
-  store_marks, tally,
+  click_between, fill_ranking, link_shown, open_device, pair_everyone, ranking_shown, screens,
+  tally,
 }
+import ./storing { store_marks }
 
 with test_tabs
 
@@ -66,7 +67,7 @@ test "each way to go on from a wrong guess shows in the ranking, and the button 
   tab = open_tab("/")
   store_marks(tab, :sandbar, 8, [])
   pair_everyone(tab)
-  choose(tab, :ben, ["Sky Call 1st"])
+  fill_ranking(tab, :ben, ["Sky Call 1st"])
   tab.press("h")
   expect ranking_shown(tab, :ben) == ["Sky Call", "?", "Strut", "?"]
   tab.click("First try the Bow 2nd and the Wing Fan 4th.")

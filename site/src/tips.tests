@@ -4,10 +4,11 @@ import ./colony { Pair }
 import ./game { Game }
 import ./generate
 import ./layout
-import ./playing { click_between, click_place, store_marks, tally }
 import ./rules
 import ./shore { Shore }
 import ./words
+import ./playing { click_between, click_place, tally }
+import ./storing { store_marks }
 
 with test_tabs
 

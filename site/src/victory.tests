@@ -1,9 +1,9 @@
 import random
 import test_tabs { BrowserTab, css, open_tab }
 import ./playing {
-  choose, click_between, hearts, open_save, pair_everyone, settle_by_hints, settled_in_first_save,
-  tally, troubles,
+  click_between, fill_ranking, hearts, pair_everyone, settle_by_hints, tally, troubles,
 }
+import ./storing { open_save, settled_in_first_save }
 
 with test_tabs
 
@@ -11,16 +11,16 @@ test "a full board wins only when nobody would elope" {
   set_time_limit(120s)
   tab = open_tab("/")
   pair_everyone(tab)
-  choose(tab, :dot, ["Wing Fan 2nd", "Sky Call 4th"])
-  choose(tab, :eli, ["Bow 1st", "Sky Call 3rd"])
+  fill_ranking(tab, :dot, ["Wing Fan 2nd", "Sky Call 4th"])
+  fill_ranking(tab, :eli, ["Bow 1st", "Sky Call 3rd"])
   expect tab.count(css("#victory")) == 0
 
   // With the Bow first, Gus wants Hana, who would rather have a Bow than Eli's Strut.
-  choose(tab, :gus, ["Bow 1st", "Wing Fan 4th"])
+  fill_ranking(tab, :gus, ["Bow 1st", "Wing Fan 4th"])
   expect tally(tab) == ["4 of 4", "6 of 6"] and troubles(tab) == ["Gus and Hana would elope."]
   expect tab.count(css("#victory, .settled")) == 0
 
-  choose(tab, :gus, ["Wing Fan 1st", "Bow 4th"])
+  fill_ranking(tab, :gus, ["Wing Fan 1st", "Bow 4th"])
   expect tab.is_visible("The colony is settled") and tab.has_text(css("#victory"), "All 4 couples")
   expect tab.count(css("#profile, #guide")) == 0
   tab.click("Try the Dunes")
