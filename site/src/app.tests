@@ -4,7 +4,8 @@ import ./colony { Pair }
 import ./game { Move }
 import ./logbook { Logbook, Visit }
 import ./shore { Shore }
-import ./playing { click_between, nest_of, open_device, ranking_shown, screens, troubles }
+import ./playing { click_between, nest_of, ranking_shown, troubles }
+import ./screens { fits_across, open_device, screen_box, screens }
 import ./storing { store_marks, store_text }
 
 with test_tabs
@@ -38,8 +39,7 @@ test "on a phone, every nest and card of the largest colony is within the screen
   tab.click(role(:tab, "Headland"))
   tab.click(css("#bird-10"))
   for part in ["#nest-4", "#nest-8", "#profile", ".toolbar", "[role='tablist']"] {
-    box = tab.bounding_box(css(part))
-    expect box.x >= 0.0 and box.x + box.width <= 360.0
+    expect fits_across(tab.bounding_box(css(part)), screen_box(360, 740))
   }
 }
 
@@ -57,8 +57,7 @@ test "on a phone, the island still fits once there are wins on every shore" {
   tab = open_tab("/")
   tab.resize(360, 740)
   store_wins(tab, 12)
-  box = tab.bounding_box(css("#nest-8"))
-  expect box.x + box.width <= 360.0
+  expect fits_across(tab.bounding_box(css("#nest-8")), screen_box(360, 740))
 }
 
 test "on any screen, with any number of wins, nothing is cut off at the sides" {
@@ -71,7 +70,7 @@ test "on any screen, with any number of wins, nothing is cut off at the sides" {
   for (width, height) in screens + [(416, 800), (736, 800)] {
     tab.resize(width, height)
     for box in tab.bounding_boxes(css("h1, button, .nest, .leaf")) {
-      expect box.x >= 0.0 and box.x + box.width <= F64(width)
+      expect fits_across(box, screen_box(width, height))
     }
 
     expect not tab.overflows_horizontally(css("[role='tablist'], [role='tab'], .leaf"))

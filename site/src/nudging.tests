@@ -1,9 +1,10 @@
 // Nudges on the page. nudges.tests has what they say of other boards.
 import test_tabs { BrowserTab, css, open_tab, role }
 import ./playing {
-  click_between, click_place, fill_ranking, link_shown, nest_of, open_device, pair_everyone,
-  ranking_shown, screens, tally, winning_marks,
+  click_between, click_place, fill_ranking, link_shown, nest_of, pair_everyone, ranking_shown,
+  tally, winning_marks,
 }
+import ./screens { fits_down, open_device, screen_box, screens }
 import ./storing { store_marks, store_text }
 
 with test_tabs
@@ -114,7 +115,7 @@ test "on any screen, however it was scrolled, the nudge and the island are in vi
       tab.scroll_by(css("#island"), 0.0, scroll)
       tab.press("n")
       for box in [tab.bounding_box(css("#nudge"))] + tab.bounding_boxes(css(".nest")) {
-        expect box.y > -1.0 and box.y + box.height < F64(height + 1)
+        expect fits_down(box, screen_box(width, height), fit: :to_a_pixel)
       }
     }
   }

@@ -4,16 +4,13 @@
 //     Ada C:CSBW     Ben W:WSCB     Cleo W:CWBS
 //            Dot C:S?B?     Eli S:?W?S
 //     Finn S:BSCW    Gus B:?SC?     Hana B:BSWC
-import test_tabs { BrowserTab, css, open_blank_tab }
+import test_tabs { BrowserTab, css }
 import ./colony { Pair }
 import ./game { Move }
 import ./generate
 import ./words { ordinal }
 
 pub type Who = ada | ben | cleo | dot | eli | finn | gus | hana
-
-// The narrowest phone, a common one, a phone on its side, a tablet and a small laptop.
-pub const screens: List<(Int, Int)> = [(320, 568), (390, 800), (844, 390), (768, 1024), (1366, 650)]
 
 pub fn nest_of(bird: Who) -> Text { "#nest-{Int(bird)}" }
 
@@ -65,14 +62,6 @@ pub const winning_marks: List<Move> = [
   :guess(6, 0, :wing_fan),
   :guess(6, 3, :bow),
 ]
-
-// A touch screen gets larger buttons and text.
-pub fn open_device(is_touch: Bool) -> BrowserTab {
-  tab = open_blank_tab()
-  if is_touch { tab.add_touch_screen() }
-  tab.visit("/")
-  tab
-}
 
 // The count of wins, and of any stars, on each shore that has any.
 pub fn hearts(tab: BrowserTab) -> List<Text> {

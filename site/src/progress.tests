@@ -2,9 +2,8 @@ import json
 import test_tabs { BrowserTab, css, open_tab, role }
 import ./colony { Pair }
 import ./logbook { Logbook, Visit }
-import ./playing {
-  click_between, hearts, link_shown, open_device, screens, settle_unaided, star, tally,
-}
+import ./playing { click_between, hearts, link_shown, settle_unaided, star, tally }
+import ./screens { is_within, open_device, screen_box, screens }
 import ./storing {
   choose_file, crowded_file, download_file, load_file, offer, open_save, store_text, stored, unread,
 }
@@ -271,14 +270,6 @@ test "saving and loading work by keyboard" {
   expect has_just_ada_and_dot(tab) and tab.is_focused("How to play")
 }
 
-fn is_in_view(tab: BrowserTab, target: Str, width: Int, height: Int) -> Bool {
-  box = tab.bounding_box(target)
-  box.x >= 0.0
-    and box.x + box.width <= F64(width)
-    and box.y >= 0.0
-    and box.y + box.height <= F64(height)
-}
-
 test "on any screen, the buttons, a refusal and the offer are all in view" {
   set_time_limit(120s)
   tab = open_device(each(false, true))
@@ -287,11 +278,11 @@ test "on any screen, the buttons, a refusal and the offer are all in view" {
     tab.resize(width, height)
     choose_file(tab, "hello")
     for target in ["Save progress", "Load progress", css("#refusal")] {
-      expect is_in_view(tab, target, width, height)
+      expect is_within(tab.bounding_box(target), screen_box(width, height))
     }
 
     choose_file(tab, file)
-    expect is_in_view(tab, css("dialog.confirm"), width, height)
+    expect is_within(tab.bounding_box(css("dialog.confirm")), screen_box(width, height))
     expect not tab.overflows_horizontally(css("dialog"))
     tab.click("Load")
   }

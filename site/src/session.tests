@@ -1,5 +1,6 @@
 import test_tabs { BrowserTab, css, open_tab, role, wait }
-import ./playing { click_between, click_place, hearts, link_shown, screens, settle_unaided, tally }
+import ./playing { click_between, click_place, hearts, link_shown, settle_unaided, tally }
+import ./screens { fits_down, screen_box, screens }
 import ./storing { change_unheard, first_save, open_save, store_text, stored, unread }
 
 with test_tabs
@@ -147,6 +148,6 @@ test "on any screen, the warning is in view when the page opens" {
     tab.reload()
     wait(200ms)
     box = tab.bounding_box(css("#damage"))
-    expect box.y >= 0.0 and box.y + box.height < F64(height + 1)
+    expect box.y >= 0.0 and fits_down(box, screen_box(width, height), fit: :to_a_pixel)
   }
 }

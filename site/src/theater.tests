@@ -1,11 +1,9 @@
-import test_tabs { BoundingBox, BrowserTab, css, open_tab, role, wait }
+import test_tabs { BrowserTab, css, open_tab, role, wait }
 import ./colony { Pair }
 import ./game { Move }
 import ./shore { Shore }
-import ./playing {
-  click_between, fill_ranking, link_shown, open_device, pair_everyone, ranking_shown, screens,
-  tally,
-}
+import ./playing { click_between, fill_ranking, link_shown, pair_everyone, ranking_shown, tally }
+import ./screens { fits_down, is_within, open_device, screen_box, screens }
 import ./storing { store_marks }
 
 with test_tabs
@@ -167,20 +165,15 @@ test "choosing a bird, by a click or an arrow key, closes the hint" {
   expect tab.count(css("#hint")) == 0 and tab.texts(css("#profile h2")) == ["Ben"]
 }
 
-fn is_within(box: BoundingBox, frame: BoundingBox) -> Bool {
-  box.x > frame.x - 1.0
-    and box.y > frame.y - 1.0
-    and box.x + box.width < frame.x + frame.width + 1.0
-    and box.y + box.height < frame.y + frame.height + 1.0
-}
-
 // Nothing cuts off the line that's being acted, or the birds that it lights.
 fn expect_in_view(tab: BrowserTab, width: Int, height: Int) {
-  screen = BoundingBox { x: 0.0, y: 0.0, width: F64(width), height: F64(height) }
+  screen = screen_box(width, height)
   line = tab.bounding_box(css("#hint [aria-current='step']"))
-  expect is_within(line, screen)
-  expect tab.bounding_boxes(css("#hint ol, .notebook")).all(frame => is_within(line, frame))
-  expect tab.bounding_boxes(css(".nest:not(.offstage)")).all(nest => is_within(nest, screen))
+  expect is_within(line, screen, fit: :to_a_pixel)
+  expect tab.bounding_boxes(css("#hint ol, .notebook"))
+    .all(frame => is_within(line, frame, fit: :to_a_pixel))
+  expect tab.bounding_boxes(css(".nest:not(.offstage)"))
+    .all(nest => is_within(nest, screen, fit: :to_a_pixel))
 }
 
 // Lets the hint play to its end, and returns its lines.
@@ -220,8 +213,7 @@ test "on any screen, however it was scrolled, the line that's acted is in view w
   tab.scroll_by(css("#island"), 0.0, 2000.0)
   tab.press("h")
   expect watch(tab, width, height).size == 29
-  advice = tab.bounding_box(css("#advice"))
-  expect advice.y + advice.height <= F64(height)
+  expect fits_down(tab.bounding_box(css("#advice")), screen_box(width, height))
 
   for line in [1, 15] {
     tab.click(css("#hint li:nth-child({line}) button"))
@@ -234,8 +226,8 @@ test "on any screen, however it was scrolled, the line that's acted is in view w
 
 fn expect_line_and_island(tab: BrowserTab, width: Int, height: Int) {
   expect_in_view(tab, width, height)
-  screen = BoundingBox { x: 0.0, y: 0.0, width: F64(width), height: F64(height) }
-  expect is_within(tab.bounding_box(css("#island")), screen)
+  screen = screen_box(width, height)
+  expect is_within(tab.bounding_box(css("#island")), screen, fit: :to_a_pixel)
 }
 
 test "on a small phone, a long line shows whole, with the whole island" {

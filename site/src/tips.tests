@@ -8,6 +8,7 @@ import ./rules
 import ./shore { Shore }
 import ./words
 import ./playing { click_between, click_place, tally }
+import ./screens { is_within, screen_box }
 import ./storing { store_marks }
 
 with test_tabs
@@ -62,8 +63,7 @@ test "on any shore and screen, all such words can be read, hide no clue and let 
   for (pair, sentence) in signs {
     expect_words(tab, pair, sentence)
     (tip, island) = (tab.bounding_box(role(:tooltip)), tab.bounding_box(css("#island")))
-    expect tip.x >= 0.0 and tip.x + tip.width <= F64(width)
-    expect tip.y >= 0.0 and tip.y + tip.height <= F64(height)
+    expect is_within(tip, screen_box(width, height))
 
     // This step fails if the words are in the pointer's way.
     (extent, middle) = (layout.extent(puzzle.answer), tip.y + tip.height / 2.0 - island.y)
