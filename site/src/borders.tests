@@ -2,7 +2,7 @@ import math { tau }
 import random
 import test_tabs { BoundingBox, BrowserTab, css, open_tab }
 import ./generate
-import ./hints
+import ./marking
 import ./shore { Shore }
 import ./playing {
   border_of, click_between, click_place, link_shown, nest_of, ranking_shown, tally, troubles,
@@ -143,7 +143,7 @@ test "the island shows every mark, every elopement and nothing more" {
   puzzle = generate.puzzle(level, 1)
   var rng = random.new(Int(level))
   for _ in 0..12 {
-    current = hints.half_played(edit rng, puzzle, rng.below(30), rng.below(60))
+    current = marking.half_played(edit rng, puzzle, rng.below(30), rng.below(60))
     flock = current.position.flock
     store_marks(tab, level, 1, current.marks())
     expect_drawn(tab, ".cross", current.position.ruled_out)

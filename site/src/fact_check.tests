@@ -8,6 +8,7 @@ import ./game { Game, Move }
 import ./generate { Puzzle }
 import ./hints { Hint }
 import ./logbook { Number }
+import ./marking
 import ./ranking { Ranking }
 import ./scenes { Act, Beat }
 import ./shore { Shore }
@@ -562,14 +563,14 @@ fn in_order(act: Act) -> Act {
 fn forms_heard(level: Shore, number: Int) -> List<Form> {
   puzzle = generate.puzzle(level, number)
   var rng = random.new(number), heard = List<Form>()
-  for mark in hints.every_mistake(puzzle) {
+  for mark in marking.every_mistake(puzzle) {
     current = Game(puzzle.start, [mark])
     found = hints.hint(puzzle, current) else panic("one mark settles nothing")
     heard.append(check_hint(found, current.position, puzzle.answer))
   }
 
   for (lucky, scribbles) in [(0, 0), (0, 12), (12, 3)] {
-    var current = hints.half_played(edit rng, puzzle, lucky, scribbles)
+    var current = marking.half_played(edit rng, puzzle, lucky, scribbles)
     while hints.hint(puzzle, current) is some(found) {
       heard.append(check_hint(found, current.position, puzzle.answer))
       for move in found.moves { current.play(move) }
@@ -607,7 +608,7 @@ test "a hint's reasons lead to its conclusion, however many wrong guesses there 
   set_time_limit(120s)
   puzzle = generate.puzzle(level, number)
   var rng = random.new(seed)
-  var current = hints.half_played(edit rng, puzzle, 60, rng.below(8))
+  var current = marking.half_played(edit rng, puzzle, 60, rng.below(8))
   for bird in puzzle.answer.ids() {
     for place in 0..4 {
       for dance in rng.sample(Dance.all, 3) { current.play(:guess(bird, place, dance)) }

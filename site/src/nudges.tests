@@ -1,7 +1,9 @@
+// What a nudge says of a board. nudges_on_the_page.tests has how it's shown and closed.
 // The examples are from the first colony on the Sandbar, which playing.tests draws.
 import random
 import ./colony { Pair }
 import ./logbook { Number }
+import ./marking
 import ./playing { winning_marks }
 import ./shore { Shore }
 
@@ -54,9 +56,9 @@ test "from any board to its answer, the nudges count the wrong marks and foretel
   set_time_limit(120s)
   puzzle = generate.puzzle(level, number)
   var rng = random.new(seed)
-  var current = hints.half_played(edit rng, puzzle, lucky, scribbles)
+  var current = marking.half_played(edit rng, puzzle, lucky, scribbles)
   while hints.hint(puzzle, current) is some(found) {
-    expect nudge(puzzle, current, true) == some(:count(hints.right_and_wrong(puzzle, current).1))
+    expect nudge(puzzle, current, true) == some(:count(marking.right_and_wrong(puzzle, current).1))
     expect lines(puzzle, current)[1] == foretold(found, puzzle.answer.ids().map(name))
     for move in found.moves { current.play(move) }
   }
