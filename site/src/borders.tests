@@ -120,6 +120,19 @@ test "a click on a glance explains it, and pairs nobody" {
   expect tab.texts(css("#profile h2")) == ["Dot"] and tally(tab)[0] == "0 of 4"
 }
 
+test "a cross shows beside an eye, and a click takes it away before the eye explains itself" {
+  tab = open_tab("/")
+  border = border_of(:dot, :eli)
+  tab.right_click(css(border))
+  expect tab.count(css("{border} .cross")) == 1 and tab.count(css("{border} .glance")) == 1
+  tab.click("Nudge me")
+  expect tab.texts(css("#nudge")) == ["No mark is wrong."]
+  click_between(tab, :dot, :eli)
+  expect tab.count(css(".cross, #nudge, #profile")) == 0
+  click_between(tab, :dot, :eli)
+  expect tab.texts(css("#profile h2")) == ["Dot"] and tab.is_disabled("Start over")
+}
+
 test "a cross shows between two birds that would elope" {
   tab = open_tab("/")
   tab.right_click(css(border_of(:ben, :cleo)))

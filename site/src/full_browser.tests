@@ -7,7 +7,9 @@ import ./game { Move }
 import ./generate
 import ./logbook { Logbook, Star, Visit }
 import ./playing { click_between, colony_shown, hearts, link_shown, settle_unaided, star, tally }
-import ./storing { choose_file, download_file, offer, open_save, says_unsaved, store_text, stored }
+import ./storing {
+  choose_file, download_file, offer, open_save, says_unsaved, store_text, stored, unread,
+}
 
 with test_tabs
 
@@ -51,6 +53,57 @@ test "its file and its next move keep the hearts and stars of both tabs" {
     tab.reload()
     expect hearts(tab) == ["♥2 ★2"]
   }
+}
+
+test "a move that couldn't be saved is saved with the next, and is still a step to undo" {
+  tab = open_tab("/")
+  click_between(tab, :ada, :dot)
+  tab.set_storage_full(true)
+  click_between(tab, :ben, :cleo)
+  expect says_unsaved(tab)
+  tab.set_storage_full(false)
+  click_between(tab, :eli, :hana)
+  expect tally(tab)[0] == "3 of 4" and not says_unsaved(tab)
+  for button in ["Undo", "Undo", "Redo"] { tab.click(button) }
+  tab.reload()
+  expect link_shown(tab, :ada, :dot) == "couple" and link_shown(tab, :ben, :cleo) == "couple"
+  expect tally(tab)[0] == "2 of 4"
+}
+
+test "help that couldn't be saved outlasts another tab's move, and is saved with this tab's next" {
+  set_time_limit(120s)
+  (first, second) = (open_tab("/"), open_tab("/"))
+  click_between(first, :ada, :dot)
+  first.set_storage_full(true)
+  first.click("Nudge me")
+  expect star(first) == "gone" and star(second) == "still to be had"
+  expect first.count(css("#nudge")) == 1
+  first.set_storage_full(false)
+  click_between(second, :ben, :cleo)
+  expect tally(first)[0] == "2 of 4" and first.count(css("#nudge")) == 0 and star(first) == "gone"
+  click_between(first, :eli, :hana)
+  expect star(second) == "gone"
+  settle_unaided(second)
+  for tab in [first, second] {
+    tab.reload()
+    expect hearts(tab) == ["♥1"]
+  }
+}
+
+test "a win that couldn't be saved outlasts a save that can't be read at all" {
+  set_time_limit(120s)
+  tab = open_tab("/")
+  click_between(tab, :ada, :dot)
+  tab.set_storage_full(true)
+  settle_unaided(tab)
+  tab.set_storage_full(false)
+  store_text(tab, "[squawk")
+  expect tab.count(css("#damage")) == 1 and hearts(tab) == ["♥1 ★1"]
+  expect tab.is_visible("Colony 1") and tally(tab) == ["0 of 4", "0 of 6"]
+  click_between(tab, :ada, :dot)
+  tab.reload()
+  expect link_shown(tab, :ada, :dot) == "couple" and hearts(tab) == ["♥1 ★1"]
+  expect tab.count(css("#damage")) == 0 and unread(tab) == "[squawk"
 }
 
 // In the model, the Sandbar's first few colonies are each one couple short of being settled.

@@ -1,5 +1,6 @@
+import json
 import test_tabs { BrowserTab, css, open_tab, role, wait }
-import ./playing { click_between, click_place, hearts, link_shown, settle_unaided, tally }
+import ./playing { click_between, click_place, hearts, link_shown, settle_unaided, star, tally }
 import ./screens { fits_down, screen_box, screens }
 import ./storing { change_unheard, first_save, open_save, store_text, stored, unread }
 
@@ -36,6 +37,23 @@ test "two tabs share a game, and neither can undo the other's moves" {
   expect tally(first)[0] == "2 of 4" and first.is_disabled("Undo")
   second.click("Undo")
   expect link_shown(first, :ada, :dot) == "couple" and tally(first)[0] == "1 of 4"
+}
+
+test "another tab's change of colony closes a hint, and leaves each tab its own tool" {
+  set_time_limit(120s)
+  (first, second) = (open_tab("/"), open_tab("/"))
+  first.click("Rule out")
+  first.click("Act out a hint")
+  expect first.count(css("#hint")) == 1 and first.count(css(".offstage")) > 0
+  second.click("Next colony")
+  expect first.is_visible("Colony 2") and first.count(css("#hint, .offstage")) == 0
+  expect star(first) == "still to be had"
+  expect first.attribute("Rule out", "aria-pressed") == "true"
+  expect second.attribute("Rule out", "aria-pressed") == "false"
+  first.click("Previous colony")
+  expect star(first) == "gone" and star(second) == "gone"
+  first.reload()
+  expect first.attribute("Rule out", "aria-pressed") == "false"
 }
 
 test "the game can be played when what's saved is garbled, or nothing can be saved" {
@@ -138,6 +156,19 @@ test "a colony that's listed twice is damage, and can still be played" {
     expect tally(tab) == ["0 of 4", "0 of 6"] and hearts(tab) == ["♥1 ★1"] and not is_warning(tab)
     tab.reload()
   }
+}
+
+test "of two entries with as many marks, the earlier's are kept, with the help of either" {
+  visits = [
+    Visit { level: :sandbar, number: 1, star: :to_be_had, marks: [:link(Pair(0, 3), :couple)] },
+    Visit { level: :dunes, number: 5, star: :earned, is_won: true },
+    Visit { level: :sandbar, number: 1, star: :gone, marks: [:link(Pair(1, 2), :couple)] },
+  ]
+
+  tab = open_save(json.encode(Logbook { visits }))
+  expect is_warning(tab) and tab.is_visible("Colony 1") and star(tab) == "gone"
+  expect link_shown(tab, :ada, :dot) == "couple" and tally(tab)[0] == "1 of 4"
+  expect tab.texts(role(:tab)) == ["Sandbar", "Dunes ♥1 ★1 settled", "Lagoon", "Headland"]
 }
 
 test "on any screen, the warning is in view when the page opens" {

@@ -2,7 +2,9 @@ import test_tabs { BrowserTab, css, open_tab, role, wait }
 import ./colony { Pair }
 import ./game { Move }
 import ./shore { Shore }
-import ./playing { click_between, fill_ranking, link_shown, pair_everyone, ranking_shown, tally }
+import ./playing {
+  click_between, fill_ranking, link_shown, pair_everyone, ranking_shown, tally, troubles,
+}
 import ./screens { fits_down, is_within, open_device, screen_box, screens }
 import ./storing { store_marks }
 
@@ -30,6 +32,21 @@ test "a hint acts out the elopement that a wrong couple would cause, and marks n
   expect link_shown(tab, :cleo, :eli) == "open" and tally(tab)[0] == "1 of 4"
   tab.click("Part Ada and Ben")
   expect tally(tab)[0] == "0 of 4" and tab.count(css("#hint, .offstage")) == 0
+}
+
+test "an elopement that's on the board is acted out with no supposing" {
+  tab = open_tab("/")
+  click_between(tab, :ada, :ben)
+  click_between(tab, :cleo, :eli)
+  expect troubles(tab) == ["Ben and Cleo would elope.", "Dot’s glance at Ben doesn’t fit."]
+  tab.click("Act out a hint")
+  expect tab.texts(css("#advice")) == ["Part Ada and Ben"]
+  expect tab.texts(css("#hint li")) == [
+    "Ben would rather have Cleo’s Wing Fan than Ada’s Sky Call.",
+    "Cleo would rather have Ben’s Wing Fan than Eli’s Strut.",
+    "So Ben and Cleo elope, and leave Ada and Eli behind.",
+    "Ada and Ben don’t belong together.",
+  ]
 }
 
 test "an earlier deduction shows on the island, but isn't written on the player's board" {

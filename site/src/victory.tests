@@ -1,7 +1,10 @@
+import json
 import random
-import test_tabs { BrowserTab, css, open_tab }
+import test_tabs { BrowserTab, css, open_tab, role }
+import ./logbook { Logbook, Visit }
 import ./playing {
-  click_between, fill_ranking, hearts, pair_everyone, settle_by_hints, tally, troubles,
+  click_between, fill_ranking, hearts, pair_everyone, settle_by_hints, settle_unaided, tally,
+  troubles,
 }
 import ./storing { open_save, settled_in_first_save }
 
@@ -48,6 +51,29 @@ test "a win that the first version saved outlasts a stray click" {
   tab.reload()
   expect tally(tab) == ["3 of 4", "6 of 6"] and not tab.is_visible("The colony is settled")
   expect hearts(tab) == ["♥1"]
+}
+
+test "the last colony of a shore only leads to the next shore, where that was left" {
+  set_time_limit(120s)
+  visits = [
+    Visit { level: :dunes, number: 3, star: :to_be_had },
+    Visit { level: :sandbar, number: 999, star: :to_be_had },
+  ]
+
+  tab = open_save(json.encode(Logbook { visits }))
+  settle_unaided(tab)
+  expect tab.is_disabled("Next colony") and tab.texts(css("#victory button")) == ["Try the Dunes"]
+  tab.click("Try the Dunes")
+  expect tab.is_visible("Colony 3")
+  expect tab.texts(css("[role='tab'][aria-selected='true']")) == ["Dunes"]
+}
+
+test "a win on the last shore only leads to another colony" {
+  set_time_limit(180s)
+  tab = open_tab("/")
+  tab.click(role(:tab, "Headland"))
+  settle_by_hints(tab)
+  expect tab.texts(css("#victory button")) == ["Another colony"]
 }
 
 type Deed = settle | stray_click | undo | redo | start_over | other_colony | reload
