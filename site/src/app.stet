@@ -63,7 +63,7 @@ view Puzzle() {
 
   <div class="sea" class.staged={theater.hint is not none}><Island current={current}/></div>
   <div class="notebook">
-    if session.shows_damage { <DamageNotice/> }
+    if session.save.shows_damage { <DamageNotice/> }
     <section class="leaf" class.nudging={nudge is not none} aria-label="Progress">
       <Toolbar/>
       <Tally current={current}/>

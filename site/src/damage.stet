@@ -10,6 +10,6 @@ pub view DamageNotice() {
 
   <section id="damage" class="leaf" role="alert">
     <p>"Your saved progress couldn’t be read in full. Whatever could be read has been kept."</p>
-    <button on.click={session.dismiss_damage()}>"Dismiss"</button>
+    <button on.click={session.save.dismiss_damage()}>"Dismiss"</button>
   </section>
 }

@@ -32,7 +32,7 @@ pub view Progress(on.loaded) {
     )
 
     if not is_wanted { return }
-    if session.load(file) { await on.loaded() } else { refuse(:no_room) }
+    if session.save.load(file) { await on.loaded() } else { refuse(:no_room) }
   }
 
   fn refuse(reason: Refusal) {
@@ -64,6 +64,6 @@ fn holdings(file: Logbook) -> Text {
 }
 
 fn save_file() {
-  session.catch_up()
+  session.save.catch_up()
   Files.download(Files.from_bytes(backup.file_name, "application/json", backup.write(session.book)))
 }

@@ -1,6 +1,6 @@
 // A browser saves only a colony's shore, number and marks, so the colonies that people have played
 // must stay as they are. If a test here fails, the change would put other birds under their marks.
-// Undo it, or else save under a new key in session.stet before you write down new checksums.
+// Undo it, or else save under a new key in autosave.stet before you write down new checksums.
 import crc
 import test_tabs { css, open_tab }
 import ./generate
