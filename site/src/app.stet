@@ -46,7 +46,7 @@ view Page() {
     <main>
       // Tab goes straight to a bird, and a click between two mustn't give all this the focus.
       <tabs.Panel id="shores" class="shore" tabindex={none}>
-        <Puzzle key={(session.level, session.number)}/>
+        <Puzzle key={(session.shore, session.number)}/>
       </tabs.Panel>
     </main>
     if toolbar.shows_help { <Help on.close={toolbar.close_help()}/> }

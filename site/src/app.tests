@@ -45,11 +45,11 @@ test "on a phone, every nest and card of the largest colony is within the screen
 
 // Saves this many wins and stars on each shore, and opens the last colony.
 fn store_wins(tab: BrowserTab, wins: Int) {
-  var visits = Shore.all.flat_map(level => {
-    List.filled_by(wins, i => Visit { level, number: i + 1, star: :earned, is_won: true })
+  var visits = Shore.all.flat_map(shore => {
+    List.filled_by(wins, i => Visit { shore, number: i + 1, star: :earned, is_won: true })
   })
 
-  visits.push(Visit { level: :headland, number: 999 })
+  visits.push(Visit { shore: :headland, number: 999 })
   store_text(tab, json.encode(Logbook { visits }))
 }
 

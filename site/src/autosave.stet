@@ -46,7 +46,7 @@ pub helper autosave(on.board_replaced) {
 
   // The open colony and its marks, now and as of this tab's last move or `on.board_replaced`. The
   // star isn't part of this, since a tab that has only asked for help has made no move.
-  live board = (@book.current().level, @book.current().number, @book.current().marks)
+  live board = (@book.current().shore, @book.current().number, @book.current().marks)
   var last_board = @board
 
   pub var shows_damage = false
@@ -78,14 +78,14 @@ pub helper autosave(on.board_replaced) {
     report_new_board()
   }
 
-  pub fn open(level: Shore, number: Number) {
-    change_and_save(it => it.open(level, number))
+  pub fn open(shore: Shore, number: Number) {
+    change_and_save(it => it.open(shore, number))
     report_new_board()
   }
 
   // A tab that was behind stays in this colony, and its help is then about the latest marks.
-  pub fn note_help(level: Shore, number: Number) {
-    change_and_save(it => it.note_help(level, number))
+  pub fn note_help(shore: Shore, number: Number) {
+    change_and_save(it => it.note_help(shore, number))
     report_new_board()
   }
 

@@ -39,7 +39,7 @@ test "a tab that slept through another's move catches up, and doesn't save over 
 test "a tab that missed a load's save, and only hears of the load, keeps its own help" {
   tab = open_tab("/")
   tab.press("n")
-  loaded = Logbook { visits: [Visit { level: :sandbar, number: 1, star: :to_be_had }] }
+  loaded = Logbook { visits: [Visit { shore: :sandbar, number: 1, star: :to_be_had }] }
   store_text(tab, json.encode(loaded), is_heard: false)
   store_text(tab, "another load", key: load_key)
   expect tab.count(css("#nudge")) == 0 and star(tab) == "gone"
@@ -120,9 +120,9 @@ test "a colony that's listed twice is damage, and can still be played" {
 
 test "of two entries with as many marks, the earlier's are kept, with the help of either" {
   visits = [
-    Visit { level: :sandbar, number: 1, star: :to_be_had, marks: [:link(Pair(0, 3), :couple)] },
-    Visit { level: :dunes, number: 5, star: :earned, is_won: true },
-    Visit { level: :sandbar, number: 1, star: :gone, marks: [:link(Pair(1, 2), :couple)] },
+    Visit { shore: :sandbar, number: 1, star: :to_be_had, marks: [:link(Pair(0, 3), :couple)] },
+    Visit { shore: :dunes, number: 5, star: :earned, is_won: true },
+    Visit { shore: :sandbar, number: 1, star: :gone, marks: [:link(Pair(1, 2), :couple)] },
   ]
 
   tab = open_save(json.encode(Logbook { visits }))

@@ -31,7 +31,7 @@ pub fn read(text: Str) -> Logbook? {
 }
 
 fn fits_its_shore(visit: Visit) -> Bool {
-  cells = hex.cells_of(visit.level.map)
+  cells = hex.cells_of(visit.shore.map)
   visit.marks.all(mark => salvage.has_a_place(mark, cells))
 }
 

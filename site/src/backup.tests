@@ -5,10 +5,10 @@ import ./shore { Shore }
 
 const book = Logbook {
   visits: [
-    Visit { level: :headland, number: 999, star: :earned, is_won: true },
-    Visit { level: :sandbar, number: 1, star: :gone },
+    Visit { shore: :headland, number: 999, star: :earned, is_won: true },
+    Visit { shore: :sandbar, number: 1, star: :gone },
     Visit {
-      level: :dunes,
+      shore: :dunes,
       number: 12,
       star: :to_be_had,
       marks: [:link(Pair(0, 1), :couple), :link(Pair(1, 2), :ruled_out), :guess(2, 0, :bow)],
@@ -30,11 +30,11 @@ expect read(write(Logbook {})) == Logbook {}
 expect read(write(Logbook { ..book, unread: "[squawk" })) == book
 
 test "a mark on any border or bird of any shore reads back" {
-  level = each(Shore.all)
-  flock = generate.puzzle(level, 1).start.flock
+  shore = each(Shore.all)
+  flock = generate.puzzle(shore, 1).start.flock
   marks = flock.neighbor_pairs().map(pair => Move.link(pair, :ruled_out))
     + flock.ids().map(bird => Move.guess(bird, 3, :bow))
-  marked = Logbook { visits: [Visit { level, number: 1, marks }] }
+  marked = Logbook { visits: [Visit { shore, number: 1, marks }] }
   expect read(write(marked)) == marked
 }
 

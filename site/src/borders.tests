@@ -88,10 +88,10 @@ test "whichever way an eye points, its tip is clear of every ranking" {
   set_time_limit(120s)
   tab = open_tab("/")
   var bearings = Set<Int>()
-  for level in Shore.all {
-    number = Int(level) + 1
-    store_marks(tab, level, number, [])
-    start = generate.puzzle(level, number).start
+  for shore in Shore.all {
+    number = Int(shore) + 1
+    store_marks(tab, shore, number, [])
+    start = generate.puzzle(shore, number).start
     slates = tab.bounding_boxes(css(".slate"))
     unit = slates[0].width / 122.0
     for glance in start.glances {
@@ -151,14 +151,14 @@ fn expect_drawn(tab: BrowserTab, selector: Str, pairs: [Pair]) {
 
 test "the island shows every mark, every elopement and nothing more" {
   set_time_limit(120s)
-  level = each(Shore.all)
+  shore = each(Shore.all)
   tab = open_tab("/")
-  puzzle = generate.puzzle(level, 1)
-  var rng = random.new(Int(level))
+  puzzle = generate.puzzle(shore, 1)
+  var rng = random.new(Int(shore))
   for _ in 0..12 {
     current = marking.half_played(edit rng, puzzle, rng.below(30), rng.below(60))
     flock = current.position.flock
-    store_marks(tab, level, 1, current.marks())
+    store_marks(tab, shore, 1, current.marks())
     expect_drawn(tab, ".cross", current.position.ruled_out)
     expect_drawn(tab, ".elopement", rules.elopements(flock))
     expect tab.count(css(".shared-nest")) == flock.couples().size

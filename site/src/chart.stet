@@ -11,13 +11,13 @@ pub view Chart() {
       id="shores"
       aria-label="Shores"
       items={Shore.all}
-      selected={session.level}
+      selected={session.shore}
       on.select={session.open(value, session.book.latest_number(value))}
     >
-      view label(level) {
-        {level.label}
-        wins = session.book.win_count(level)
-        stars = session.book.star_count(level)
+      view label(shore) {
+        {shore.label}
+        wins = session.book.win_count(shore)
+        stars = session.book.star_count(shore)
         if wins > 0 {
           <span class="settled">
             " ♥{wins}"

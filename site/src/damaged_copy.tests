@@ -91,7 +91,7 @@ test "whatever is saved, copies give way if that lets it fit, and only as far as
     :help => tab.press("n")
     :other_colony => tab.click("Next colony")
     :load => {
-      choose_file(tab, backup.write(Logbook { visits: [Visit { level: :dunes, number: 1 }] }))
+      choose_file(tab, backup.write(Logbook { visits: [Visit { shore: :dunes, number: 1 }] }))
       tab.click("Load")
     }
   }
@@ -105,7 +105,7 @@ test "whatever is saved, copies give way if that lets it fit, and only as far as
 
 test "the copy also gives way to the word that tells other tabs of a load" {
   set_time_limit(120s)
-  book = Logbook { visits: [Visit { level: :sandbar, number: 1 }] }
+  book = Logbook { visits: [Visit { shore: :sandbar, number: 1 }] }
   (first, second) = (open_save(json.encode(book)), open_tab("/"))
   first.store(:local, copy_keys[0], "[squawk".repeat(300))
   _ = leave_room(first, 0)

@@ -560,8 +560,8 @@ fn in_order(act: Act) -> Act {
 
 // Asks about each wrong mark by itself, and then follows the hints from a fresh board
 // and from two half-played ones.
-fn forms_heard(level: Shore, number: Int) -> List<Form> {
-  puzzle = generate.puzzle(level, number)
+fn forms_heard(shore: Shore, number: Int) -> List<Form> {
+  puzzle = generate.puzzle(shore, number)
   var rng = random.new(number), heard = List<Form>()
   for mark in marking.every_mistake(puzzle) {
     current = Game(puzzle.start, [mark])
@@ -583,8 +583,8 @@ fn forms_heard(level: Shore, number: Int) -> List<Form> {
 }
 
 // slow/every_colony.sh calls this for all the numbers that the page offers.
-fn are_hints_true(level: Shore, first: Int, count: Int) -> Bool {
-  List.filled_by(count, i => first + i).all(number => not forms_heard(level, number).is_empty())
+fn are_hints_true(shore: Shore, first: Int, count: Int) -> Bool {
+  List.filled_by(count, i => first + i).all(number => not forms_heard(shore, number).is_empty())
 }
 
 expect are_hints_true(:sandbar, 990, 10)
@@ -592,8 +592,8 @@ expect are_hints_true(:sandbar, 990, 10)
 test "every sentence of every hint is true, and every form of sentence is heard" {
   set_time_limit(120s)
   var heard = List<Form>()
-  for level in Shore.all {
-    for number in 1..=25 { heard.append(forms_heard(level, number)) }
+  for shore in Shore.all {
+    for number in 1..=25 { heard.append(forms_heard(shore, number)) }
   }
 
   expect Form.all.filter(form => not heard.has(form)) == []
@@ -601,12 +601,12 @@ test "every sentence of every hint is true, and every form of sentence is heard"
 
 // Random scribbles seldom fill a blank, so here most birds are paired and most blanks are guessed.
 test "a hint's reasons lead to its conclusion, however many wrong guesses there are" (
-  level: Shore,
+  shore: Shore,
   number: Number,
   seed: u32,
 ) {
   set_time_limit(120s)
-  puzzle = generate.puzzle(level, number)
+  puzzle = generate.puzzle(shore, number)
   var rng = random.new(seed)
   var current = marking.half_played(edit rng, puzzle, 60, rng.below(8))
   for bird in puzzle.answer.ids() {

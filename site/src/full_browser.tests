@@ -123,7 +123,7 @@ fn nearly_settled(number: Int) -> Visit {
     }
   }
 
-  Visit { level: :sandbar, number, star: :to_be_had, marks }
+  Visit { shore: :sandbar, number, star: :to_be_had, marks }
 }
 
 fn last_border(number: Int) -> Text {
@@ -232,7 +232,7 @@ test "a tab that slept through any save still puts its own heart and star in a f
   tab.set_storage_full(has_failed)
   tab.click(last_border(1))
   tab.set_storage_full(false)
-  other = Logbook { visits: [Visit { level: :sandbar, number: 2, star: :earned, is_won: true }] }
+  other = Logbook { visits: [Visit { shore: :sandbar, number: 2, star: :earned, is_won: true }] }
   text = if is_other_won { some(json.encode(other)) } else { none }
   store_text(tab, text, is_heard: false)
   kept = if each(true, false) {

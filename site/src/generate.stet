@@ -51,19 +51,19 @@ fn Puzzle.checked(birds: [Bird], glances: [Glance], take answer: Colony) -> Puzz
 
 // The same shore and number always give the same puzzle. Saved marks rely on that from one version
 // to the next, which published.tests checks.
-pub fn puzzle(level: Shore, number: Int) -> Puzzle {
-  var rng = random.stream(number, Int(level))
+pub fn puzzle(shore: Shore, number: Int) -> Puzzle {
+  var rng = random.stream(number, Int(shore))
   loop {
-    answer = settled_colony(edit rng, level)
+    answer = settled_colony(edit rng, shore)
     var start = Board { flock: Colony(answer.birds), glances: true_glances(answer) }
     if not solver.can_solve(start) { continue }
 
     // With every glance on show there'd be little need to think about elopements, so some go first.
     rng.shuffle(edit start.glances)
     drop_glances(edit start, answer.birds.size / 2)
-    hide_places(edit rng, edit start, answer, level)
+    hide_places(edit rng, edit start, answer, shore)
     drop_glances(edit start, fewest_glances)
-    if is_worth_playing(start, level) {
+    if is_worth_playing(start, shore) {
       return Puzzle.checked(start.flock.birds, start.glances, answer)
         else panic("a clue only goes if the solver can do without it")
     }
@@ -71,9 +71,9 @@ pub fn puzzle(level: Shore, number: Int) -> Puzzle {
 }
 
 // A puzzle has to be hard enough for its shore, and elopements have to play a real part in it.
-fn is_worth_playing(take position: Board, level: Shore) -> Bool {
+fn is_worth_playing(take position: Board, shore: Shore) -> Bool {
   secrets = position.flock.birds.count(bird => not bird.ranking.is_complete())
-  if secrets < level.secrets or position.glances.size < fewest_glances { return false }
+  if secrets < shore.secrets or position.glances.size < fewest_glances { return false }
 
   var rounds = 0, elopements = 0
   loop {
@@ -83,11 +83,11 @@ fn is_worth_playing(take position: Board, level: Shore) -> Bool {
     elopements += taken.count(step => step is :rule_out(found) and found.trouble is :elopement(_))
   }
 
-  rounds >= level.rounds and elopements >= position.flock.birds.size / 4
+  rounds >= shore.rounds and elopements >= position.flock.birds.size / 4
 }
 
-fn settled_colony(edit rng: Rng, level: Shore) -> Colony {
-  cells = hex.cells_of(level.map)
+fn settled_colony(edit rng: Rng, shore: Shore) -> Colony {
+  cells = hex.cells_of(shore.map)
   var dances = List.filled_by(cells.size, id => Dance.all[id % Dance.all.size])
   rng.shuffle(edit dances)
   var flock = Colony(List.filled_by(cells.size, id => Bird {
@@ -140,10 +140,10 @@ const ways_to_hide: List<List<Place>> = [
   [1, 2, 3],
 ]
 
-fn hide_places(edit rng: Rng, edit start: Board, answer: Colony, level: Shore) {
+fn hide_places(edit rng: Rng, edit start: Board, answer: Colony, shore: Shore) {
   var secrets = 0
   for bird in rng.sample(answer.ids(), answer.birds.size) {
-    if secrets < level.secrets and hide_some_of(edit rng, edit start, answer, bird) { secrets += 1 }
+    if secrets < shore.secrets and hide_some_of(edit rng, edit start, answer, bird) { secrets += 1 }
   }
 }
 

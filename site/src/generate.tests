@@ -69,10 +69,10 @@ fn count_answers(start: Board) -> Int {
 }
 
 // slow/every_colony.sh calls this for all the numbers that the page offers.
-fn ambiguous_among(level: Shore, first: Int, count: Int) -> List<Int> {
+fn ambiguous_among(shore: Shore, first: Int, count: Int) -> List<Int> {
   List
     .filled_by(count, i => first + i)
-    .filter(number => count_answers(puzzle(level, number).start) != 1)
+    .filter(number => count_answers(puzzle(shore, number).start) != 1)
 }
 
 expect ambiguous_among(:sandbar, 990, 10) == []
@@ -93,7 +93,7 @@ test "a number always gives the same puzzle, and the next number another" {
   expect puzzle(:sandbar, 5) != puzzle(:sandbar, 6)
 }
 
-expect Shore.all.map(level => hex.cells_of(level.map).size) == [8, 14, 18, 22]
+expect Shore.all.map(shore => hex.cells_of(shore.map).size) == [8, 14, 18, 22]
 
 // Two pairings, and two ways to fill in the first bird, show that the model can count past one.
 expect count_answers(Board { flock: samples.diamond("C:CB?? C:CBWS C:CBWS C:CBWS") }) == 4

@@ -4,8 +4,8 @@ import ./logbook { Number }
 import ./marking { half_played, right_and_wrong }
 import ./shore { Shore }
 
-fn script(moves: [Move], level: Shore = :sandbar, number: Int = 1) -> List<Text> {
-  puzzle = generate.puzzle(level, number)
+fn script(moves: [Move], shore: Shore = :sandbar, number: Int = 1) -> List<Text> {
+  puzzle = generate.puzzle(shore, number)
   found = hint(puzzle, Game(puzzle.start, moves)) else return []
   found.beats.map(beat => beat.line) + [found.advice]
 }
@@ -41,14 +41,14 @@ test "hints lead to the answer from a fresh board, and from a scribbled one" {
 type Turns = Int where 0 <= it <= 30
 
 test "hints lead to the answer from any board" (
-  level: Shore,
+  shore: Shore,
   number: Number,
   seed: u32,
   lucky: Turns,
   scribbles: Turns,
 ) {
   set_time_limit(120s)
-  puzzle = generate.puzzle(level, number)
+  puzzle = generate.puzzle(shore, number)
   var rng = random.new(seed)
   var current = half_played(edit rng, puzzle, lucky, scribbles)
   follow_hints(puzzle, edit current)
@@ -93,18 +93,18 @@ const eli_and_juno: List<Text> = [
 ]
 
 test "a couple's scene needs nothing before it once the player has made the deduction" {
-  expect script([:link(Pair(0, 1), :ruled_out), :link(Pair(4, 9), :couple)], level: :headland)
+  expect script([:link(Pair(0, 1), :ruled_out), :link(Pair(4, 9), :couple)], shore: :headland)
     == eli_and_juno
 }
 
 test "a couple whose trouble only shows after another deduction is told that first" {
-  expect script([:link(Pair(4, 9), :couple)], level: :headland)
+  expect script([:link(Pair(4, 9), :couple)], shore: :headland)
     == ["Ada and Ben can’t be a couple, since Ada and Eli would elope."] + eli_and_juno
 }
 
 test "a story leaves out the forced couples that have no part in its trouble" {
   // Gus and Kai would also leave Cleo with only Ben.
-  expect script([:link(Pair(6, 10), :couple)], level: :dunes) == [
+  expect script([:link(Pair(6, 10), :couple)], shore: :dunes) == [
     "Juno and Nia can’t be a couple, since Kai and Nia would elope.",
     "Suppose that Gus and Kai are a couple.",
     "Then Nia has nobody left but Milo.",

@@ -14,28 +14,34 @@ pub type Star = to_be_had | gone | earned
 // from the save counts as helped. The star is saved ahead of the marks, so that damage to them
 // can't hide it.
 pub data Visit {
-  level: Shore,
+  shore: Shore,
   number: Number,
   star: Star = :gone,
   marks: List<Move> = [],
   is_won: Bool = false,
 }
 
+// Saves and files keep the first version's names. It called a shore a level, and only saved whether
+// the board was settled at the moment. Reading that as a win gives its settled colonies a heart.
 pub Visit is Json {
+  shore as "level"
   is_won as "is_settled"
   version = 2
 
   fn upgrade(take old: VisitV1) -> Visit {
-    VisitV1 { level, number, marks, is_won } = take old
+    VisitV1 { shore, number, marks, is_won } = take old
     star: Star = if is_won or not marks.is_empty() { :gone } else { :to_be_had }
-    Visit { level, number, star, marks, is_won }
+    Visit { shore, number, star, marks, is_won }
   }
 }
 
 // A visit from before there were stars, which doesn't say whether the player had help.
-data VisitV1 { level: Shore, number: Number, marks: List<Move> = [], is_won: Bool = false }
+data VisitV1 { shore: Shore, number: Number, marks: List<Move> = [], is_won: Bool = false }
 
-pub VisitV1 is Json { is_won as "is_settled" }
+pub VisitV1 is Json {
+  shore as "level"
+  is_won as "is_settled"
+}
 
 // The last visit is to the colony that's open. If the save was damaged, `unread` has its text.
 pub data Logbook { visits: List<Visit> = [], unread: Text? = none }
@@ -45,26 +51,26 @@ Logbook is Json {
   is_saved = true
 }
 
-pub fn Logbook.current(self) -> Visit { @visits.last() else Visit { level: :sandbar, number: 1 } }
+pub fn Logbook.current(self) -> Visit { @visits.last() else Visit { shore: :sandbar, number: 1 } }
 
-pub fn Logbook.latest_number(self, level: Shore) -> Number {
-  @visits.last_where(it => it.level == level)?.number else 1
+pub fn Logbook.latest_number(self, shore: Shore) -> Number {
+  @visits.last_where(it => it.shore == shore)?.number else 1
 }
 
-pub fn Logbook.win_count(self, level: Shore) -> Int {
-  @visits.count(it => it.level == level and it.is_won)
+pub fn Logbook.win_count(self, shore: Shore) -> Int {
+  @visits.count(it => it.shore == shore and it.is_won)
 }
 
-pub fn Logbook.star_count(self, level: Shore) -> Int {
-  @visits.count(it => it.level == level and it.star == :earned)
+pub fn Logbook.star_count(self, shore: Shore) -> Int {
+  @visits.count(it => it.shore == shore and it.star == :earned)
 }
 
-pub fn Logbook.star(self, level: Shore, number: Number) -> Star {
-  claim result == star_of(self, level, number)
+pub fn Logbook.star(self, shore: Shore, number: Number) -> Star {
+  claim result == star_of(self, shore, number)
 
   var found = Star.to_be_had
   for visit in @visits {
-    if visit.level != level or visit.number != number { continue }
+    if visit.shore != shore or visit.number != number { continue }
     if visit.star == :earned { return :earned }
     if visit.star == :gone { found = :gone }
   }
@@ -72,13 +78,13 @@ pub fn Logbook.star(self, level: Shore, number: Number) -> Star {
   found
 }
 
-spec fn is_to(visit: Visit, level: Shore, number: Number) -> Bool {
-  visit.level == level and visit.number == number
+spec fn is_to(visit: Visit, shore: Shore, number: Number) -> Bool {
+  visit.shore == shore and visit.number == number
 }
 
 // The counts of hearts and stars rely on this, and so does a move.
 pub spec fn lists_each_once(visits: [Visit]) -> Bool {
-  visits.all_distinct(it => (it.level, it.number))
+  visits.all_distinct(it => (it.shore, it.number))
 }
 
 pub fn repeats_a_colony(visits: [Visit]) -> Bool {
@@ -88,24 +94,24 @@ pub fn repeats_a_colony(visits: [Visit]) -> Bool {
   for at, visit in visits {
     invariant every colony: (Shore, Number) {
       colonies.has(colony)
-        == any earlier in 0..at { (visits[earlier].level, visits[earlier].number) == colony }
+        == any earlier in 0..at { (visits[earlier].shore, visits[earlier].number) == colony }
     }
 
-    if colonies.has((visit.level, visit.number)) { return true }
-    colonies.add((visit.level, visit.number))
+    if colonies.has((visit.shore, visit.number)) { return true }
+    colonies.add((visit.shore, visit.number))
   }
 
   false
 }
 
-spec fn has_won(book: Logbook, level: Shore, number: Number) -> Bool {
-  any visit in book.visits { is_to(visit, level, number) and visit.is_won }
+spec fn has_won(book: Logbook, shore: Shore, number: Number) -> Bool {
+  any visit in book.visits { is_to(visit, shore, number) and visit.is_won }
 }
 
-spec fn star_of(book: Logbook, level: Shore, number: Number) -> Star {
-  if any visit in book.visits { is_to(visit, level, number) and visit.star == :earned } {
+spec fn star_of(book: Logbook, shore: Shore, number: Number) -> Star {
+  if any visit in book.visits { is_to(visit, shore, number) and visit.star == :earned } {
     :earned
-  } else if any visit in book.visits { is_to(visit, level, number) and visit.star == :gone } {
+  } else if any visit in book.visits { is_to(visit, shore, number) and visit.star == :gone } {
     :gone
   } else {
     :to_be_had
@@ -113,65 +119,65 @@ spec fn star_of(book: Logbook, level: Shore, number: Number) -> Star {
 }
 
 // This colony's star goes to `fate` if it was still to be had, and no other star changes.
-spec fn decides(before: Logbook, after: Logbook, level: Shore, number: Number, fate: Star) -> Bool {
-  every place: Shore {
-    every colony: Number {
-      was = star_of(before, place, colony)
-      is_decided = place == level and colony == number and was == :to_be_had
-      star_of(after, place, colony) == (if is_decided { fate } else { was })
+spec fn decides(before: Logbook, after: Logbook, shore: Shore, number: Number, fate: Star) -> Bool {
+  every any_shore: Shore {
+    every any_number: Number {
+      was = star_of(before, any_shore, any_number)
+      is_decided = any_shore == shore and any_number == number and was == :to_be_had
+      star_of(after, any_shore, any_number) == (if is_decided { fate } else { was })
     }
   }
 }
 
 // Every colony but this one has the marks that it had before.
-spec fn keeps_the_rest(before: Logbook, after: Logbook, level: Shore, number: Number) -> Bool {
+spec fn keeps_the_rest(before: Logbook, after: Logbook, shore: Shore, number: Number) -> Bool {
   every visit: Visit {
-    is_to(visit, level, number)
+    is_to(visit, shore, number)
       or visit.marks.is_empty()
       or after.visits.has(visit) == before.visits.has(visit)
   }
 }
 
 // The colony opens as it was left, or else with no marks. No win is lost or gained.
-spec fn is_opened(before: Logbook, after: Logbook, level: Shore, number: Number) -> Bool {
-  has_its_marks = if any visit in before.visits { is_to(visit, level, number) } {
+spec fn is_opened(before: Logbook, after: Logbook, shore: Shore, number: Number) -> Bool {
+  has_its_marks = if any visit in before.visits { is_to(visit, shore, number) } {
     any visit in before.visits {
-      is_to(visit, level, number) and visit.marks == after.current().marks
+      is_to(visit, shore, number) and visit.marks == after.current().marks
     }
   } else {
     after.current().marks.is_empty()
   }
 
-  is_to(after.current(), level, number)
+  is_to(after.current(), shore, number)
     and has_its_marks
-    and keeps_the_rest(before, after, level, number)
-    and every place: Shore {
-      every colony: Number {
-        has_won(after, place, colony) == has_won(before, place, colony)
+    and keeps_the_rest(before, after, shore, number)
+    and every any_shore: Shore {
+      every any_number: Number {
+        has_won(after, any_shore, any_number) == has_won(before, any_shore, any_number)
       }
     }
 }
 
-pub fn Logbook.open(edit self, level: Shore, number: Number) {
-  claim is_opened(old self, self, level, number)
-  claim decides(old self, self, level, number, :to_be_had)
+pub fn Logbook.open(edit self, shore: Shore, number: Number) {
+  claim is_opened(old self, self, shore, number)
+  claim decides(old self, self, shore, number, :to_be_had)
   claim if lists_each_once(old @visits) { lists_each_once(@visits) }
 
-  @reopen(level, number, @star(level, number))
+  @reopen(shore, number, @star(shore, number))
 }
 
 // Opens a colony that's about to have a nudge or a hint.
-pub fn Logbook.note_help(edit self, level: Shore, number: Number) {
-  claim decides(old self, self, level, number, :gone)
-  claim is_opened(old self, self, level, number)
+pub fn Logbook.note_help(edit self, shore: Shore, number: Number) {
+  claim decides(old self, self, shore, number, :gone)
+  claim is_opened(old self, self, shore, number)
   claim if lists_each_once(old @visits) { lists_each_once(@visits) }
 
-  @reopen(level, number, if @star(level, number) == :earned { :earned } else { :gone })
+  @reopen(shore, number, if @star(shore, number) == :earned { :earned } else { :gone })
 }
 
-fn Logbook.reopen(edit self, level: Shore, number: Number, star: Star) {
-  earlier = copy @visits.first_where(it => it.level == level and it.number == number)
-  @put(Visit { ..earlier else Visit { level, number }, star })
+fn Logbook.reopen(edit self, shore: Shore, number: Number, star: Star) {
+  earlier = copy @visits.first_where(it => it.shore == shore and it.number == number)
+  @put(Visit { ..earlier else Visit { shore, number }, star })
 }
 
 // `seen` is what the player had on the screen before this change. Returns whether it was written.
@@ -181,55 +187,55 @@ pub fn Logbook.write(edit self, seen: [Move], take visit: Visit) -> Bool {
   claim every earlier in old @visits {
     earlier.marks.is_empty()
       or @visits.has(earlier)
-      or (is_to(earlier, visit.level, visit.number) and earlier.marks == seen)
+      or (is_to(earlier, visit.shore, visit.number) and earlier.marks == seen)
   }
 
   claim result == every earlier in old @visits {
-    if is_to(earlier, visit.level, visit.number) { earlier.marks == seen }
+    if is_to(earlier, visit.shore, visit.number) { earlier.marks == seen }
   }
 
   claim if result {
-    is_to(@current(), visit.level, visit.number) and @current().marks == visit.marks
+    is_to(@current(), visit.shore, visit.number) and @current().marks == visit.marks
   } else {
     self == old self
   }
 
   // The open colony can always be played, from the marks that it shows.
-  claim if lists_each_once(old @visits) and is_to(old @current(), visit.level, visit.number) {
+  claim if lists_each_once(old @visits) and is_to(old @current(), visit.shore, visit.number) {
     result or seen != old @current().marks
   }
 
   // The colony is listed once, so its win is counted once.
   claim if result {
-    @visits.count(it => is_to(it, visit.level, visit.number)) == 1
+    @visits.count(it => is_to(it, visit.shore, visit.number)) == 1
   }
 
   claim if lists_each_once(old @visits) { lists_each_once(@visits) }
-  claim keeps_the_rest(old self, self, visit.level, visit.number)
+  claim keeps_the_rest(old self, self, visit.shore, visit.number)
 
   // No win is lost, and the only one that's gained is the visit's own.
-  claim every level: Shore {
+  claim every shore: Shore {
     every number: Number {
-      is_earned = result and visit.is_won and is_to(visit, level, number)
-      has_won(self, level, number) == (has_won(old self, level, number) or is_earned)
+      is_earned = result and visit.is_won and is_to(visit, shore, number)
+      has_won(self, shore, number) == (has_won(old self, shore, number) or is_earned)
     }
   }
 
   claim decides(
     old self,
     self,
-    visit.level,
+    visit.shore,
     visit.number,
     if result and visit.is_won { :earned } else { :to_be_had },
   )
 
   for earlier in @visits {
-    if earlier.level == visit.level and earlier.number == visit.number and earlier.marks != seen {
+    if earlier.shore == visit.shore and earlier.number == visit.number and earlier.marks != seen {
       return false
     }
   }
 
-  star = @star(visit.level, visit.number)
+  star = @star(visit.shore, visit.number)
   @put(Visit { ..visit, star: if star == :to_be_had and visit.is_won { :earned } else { star } })
   true
 }
@@ -238,7 +244,7 @@ pub fn Logbook.write(edit self, seen: [Move], take visit: Visit) -> Bool {
 spec fn has_the_marks(book: Logbook, other: Logbook) -> Bool {
   every visit in other.visits {
     visit.marks.is_empty() or any it in book.visits {
-      is_to(it, visit.level, visit.number) and it.marks == visit.marks
+      is_to(it, visit.shore, visit.number) and it.marks == visit.marks
     }
   }
 }
@@ -246,32 +252,32 @@ spec fn has_the_marks(book: Logbook, other: Logbook) -> Bool {
 // The marks and the open colony become the file's. Nothing that a player does takes away a win or a
 // star, or makes the page forget help, so those are kept beside the file's own.
 pub fn Logbook.loaded(self, file: Logbook) -> Logbook {
-  claim is_to(result.current(), file.current().level, file.current().number)
+  claim is_to(result.current(), file.current().shore, file.current().number)
   claim result.current().marks == file.current().marks
   claim has_the_marks(result, file) and has_the_marks(file, result)
   claim if lists_each_once(@visits) and lists_each_once(file.visits) {
     lists_each_once(result.visits)
   }
 
-  claim every level: Shore {
+  claim every shore: Shore {
     every number: Number {
-      has_won(result, level, number)
-        == (has_won(self, level, number) or has_won(file, level, number))
+      has_won(result, shore, number)
+        == (has_won(self, shore, number) or has_won(file, shore, number))
     }
   }
 
   // No star is lost or made up, and a load is no way to earn one after help.
-  claim every level: Shore {
+  claim every shore: Shore {
     every number: Number {
-      (own, filed) = (star_of(self, level, number), star_of(file, level, number))
-      star = star_of(result, level, number)
+      (own, filed) = (star_of(self, shore, number), star_of(file, shore, number))
+      star = star_of(result, shore, number)
       (star == :earned) == (own == :earned or filed == :earned)
         and (star == :to_be_had) == (own == :to_be_had and filed == :to_be_had)
     }
   }
 
   listed = if file.visits.is_empty() {
-    [Visit { level: :sandbar, number: 1, star: :to_be_had }]
+    [Visit { shore: :sandbar, number: 1, star: :to_be_had }]
   } else {
     file.visits
   }
@@ -284,12 +290,12 @@ pub fn Logbook.loaded(self, file: Logbook) -> Logbook {
 
     invariant every earlier in @visits[..at] {
       (not earlier.is_won and earlier.star == :to_be_had)
-        or (any it in listed { is_to(it, earlier.level, earlier.number) })
+        or (any it in listed { is_to(it, earlier.shore, earlier.number) })
         or visits.has(Visit { ..earlier, marks: [] })
     }
 
     if not own.is_won and own.star == :to_be_had { continue }
-    if listed.any(it => it.level == own.level and it.number == own.number) { continue }
+    if listed.any(it => it.shore == own.shore and it.number == own.number) { continue }
     visits.push(Visit { ..own, marks: [] })
   }
 
@@ -300,14 +306,14 @@ pub fn Logbook.loaded(self, file: Logbook) -> Logbook {
 
 // The visit, with this logbook's win, star or help for its colony too.
 fn Logbook.credited(self, visit: Visit) -> Visit {
-  spec own_star = star_of(self, visit.level, visit.number)
-  claim is_to(result, visit.level, visit.number) and result.marks == visit.marks
-  claim result.is_won == (visit.is_won or has_won(self, visit.level, visit.number))
+  spec own_star = star_of(self, visit.shore, visit.number)
+  claim is_to(result, visit.shore, visit.number) and result.marks == visit.marks
+  claim result.is_won == (visit.is_won or has_won(self, visit.shore, visit.number))
   claim (result.star == :earned) == (visit.star == :earned or own_star == :earned)
   claim (result.star == :to_be_had) == (visit.star == :to_be_had and own_star == :to_be_had)
 
-  own = @star(visit.level, visit.number)
-  has_win = @visits.any(it => it.level == visit.level and it.number == visit.number and it.is_won)
+  own = @star(visit.shore, visit.number)
+  has_win = @visits.any(it => it.shore == visit.shore and it.number == visit.number and it.is_won)
   Visit {
     ..visit,
     star: if own == :earned or visit.star == :to_be_had { own } else { visit.star },
@@ -318,12 +324,12 @@ fn Logbook.credited(self, visit: Visit) -> Visit {
 // A colony with no marks, win or help is forgotten once the player moves on to another on its
 // shore.
 fn Logbook.put(edit self, take visit: Visit) {
-  if @visits.any(it => it.level == visit.level and it.number == visit.number and it.is_won) {
+  if @visits.any(it => it.shore == visit.shore and it.number == visit.number and it.is_won) {
     visit.is_won = true
   }
 
   @visits.retain(it => {
-    it.level != visit.level
+    it.shore != visit.shore
       or (it.number != visit.number
         and (it.is_won or it.star != :to_be_had or not it.marks.is_empty()))
   })

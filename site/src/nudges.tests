@@ -47,14 +47,14 @@ fn foretold(found: hints.Hint, names: [Text]) -> Text {
 type Turns = Int where 0 <= it <= 30
 
 test "from any board to its answer, the nudges count the wrong marks and foretell the hint" (
-  level: Shore,
+  shore: Shore,
   number: Number,
   seed: u32,
   lucky: Turns,
   scribbles: Turns,
 ) {
   set_time_limit(120s)
-  puzzle = generate.puzzle(level, number)
+  puzzle = generate.puzzle(shore, number)
   var rng = random.new(seed)
   var current = marking.half_played(edit rng, puzzle, lucky, scribbles)
   while hints.hint(puzzle, current) is some(found) {

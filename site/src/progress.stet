@@ -58,8 +58,8 @@ pub view Progress(on.loaded) {
 }
 
 fn holdings(file: Logbook) -> Text {
-  hearts = Shore.all.sum(level => file.win_count(level))
-  stars = Shore.all.sum(level => file.star_count(level))
+  hearts = Shore.all.sum(shore => file.win_count(shore))
+  stars = Shore.all.sum(shore => file.star_count(shore))
   "♥{hearts} ★{stars}"
 }
 

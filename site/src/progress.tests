@@ -21,15 +21,15 @@ fn has_just_ada_and_dot(tab: BrowserTab) -> Bool {
 test "one file holds all four shores, and saving it changes nothing" {
   set_time_limit(120s)
   tab = open_tab("/")
-  for shore in ["Headland", "Lagoon", "Dunes", "Sandbar"] {
-    tab.click(role(:tab, shore))
+  for label in ["Headland", "Lagoon", "Dunes", "Sandbar"] {
+    tab.click(role(:tab, label))
     tab.right_click(css("#border-0-1"))
   }
 
   tab.press("n")
   before = stored(tab)
   book = backup.read(download_file(tab)) else Logbook {}
-  expect book.visits.map(it => (it.level, it.star, it.marks.size)) == [
+  expect book.visits.map(it => (it.shore, it.star, it.marks.size)) == [
     (:headland, :to_be_had, 1), (:lagoon, :to_be_had, 1), (:dunes, :to_be_had, 1),
     (:sandbar, :gone, 1),
   ]
@@ -48,7 +48,7 @@ test "the file has what another tab saved while this one slept" {
   set_time_limit(120s)
   tab = open_tab("/")
   click_between(tab, :ada, :dot)
-  newer = Logbook { visits: [Visit { level: :dunes, number: 7, star: :earned, is_won: true }] }
+  newer = Logbook { visits: [Visit { shore: :dunes, number: 7, star: :earned, is_won: true }] }
   store_text(tab, json.encode(newer), is_heard: false)
   expect backup.read(download_file(tab)) == newer
   expect tab.is_visible("Colony 7") and tab.is_disabled("Undo")
@@ -176,14 +176,14 @@ test "a file that's loaded twice counts once" {
 
 test "the offer counts the file's hearts and stars over all shores, and not the browser's" {
   tab = open_save(json.encode(Logbook {
-    visits: [Visit { level: :dunes, number: 9, is_won: true }],
+    visits: [Visit { shore: :dunes, number: 9, is_won: true }],
   }))
 
   visits = [
-    Visit { level: :sandbar, number: 1, star: :earned, is_won: true },
-    Visit { level: :lagoon, number: 1, star: :gone, is_won: true },
-    Visit { level: :headland, number: 4, star: :earned, is_won: true },
-    Visit { level: :dunes, number: 1, star: :gone },
+    Visit { shore: :sandbar, number: 1, star: :earned, is_won: true },
+    Visit { shore: :lagoon, number: 1, star: :gone, is_won: true },
+    Visit { shore: :headland, number: 4, star: :earned, is_won: true },
+    Visit { shore: :dunes, number: 1, star: :gone },
   ]
 
   choose_file(tab, backup.write(Logbook { visits }))
@@ -229,7 +229,7 @@ test "a load keeps a win that the browser couldn't save, and one that this tab s
   tab.set_storage_full(true)
   settle_unaided(tab)
   tab.set_storage_full(false)
-  newer = Logbook { visits: [Visit { level: :dunes, number: 7, is_won: true }] }
+  newer = Logbook { visits: [Visit { shore: :dunes, number: 7, is_won: true }] }
   store_text(tab, json.encode(newer), is_heard: false)
   load_file(tab, file)
   expect hearts(tab) == ["♥1 ★1", "♥1"] and tally(tab)[0] == "0 of 4"
@@ -326,7 +326,7 @@ test "a tab that couldn't save shows another's load, and keeps its own win" {
 // Another tab loads Dunes 1 while this one sleeps.
 fn sleep_through_a_load(tab: BrowserTab) {
   other = open_tab("/", browser: "other")
-  load_file(other, backup.write(Logbook { visits: [Visit { level: :dunes, number: 1 }] }))
+  load_file(other, backup.write(Logbook { visits: [Visit { shore: :dunes, number: 1 }] }))
   for key in other.stored_keys(:local) {
     store_text(tab, other.stored(:local, key), key: key, is_heard: false)
   }

@@ -54,8 +54,8 @@ const checksums = """
   """
 
 // All that a puzzle gives the player, in a form that doesn't depend on how the code holds it.
-fn clues(level: Shore, number: Int) -> List<Text> {
-  start = generate.puzzle(level, number).start
+fn clues(shore: Shore, number: Int) -> List<Text> {
+  start = generate.puzzle(shore, number).start
   [
     start.flock.birds.map(bird => "{bird.cell.column},{bird.cell.row}").join(" "),
     samples.spelled(start.flock),
@@ -63,13 +63,13 @@ fn clues(level: Shore, number: Int) -> List<Text> {
   ]
 }
 
-fn checksum(level: Shore, batch: Int) -> Text {
-  colonies = List.filled_by(batch_size, i => clues(level, 1 + batch * batch_size + i).join("\n"))
+fn checksum(shore: Shore, batch: Int) -> Text {
+  colonies = List.filled_by(batch_size, i => clues(shore, 1 + batch * batch_size + i).join("\n"))
   crc.crc32(0, colonies.join("\n\n")).hex(8)
 }
 
-fn is_unchanged(level: Shore, batch: Int) -> Bool {
-  checksum(level, batch) == checksums.lines()[batch].split(' ').list()[Int(level)]
+fn is_unchanged(shore: Shore, batch: Int) -> Bool {
+  checksum(shore, batch) == checksums.lines()[batch].split(' ').list()[Int(shore)]
 }
 
 expect checksums.lines().size == 37 and 37 * batch_size == logbook.last_number
@@ -94,11 +94,11 @@ const last_colony_save = `{"visits":[{"level":"SHORE","number":999,`
 test "a game that was saved by the first version opens on the same birds" with test_tabs {
   set_time_limit(120s)
   tab = open_tab("/")
-  for level in Shore.all {
-    store_text(tab, last_colony_save.replace("SHORE", level.name))
+  for shore in Shore.all {
+    store_text(tab, last_colony_save.replace("SHORE", shore.name))
     tab.reload()
 
-    var start = generate.puzzle(level, 999).start
+    var start = generate.puzzle(shore, 999).start
     start.flock.join(0, 1)
     for id in start.flock.ids() {
       expect tab.attribute(css("#bird-{id}"), "aria-label") == words.description(start.flock, id)

@@ -16,7 +16,7 @@ pub fn read_logbook(text: Str) -> Logbook? {
   }
 
   for edit visit in book.visits {
-    (cells, size) = (hex.cells_of(visit.level.map), visit.marks.size)
+    (cells, size) = (hex.cells_of(visit.shore.map), visit.marks.size)
     visit.marks.retain(mark => has_a_place(mark, cells))
     if visit.marks.size < size { book.unread = text }
   }
@@ -37,7 +37,7 @@ pub fn has_a_place(mark: Move, cells: [Cell]) -> Bool {
 fn visits_in_json(text: Str) -> List<Visit> {
   doc = json.parse(text)
   doc.at("visits").items().filter_map(node => some(Visit {
-    level: try Shore.from_name(try node.at("level").as_text()),
+    shore: try Shore.from_name(try node.at("level").as_text()),
     number: try Number.of(try node.at("number").as_int()),
     star: star_at(node),
     marks: node.at("marks").decode<List<Move>>() catch _ { [] },
@@ -57,7 +57,7 @@ fn star_at(node: json.Node) -> Star {
 }
 
 // A colony's heading, and all the text from there to the next heading that can be read.
-data Entry { level: Shore, number: Number, body: Text }
+data Entry { shore: Shore, number: Number, body: Text }
 
 // A lost quote or bracket leaves no JSON to parse, so this goes by the names of the fields, in the
 // order that they're saved.
@@ -75,10 +75,10 @@ fn visits_in_text(text: Str) -> List<Visit> {
 }
 
 fn entry_in(piece: Str) -> Entry? {
-  (level, rest) = piece.cut_text(`","number":`)
+  (shore, rest) = piece.cut_text(`","number":`)
   (number, body) = (try rest).cut(',')
   Entry {
-    level: try Shore.from_name(level),
+    shore: try Shore.from_name(shore),
     number: try Number.of(try number.to_int()),
     body: try body,
   }
@@ -92,7 +92,7 @@ fn visit_in(entry: Entry) -> Visit {
   verdict = if marks is none { entry.body.cut_last_text(`"is_settled":`).1 } else { after }
   is_won = verdict is some(word) and word.starts_with("true")
   Visit {
-    level: entry.level,
+    shore: entry.shore,
     number: entry.number,
     star: star_in(entry.body),
     marks: marks else [],
@@ -114,9 +114,9 @@ fn merged(visits: [Visit]) -> List<Visit> {
 
   var colonies = Map<(Shore, Number), Visit>()
   for visit in reverse visits {
-    invariant every colony, it in colonies { colony == (it.level, it.number) }
+    invariant every colony, it in colonies { colony == (it.shore, it.number) }
 
-    edit kept = colonies.get_or_insert((visit.level, visit.number), visit)
+    edit kept = colonies.get_or_insert((visit.shore, visit.number), visit)
     if visit.marks.size >= kept.marks.size { kept.marks = visit.marks }
     if visit.is_won or visit.star == :earned { kept.is_won = true }
     if visit.star == :earned or kept.star == :to_be_had { kept.star = visit.star }

@@ -3,22 +3,22 @@ import ./logbook { Visit }
 import ./playing { winning_marks }
 
 const visits: List<Visit> = [
-  Visit { level: :sandbar, number: 1, star: :earned, marks: winning_marks, is_won: true },
+  Visit { shore: :sandbar, number: 1, star: :earned, marks: winning_marks, is_won: true },
   Visit {
-    level: :dunes,
+    shore: :dunes,
     number: 12,
     star: :to_be_had,
     marks: [:link(Pair(0, 1), :ruled_out), :guess(2, 0, :bow)],
   },
-  Visit { level: :dunes, number: 1, star: :earned, is_won: true },
+  Visit { shore: :dunes, number: 1, star: :earned, is_won: true },
   Visit {
-    level: :headland,
+    shore: :headland,
     number: 999,
     star: :gone,
     marks: [:link(Pair(20, 21), :couple)],
     is_won: true,
   },
-  Visit { level: :sandbar, number: 2, star: :gone, marks: [:link(Pair(0, 1), :couple)] },
+  Visit { shore: :sandbar, number: 2, star: :gone, marks: [:link(Pair(0, 1), :couple)] },
 ]
 
 type Victim = Int where 0 <= it < 5
@@ -92,11 +92,11 @@ test "nor does other JSON in their place, even if it looks like the rest of the 
 // Nothing tells this from a save that was cut, so the damaged colony's win goes with the heading.
 test "damage that spells another colony's whole heading takes nothing from that colony" {
   (victim, other) = (each(0..5), visits[each(0..5)])
-  heading = `{"level":"` + other.level.name + `","number":` + "{other.number}" + `,"marks":[`
+  heading = `{"level":"` + other.shore.name + `","number":` + "{other.number}" + `,"marks":[`
   found = (read_logbook(save_with(victim, "[" + heading + "]")) else Logbook {}).visits
   expect found.size == visits.size
   for at, visit in visits {
-    kept = found.first_where(it => it.level == visit.level and it.number == visit.number)
+    kept = found.first_where(it => it.shore == visit.shore and it.number == visit.number)
     expect at == victim
       or (kept?.marks == visit.marks and (kept?.is_won == true or not visit.is_won))
     expect kept?.star == :earned or visit.star != :earned
@@ -141,7 +141,7 @@ test "a colony that's listed twice keeps the fuller entry's marks, and what eith
 ) {
   (early, late) = (min(places.0, places.1), max(places.0, places.1) + 1)
   first = Visit {
-    level: :sandbar,
+    shore: :sandbar,
     number: 7,
     star: stars.0,
     marks: winning_marks[..sizes.0],
@@ -171,12 +171,12 @@ test "a colony that's listed twice keeps the fuller entry's marks, and what eith
 test "a save that's cut short keeps the colonies before the cut" {
   save = json.encode(Logbook { visits })
   cut = save.cut_text(`"high":21`).0
-  expect read_logbook(cut)?.visits == visits[..3] + [Visit { level: :headland, number: 999 }]
+  expect read_logbook(cut)?.visits == visits[..3] + [Visit { shore: :headland, number: 999 }]
 }
 
 test "a save that has been spaced out is read in the same way" {
   spaced = save_with(4, "[squawk").replace(",", ",\n  ").replace(":", ": ")
-  expect read_logbook(spaced)?.visits == visits[..4] + [Visit { level: :sandbar, number: 2 }]
+  expect read_logbook(spaced)?.visits == visits[..4] + [Visit { shore: :sandbar, number: 2 }]
 }
 
 test "a mark that has no place on its shore counts as damage" {
@@ -187,8 +187,8 @@ test "a mark that has no place on its shore counts as damage" {
 
 // Sandbar 1 has had help, and has nothing else to show for it. Dunes 1 is only being looked at.
 const unplayed: List<Visit> = [
-  Visit { level: :sandbar, number: 1, star: :gone },
-  Visit { level: :dunes, number: 1, star: :to_be_had },
+  Visit { shore: :sandbar, number: 1, star: :gone },
+  Visit { shore: :dunes, number: 1, star: :to_be_had },
 ]
 
 test "a colony whose record of help can't be read counts as helped" {

@@ -14,11 +14,11 @@ import ./theater
 pub live save = autosave(on.board_replaced: forget_steps())
 
 pub live book = @save.book
-pub live level = @book.current().level
+pub live shore = @book.current().shore
 pub live number = @book.current().number
 pub live marks = @book.current().marks
-pub live star = @book.star(@level, @number)
-pub live puzzle = generate.puzzle(@level, @number)
+pub live star = @book.star(@shore, @number)
+pub live puzzle = generate.puzzle(@shore, @number)
 pub live current = Game(@puzzle.start, @marks)
 
 pub var history = undo.History<List<Move>>.new()
@@ -26,13 +26,13 @@ pub var tool = Link.couple
 pub var selected: Int? = none
 pub var nudge: Nudge? = none
 
-pub fn open(shore_to_open: Shore, colony_number: Number) {
-  if shore_to_open == @level and colony_number == @number { return }
-  @save.open(shore_to_open, colony_number)
+pub fn open(shore: Shore, number: Number) {
+  if shore == @shore and number == @number { return }
+  @save.open(shore, number)
 }
 
 pub fn move_on(colonies: Int) {
-  if Number.of(@number + colonies) is some(next) { open(@level, next) }
+  if Number.of(@number + colonies) is some(next) { open(@shore, next) }
 }
 
 // Undo mustn't bring one colony's marks to another, or erase what another tab has done.
@@ -52,7 +52,7 @@ pub fn select(bird: Int) {
 
 // A large save is slow to write, so only the help that costs a star is noted.
 fn note_help() {
-  if @star == :to_be_had { @save.note_help(@level, @number) }
+  if @star == :to_be_had { @save.note_help(@shore, @number) }
 }
 
 pub fn ask_for_hint() {
@@ -104,7 +104,7 @@ pub fn step_forward() {
 
 fn set_marks(changed: [Move]) {
   is_settled = Game(@puzzle.start, changed).position.is_settled()
-  @save.record_move(Visit { level: @level, number: @number, marks: changed, is_won: is_settled })
+  @save.record_move(Visit { shore: @shore, number: @number, marks: changed, is_won: is_settled })
   close_nudge_or_hint()
 
   // A card would push the news of a win off a small screen.

@@ -66,7 +66,7 @@ test "help in one tab leaves Undo, Redo and the card alone in both" {
 }
 
 test "a tab that slept through another's help earns no star with its winning move" {
-  visit = Visit { level: :sandbar, number: 1, star: :to_be_had, marks: winning_marks[1..] }
+  visit = Visit { shore: :sandbar, number: 1, star: :to_be_had, marks: winning_marks[1..] }
   tab = open_save(json.encode(Logbook { visits: [visit] }))
   change_unheard(tab, book => book.note_help(:sandbar, 1))
   expect star(tab) == "still to be had"

@@ -29,8 +29,8 @@ pub fn change_unheard(tab: BrowserTab, change: fn(edit Logbook)) {
 }
 
 // Opens a colony with these marks, as another tab might.
-pub fn store_marks(tab: BrowserTab, level: Shore, number: Number, marks: [Move]) {
-  book = Logbook { visits: [Visit { level, number, marks }] }
+pub fn store_marks(tab: BrowserTab, shore: Shore, number: Number, marks: [Move]) {
+  book = Logbook { visits: [Visit { shore, number, marks }] }
   store_text(tab, json.encode(book))
 }
 
@@ -83,10 +83,10 @@ pub fn offer(tab: BrowserTab) -> List<Text> { tab.texts(css("dialog.confirm h2")
 // Every colony is won, and has enough crosses to make the file as large as it is once every colony
 // has been settled by its hints.
 pub fn crowded_file() -> Text {
-  visits = Shore.all.flat_map(level => {
-    borders = generate.puzzle(level, 1).answer.neighbor_pairs()
+  visits = Shore.all.flat_map(shore => {
+    borders = generate.puzzle(shore, 1).answer.neighbor_pairs()
     marks = borders[..min(28, borders.size)].map(pair => Move.link(pair, :ruled_out))
-    List.filled_by(999, i => Visit { level, number: i + 1, star: :earned, marks, is_won: true })
+    List.filled_by(999, i => Visit { shore, number: i + 1, star: :earned, marks, is_won: true })
   })
 
   backup.write(Logbook { visits })

@@ -267,7 +267,7 @@ test "on any tight screen, every line shows whole with the island, even after th
   set_time_limit(180s)
 
   // Each story has one of the longest lines on its shore. A cross has the widest button.
-  (level, number, mark) = each(
+  (shore, number, mark) = each(
     (Shore.sandbar, 353, Move.guess(7, 0, :sky_call)),
     (:dunes, 249, :link(Pair(0, 1), :couple)),
     (:lagoon, 178, :guess(15, 0, :strut)),
@@ -276,7 +276,7 @@ test "on any tight screen, every line shows whole with the island, even after th
 
   tab = open_device(each(true, false))
   tab.set_frame_rate(4)
-  store_marks(tab, level, number, [mark])
+  store_marks(tab, shore, number, [mark])
   for (width, height) in tight_screens {
     tab.resize(width, height)
     tab.press("h")

@@ -37,8 +37,8 @@ test "an eye's words and a flag's leave the clues in sight, and the next click f
 
 test "on any shore and screen, all such words can be read, hide no clue and let the pointer through" {
   set_time_limit(180s)
-  (level, (width, height)) = (each(Shore.all), each((1280, 800), (320, 568), (568, 320)))
-  puzzle = generate.puzzle(level, 1)
+  (shore, (width, height)) = (each(Shore.all), each((1280, 800), (320, 568), (568, 320)))
+  puzzle = generate.puzzle(shore, 1)
 
   // Each bird in turn takes its first single neighbor, and with no blanks some are seen to elope.
   var current = Game(puzzle.start)
@@ -58,7 +58,7 @@ test "on any shore and screen, all such words can be read, hide no clue and let 
   tab = open_tab("/")
   tab.set_frame_rate(4)
   tab.resize(width, height)
-  store_marks(tab, level, 1, current.marks())
+  store_marks(tab, shore, 1, current.marks())
   signs = flags.map(it => (it, words.elopement(it))) + eyes.map(it => (it.pair(), words.glance(it)))
   for (pair, sentence) in signs {
     expect_words(tab, pair, sentence)

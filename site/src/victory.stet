@@ -17,7 +17,7 @@ pub view Victory() {
           "Another colony"<Icon name={icons.arrow_right}/>
         </button>
       }
-      if Shore.all.get(Int(session.level) + 1) is some(harder) {
+      if Shore.all.get(Int(session.shore) + 1) is some(harder) {
         <button on.click={session.open(harder, session.book.latest_number(harder))}>
           "Try the {harder.label}"
         </button>

@@ -56,8 +56,8 @@ test "a win that the first version saved outlasts a stray click" {
 test "the last colony of a shore only leads to the next shore, where that was left" {
   set_time_limit(120s)
   visits = [
-    Visit { level: :dunes, number: 3, star: :to_be_had },
-    Visit { level: :sandbar, number: 999, star: :to_be_had },
+    Visit { shore: :dunes, number: 3, star: :to_be_had },
+    Visit { shore: :sandbar, number: 999, star: :to_be_had },
   ]
 
   tab = open_save(json.encode(Logbook { visits }))
