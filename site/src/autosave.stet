@@ -101,7 +101,7 @@ pub helper autosave(on.board_replaced) {
   // Returns false, and changes nothing, if the browser can't keep the result.
   pub fn load(file: Logbook) -> Bool {
     stored = stored_book()
-    loaded = @book.loaded(stored.loaded(file))
+    loaded = @book.joined_with(stored.joined_with(file))
 
     // The slot would show a value that it had failed to save, so the browser is asked first.
     if not try_to_store(save_key, json.encode(loaded)) { return false }
@@ -153,10 +153,10 @@ pub helper autosave(on.board_replaced) {
     is_load = has_missed_a_load()
     if is_load and @slot.has_failed {
       // A load replaces a tab's unsaved marks even if it leaves the save as it was.
-      show_and_save(@book.loaded(stored_book()))
+      show_and_save(@book.joined_with(stored_book()))
     } else if Storage.get(:local, save_key) is some(text) and @last_text != text {
       stored = stored_book()
-      @joined = Logbook { ..@book.loaded(stored), unread: stored.unread }
+      @joined = Logbook { ..@book.joined_with(stored), unread: stored.unread }
       @last_text = text
     }
 

@@ -2,7 +2,6 @@
 import json { Json }
 import ./hex
 import ./logbook { Logbook, Visit, lists_each_once }
-import ./salvage
 
 pub const file_name = "albatross-reunion.json"
 
@@ -32,7 +31,7 @@ pub fn read(text: Str) -> Logbook? {
 
 fn fits_its_shore(visit: Visit) -> Bool {
   cells = hex.cells_of(visit.shore.map)
-  visit.marks.all(mark => salvage.has_a_place(mark, cells))
+  visit.marks.all(mark => mark.has_a_place(cells))
 }
 
 // A file gives back every colony just as it was saved, and in the same order.

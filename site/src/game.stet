@@ -3,6 +3,7 @@ import json { Json }
 import ./board { Board }
 import ./colony { Colony, Pair, is_border, side_by_side }
 import ./dance { Dance }
+import ./hex { Cell }
 import ./ranking { Place, Ranking }
 
 part proofs/game
@@ -18,6 +19,15 @@ pub fn Move.birds(self) -> List<Int> {
   match self {
     :link(pair, _) => [pair.low, pair.high]
     :guess(bird, _, _) => [bird]
+  }
+}
+
+// A mark with a damaged number may name a bird that isn't there, or two that aren't neighbors.
+pub fn Move.has_a_place(self, cells: [Cell]) -> Bool {
+  match self {
+    :link(pair, _) =>
+      cells.get(pair.low) is some(low) and cells.get(pair.high) is some(high) and low.touches(high)
+    :guess(bird, _, _) => cells.get(bird) is not none
   }
 }
 

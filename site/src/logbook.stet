@@ -43,6 +43,20 @@ pub VisitV1 is Json {
   is_won as "is_settled"
 }
 
+fn Visit.is_for(self, shore: Shore, number: Number) -> Bool {
+  @shore == shore and @number == number
+}
+
+// Which colony this is to, as a key.
+pub fn Visit.colony(self) -> (Shore, Number) { (@shore, @number) }
+
+// Adds the win, star or help of another visit to the same colony. A star that's earned in either is
+// earned, and otherwise it's gone if either has had help.
+pub fn Visit.credit(edit self, other: Visit) {
+  if other.is_won { @is_won = true }
+  if other.star == :earned or @star == :to_be_had { @star = other.star }
+}
+
 // The last visit is to the colony that's open. If the save was damaged, `unread` has its text.
 pub data Logbook { visits: List<Visit> = [], unread: Text? = none }
 
@@ -68,16 +82,10 @@ pub fn Logbook.star_count(self, shore: Shore) -> Int {
 pub fn Logbook.star(self, shore: Shore, number: Number) -> Star {
   claim result == star_of(self, shore, number)
 
-  var found = Star.to_be_had
-  for visit in @visits {
-    if visit.shore != shore or visit.number != number { continue }
-    if visit.star == :earned { return :earned }
-    if visit.star == :gone { found = :gone }
-  }
-
-  found
+  @credited(Visit { shore, number, star: :to_be_had }).star
 }
 
+// The spec functions repeat what the code works out, so that one slip can't change both.
 spec fn is_to(visit: Visit, shore: Shore, number: Number) -> Bool {
   visit.shore == shore and visit.number == number
 }
@@ -97,8 +105,8 @@ pub fn repeats_a_colony(visits: [Visit]) -> Bool {
         == any earlier in 0..at { (visits[earlier].shore, visits[earlier].number) == colony }
     }
 
-    if colonies.has((visit.shore, visit.number)) { return true }
-    colonies.add((visit.shore, visit.number))
+    if colonies.has(visit.colony()) { return true }
+    colonies.add(visit.colony())
   }
 
   false
@@ -163,7 +171,7 @@ pub fn Logbook.open(edit self, shore: Shore, number: Number) {
   claim decides(old self, self, shore, number, :to_be_had)
   claim if lists_each_once(old @visits) { lists_each_once(@visits) }
 
-  @reopen(shore, number, @star(shore, number))
+  @reopen(shore, number, :to_be_had)
 }
 
 // Opens a colony that's about to have a nudge or a hint.
@@ -172,11 +180,12 @@ pub fn Logbook.note_help(edit self, shore: Shore, number: Number) {
   claim is_opened(old self, self, shore, number)
   claim if lists_each_once(old @visits) { lists_each_once(@visits) }
 
-  @reopen(shore, number, if @star(shore, number) == :earned { :earned } else { :gone })
+  @reopen(shore, number, :gone)
 }
 
+// The colony keeps its marks, and `star` is joined with the one that it has.
 fn Logbook.reopen(edit self, shore: Shore, number: Number, star: Star) {
-  earlier = copy @visits.first_where(it => it.shore == shore and it.number == number)
+  earlier = copy @visits.first_where(it => it.is_for(shore, number))
   @put(Visit { ..earlier else Visit { shore, number }, star })
 }
 
@@ -230,9 +239,7 @@ pub fn Logbook.write(edit self, seen: [Move], take visit: Visit) -> Bool {
   )
 
   for earlier in @visits {
-    if earlier.shore == visit.shore and earlier.number == visit.number and earlier.marks != seen {
-      return false
-    }
+    if earlier.is_for(visit.shore, visit.number) and earlier.marks != seen { return false }
   }
 
   star = @star(visit.shore, visit.number)
@@ -249,37 +256,38 @@ spec fn has_the_marks(book: Logbook, other: Logbook) -> Bool {
   }
 }
 
-// The marks and the open colony become the file's. Nothing that a player does takes away a win or a
-// star, or makes the page forget help, so those are kept beside the file's own.
-pub fn Logbook.loaded(self, file: Logbook) -> Logbook {
-  claim is_to(result.current(), file.current().shore, file.current().number)
-  claim result.current().marks == file.current().marks
-  claim has_the_marks(result, file) and has_the_marks(file, result)
-  claim if lists_each_once(@visits) and lists_each_once(file.visits) {
+// Takes in a file that's being loaded, or the save that a tab is catching up with. The marks and
+// the open colony become the incoming logbook's. Nothing that a player does takes away a win or a
+// star, or makes the page forget help, so those are kept from both.
+pub fn Logbook.joined_with(self, incoming: Logbook) -> Logbook {
+  claim is_to(result.current(), incoming.current().shore, incoming.current().number)
+  claim result.current().marks == incoming.current().marks
+  claim has_the_marks(result, incoming) and has_the_marks(incoming, result)
+  claim if lists_each_once(@visits) and lists_each_once(incoming.visits) {
     lists_each_once(result.visits)
   }
 
   claim every shore: Shore {
     every number: Number {
       has_won(result, shore, number)
-        == (has_won(self, shore, number) or has_won(file, shore, number))
+        == (has_won(self, shore, number) or has_won(incoming, shore, number))
     }
   }
 
-  // No star is lost or made up, and a load is no way to earn one after help.
+  // No star is lost or made up, and this is no way to earn one after help.
   claim every shore: Shore {
     every number: Number {
-      (own, filed) = (star_of(self, shore, number), star_of(file, shore, number))
+      (own, theirs) = (star_of(self, shore, number), star_of(incoming, shore, number))
       star = star_of(result, shore, number)
-      (star == :earned) == (own == :earned or filed == :earned)
-        and (star == :to_be_had) == (own == :to_be_had and filed == :to_be_had)
+      (star == :earned) == (own == :earned or theirs == :earned)
+        and (star == :to_be_had) == (own == :to_be_had and theirs == :to_be_had)
     }
   }
 
-  listed = if file.visits.is_empty() {
+  listed = if incoming.visits.is_empty() {
     [Visit { shore: :sandbar, number: 1, star: :to_be_had }]
   } else {
-    file.visits
+    incoming.visits
   }
 
   var visits = List<Visit>()
@@ -295,7 +303,7 @@ pub fn Logbook.loaded(self, file: Logbook) -> Logbook {
     }
 
     if not own.is_won and own.star == :to_be_had { continue }
-    if listed.any(it => it.shore == own.shore and it.number == own.number) { continue }
+    if listed.any(it => it.is_for(own.shore, own.number)) { continue }
     visits.push(Visit { ..own, marks: [] })
   }
 
@@ -312,27 +320,22 @@ fn Logbook.credited(self, visit: Visit) -> Visit {
   claim (result.star == :earned) == (visit.star == :earned or own_star == :earned)
   claim (result.star == :to_be_had) == (visit.star == :to_be_had and own_star == :to_be_had)
 
-  own = @star(visit.shore, visit.number)
-  has_win = @visits.any(it => it.shore == visit.shore and it.number == visit.number and it.is_won)
-  Visit {
-    ..visit,
-    star: if own == :earned or visit.star == :to_be_had { own } else { visit.star },
-    is_won: visit.is_won or has_win,
+  var credited = copy visit
+  for own in @visits {
+    if own.is_for(visit.shore, visit.number) { credited.credit(own) }
   }
+
+  credited
 }
 
-// A colony with no marks, win or help is forgotten once the player moves on to another on its
-// shore.
-fn Logbook.put(edit self, take visit: Visit) {
-  if @visits.any(it => it.shore == visit.shore and it.number == visit.number and it.is_won) {
-    visit.is_won = true
-  }
-
+// Makes this the open colony's visit. A colony with no marks, win or help is forgotten once the
+// player moves on to another on its shore.
+fn Logbook.put(edit self, visit: Visit) {
+  latest = @credited(visit)
   @visits.retain(it => {
-    it.shore != visit.shore
-      or (it.number != visit.number
-        and (it.is_won or it.star != :to_be_had or not it.marks.is_empty()))
+    is_worth_keeping = it.is_won or it.star != :to_be_had or not it.marks.is_empty()
+    not it.is_for(visit.shore, visit.number) and (it.shore != visit.shore or is_worth_keeping)
   })
 
-  @visits.push(visit)
+  @visits.push(latest)
 }

@@ -57,8 +57,8 @@ test "a load takes the file's marks and open colony, and keeps each win, star an
     ],
   }
 
-  expect Logbook {}.loaded(file) == file
-  expect own.loaded(file).visits == [
+  expect Logbook {}.joined_with(file) == file
+  expect own.joined_with(file).visits == [
     Visit { shore: :dunes, number: 1, star: :earned, is_won: true },
     Visit { shore: :lagoon, number: 1, star: :gone },
     Visit { shore: :sandbar, number: 3, star: :earned, marks: a_cross, is_won: true },
@@ -78,11 +78,11 @@ test "after a load, a star that's earned on either side is earned, and otherwise
 
   books = [one, other].map(star => Logbook { visits: [Visit { shore: :dunes, number: 1, star }] })
   own = each(0, 1)
-  expect books[own].loaded(books[1 - own]).visits.map(it => it.star) == [fate]
+  expect books[own].joined_with(books[1 - own]).visits.map(it => it.star) == [fate]
 }
 
 test "a file that was saved before any play opens Sandbar 1" {
   won = Visit { shore: :dunes, number: 5, star: :earned, is_won: true }
-  expect Logbook { visits: [won] }.loaded(Logbook {}).visits
+  expect Logbook { visits: [won] }.joined_with(Logbook {}).visits
     == [won, Visit { shore: :sandbar, number: 1, star: :to_be_had }]
 }

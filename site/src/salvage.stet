@@ -1,7 +1,7 @@
 // Reads the logbook back from the browser's storage, a colony at a time if it's damaged.
 import json
 import ./game { Move }
-import ./hex { Cell }
+import ./hex
 import ./logbook { Logbook, Number, Star, Visit, lists_each_once }
 import ./shore { Shore }
 
@@ -17,7 +17,7 @@ pub fn read_logbook(text: Str) -> Logbook? {
 
   for edit visit in book.visits {
     (cells, size) = (hex.cells_of(visit.shore.map), visit.marks.size)
-    visit.marks.retain(mark => has_a_place(mark, cells))
+    visit.marks.retain(mark => mark.has_a_place(cells))
     if visit.marks.size < size { book.unread = text }
   }
 
@@ -25,13 +25,10 @@ pub fn read_logbook(text: Str) -> Logbook? {
   Logbook { visits: merged(book.visits), unread: text }
 }
 
-// A mark with a damaged number may name a bird that isn't there, or two that aren't neighbors.
-pub fn has_a_place(mark: Move, cells: [Cell]) -> Bool {
-  match mark {
-    :link(pair, _) =>
-      cells.get(pair.low) is some(low) and cells.get(pair.high) is some(high) and low.touches(high)
-    :guess(bird, _, _) => cells.get(bird) is not none
-  }
+// A colony whose star can't be read counts as helped. The exception is one that had no marks and no
+// win, in a save from before there were stars.
+fn salvaged_star(name: Str?, was_never_played: Bool) -> Star {
+  Star.from_name(name else "") else if was_never_played { :to_be_had } else { :gone }
 }
 
 fn visits_in_json(text: Str) -> List<Visit> {
@@ -39,21 +36,16 @@ fn visits_in_json(text: Str) -> List<Visit> {
   doc.at("visits").items().filter_map(node => some(Visit {
     shore: try Shore.from_name(try node.at("level").as_text()),
     number: try Number.of(try node.at("number").as_int()),
-    star: star_at(node),
+    star: salvaged_star(node.at("star").as_text(), is_old_and_unplayed(node)),
     marks: node.at("marks").decode<List<Move>>() catch _ { [] },
     is_won: node.at("is_settled").as_bool() == true,
   }))
 }
 
-// A colony whose star can't be read counts as helped. The exception is one that had no marks and no
-// win, in a save from before there were stars.
-fn star_at(node: json.Node) -> Star {
-  if Star.from_name(node.at("star").as_text() else "") is some(star) { return star }
-
-  is_unplayed = not node.at("stet_version").has_value()
+fn is_old_and_unplayed(node: json.Node) -> Bool {
+  not node.at("stet_version").has_value()
     and node.at("marks").as_list()?.count() == 0
     and node.at("is_settled").as_bool() == false
-  if is_unplayed { :to_be_had } else { :gone }
 }
 
 // A colony's heading, and all the text from there to the next heading that can be read.
@@ -91,19 +83,15 @@ fn visit_in(entry: Entry) -> Visit {
   marks = json.try_decode<List<Move>>(before.cut_text(`"marks":`).1 else before)
   verdict = if marks is none { entry.body.cut_last_text(`"is_settled":`).1 } else { after }
   is_won = verdict is some(word) and word.starts_with("true")
-  Visit {
-    shore: entry.shore,
-    number: entry.number,
-    star: star_in(entry.body),
-    marks: marks else [],
-    is_won,
-  }
+  star =
+    salvaged_star(star_name_in(entry.body), entry.body.starts_with(`"marks":[],"is_settled":false`))
+
+  Visit { shore: entry.shore, number: entry.number, star, marks: marks else [], is_won }
 }
 
-// This has the same rule as `star_at`.
-fn star_in(body: Str) -> Star {
-  if body.starts_with(`"marks":[],"is_settled":false`) { return :to_be_had }
-  Star.all.first_where(star => body.starts_with("\"star\":\"{star.name}\"")) else :gone
+fn star_name_in(body: Str) -> Str? {
+  (name, rest) = (try body.strip_prefix(`"star":"`)).cut('"')
+  if rest is none { none } else { name }
 }
 
 // Damage can spell another colony's heading, which mustn't then lose its own marks, win or star.
@@ -116,10 +104,10 @@ fn merged(visits: [Visit]) -> List<Visit> {
   for visit in reverse visits {
     invariant every colony, it in colonies { colony == (it.shore, it.number) }
 
-    edit kept = colonies.get_or_insert((visit.shore, visit.number), visit)
+    edit kept = colonies.get_or_insert(visit.colony(), visit)
     if visit.marks.size >= kept.marks.size { kept.marks = visit.marks }
-    if visit.is_won or visit.star == :earned { kept.is_won = true }
-    if visit.star == :earned or kept.star == :to_be_had { kept.star = visit.star }
+    kept.credit(visit)
+    if kept.star == :earned { kept.is_won = true }
   }
 
   colonies.values().reversed()

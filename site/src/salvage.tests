@@ -160,7 +160,7 @@ test "a colony that's listed twice keeps the fuller entry's marks, and what eith
   listed.insert(late, second)
   text = json.encode(Logbook { visits: listed })
   listed[late] = Visit {
-    ..Logbook { visits: [first] }.loaded(Logbook { visits: [second] }).current(),
+    ..Logbook { visits: [first] }.joined_with(Logbook { visits: [second] }).current(),
     marks: if sizes.1 > sizes.0 { second.marks } else { first.marks },
   }
 
