@@ -80,7 +80,7 @@ fn is_worth_playing(take position: Board, shore: Shore) -> Bool {
     taken = solver.advance(edit position)
     if taken.is_empty() { break }
     if taken[0] is :rule_out(_) { rounds += 1 }
-    elopements += taken.count(step => step is :rule_out(found) and found.trouble is :elopement(_))
+    elopements += taken.count(step => step is :rule_out(found) and found.ends_in_elopement())
   }
 
   rounds >= shore.rounds and elopements >= position.flock.birds.size / 4

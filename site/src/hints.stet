@@ -20,6 +20,9 @@ const longest_chain = 4
 // `advice` says in a few words what the moves do.
 pub data Hint { beats: List<Beat>, advice: Text, moves: List<Move> }
 
+// A wrong mark, and the scenes that show why it's wrong.
+data Story { mistake: Move, beats: List<Beat> }
+
 // Whether the move makes a couple, a cross or a guess that the answer bears out.
 pub spec fn is_borne_out(move: Move, answer: Colony) -> Bool {
   match move {
@@ -83,24 +86,43 @@ pub fn hint(puzzle: Puzzle, current: Game) -> Hint? {
   if position.is_settled() { return none }
 
   mistakes = wrong_marks(puzzle, current)
-  first = mistakes.first() else return next_step(position)
+  if mistakes.is_empty() { return next_step(position) }
 
-  if rules.elopements(position.flock).first() is some(lovers) {
-    cause = cause_of(lovers, position.flock, puzzle.answer, mistakes)
-    return correction(position, cause, scenes.elopement(position, lovers.low, lovers.high))
+  story = flagged_story(position, puzzle.answer, mistakes) else {
+    sound =
+      Game(puzzle.start, current.marks().filter(mark => is_right(mark, puzzle.answer))).position
+    quick_couple_story(sound, mistakes) else argued_story(sound, mistakes[0])
   }
 
-  sound = Game(puzzle.start, current.marks().filter(mark => is_right(mark, puzzle.answer))).position
+  correction(position, story)
+}
+
+// Two birds would elope on the player's own board, so nothing has to be supposed.
+fn flagged_story(position: Board, answer: Colony, mistakes: [Move]) -> Story? {
+  lovers = try rules.elopements(position.flock).first()
+  Story {
+    mistake: cause_of(lovers, position.flock, answer, mistakes),
+    beats: scenes.elopement(position, lovers.low, lovers.high),
+  }
+}
+
+// A wrong couple that soon leads to trouble, on a board that has just the right marks. This has a
+// route of its own because it chooses among the mistakes: it's cheap enough to try on every wrong
+// couple, and so finds the one that's easiest to see. An elopement comes first, and then the
+// shortest chain. `argument.against` is given its mark, and may run the solver many times over.
+fn quick_couple_story(sound: Board, mistakes: [Move]) -> Story? {
   refutations = mistakes.filter_map(mark => {
     :link(pair, :couple) = mark else return none
     refute.refute(sound, pair, longest_chain)
   })
 
-  if refutations.min_by(it => (it.trouble is not :elopement(_), it.forced.size)) is some(best) {
-    return correction(position, :link(best.supposed, :couple), scenes.refutation(sound, best))
-  }
+  best = try refutations.min_by(it => (not it.ends_in_elopement(), it.outcome.forced.size))
+  Story { mistake: :link(best.supposed, :couple), beats: scenes.refutation(sound, best) }
+}
 
-  correction(position, first, scenes.argument(sound, first, argument.against(sound, first)))
+// This works for any wrong mark, but may have to tell other deductions first.
+fn argued_story(sound: Board, mistake: Move) -> Story {
+  Story { mistake, beats: scenes.argument(sound, mistake, argument.against(sound, mistake)) }
 }
 
 pub fn wrong_marks(puzzle: Puzzle, current: Game) -> List<Move> {
@@ -165,10 +187,10 @@ fn misleading_guess(
   panic("right guesses only show what's true")
 }
 
-fn correction(position: Board, mistake: Move, take story: List<Beat>) -> Hint {
-  claim result.moves == [eraser(mistake)]
+fn correction(position: Board, take story: Story) -> Hint {
+  claim result.moves == [eraser(old story.mistake)]
 
-  match mistake {
+  match story.mistake {
     :link(pair, link) => {
       (line, advice) = if link == :couple {
         ("{both(pair)} don’t belong together.", "Part {both(pair)}")
@@ -176,16 +198,16 @@ fn correction(position: Board, mistake: Move, take story: List<Beat>) -> Hint {
         ("{both(pair)} were ruled out too soon.", "Give {both(pair)} a chance")
       }
 
-      story.push(scenes.still(line, position, [pair.low, pair.high]))
-      Hint { beats: story, advice, moves: [:link(pair, :open)] }
+      story.beats.push(scenes.still(line, position, [pair.low, pair.high]))
+      Hint { beats: story.beats, advice, moves: [:link(pair, :open)] }
     }
     :guess(bird, place, _) => {
-      story.push(
+      story.beats.push(
         scenes.still("You’ve guessed {name(bird)}’s {ordinal(place)} place wrong.", position, [
           bird,
         ])
       )
-      Hint { beats: story, advice: "Erase that guess", moves: [:guess(bird, place, none)] }
+      Hint { beats: story.beats, advice: "Erase that guess", moves: [:guess(bird, place, none)] }
     }
   }
 }
@@ -217,7 +239,7 @@ fn most_useful(position: Board, found: [Refutation]) -> Refutation? {
       distance_to_partner(position, found, it.supposed.low),
       distance_to_partner(position, found, it.supposed.high),
     )
-    (distance.0, it.trouble is not :elopement(_), distance.1)
+    (distance.0, not it.ends_in_elopement(), distance.1)
   })
 }
 
@@ -252,13 +274,7 @@ fn filling(position: Board, bird: Int, filled: Ranking, needs: [Demand]) -> Hint
   }
 
   known = position.flock.birds[bird].ranking
-  var moves = List<Move>()
-  for place, dance in filled.places {
-    if dance is some(found) and known.places[place] is none {
-      moves.push(:guess(bird, place, found))
-    }
-  }
-
+  moves = filled.added_since(known).map(((place, dance)) => Move.guess(bird, place, dance))
   var beats = demands.essential(known, needs).map(need => scenes.demand(position, bird, need))
   beats.push(scenes.still("{words.finding(bird, known, filled)}.", position, [bird]))
   Hint { beats, advice: "Write that down", moves }

@@ -58,6 +58,16 @@ pub fn Ranking.agrees_with(self, known: Ranking) -> Bool {
   true
 }
 
+// The places that this has filled and `known` hasn't, in order, each with its dance.
+pub fn Ranking.added_since(self, known: Ranking) -> List<(Place, Dance)> {
+  var added = List<(Place, Dance)>()
+  for place, dance in @places {
+    if dance is some(found) and known.places[place] is none { added.push((place, found)) }
+  }
+
+  added
+}
+
 // Whether both dances are written down, with `liked` strictly ahead.
 pub spec fn is_ahead(ranking: Ranking, liked: Dance, other: Dance) -> Bool {
   any later in 0..place_count {

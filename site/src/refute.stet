@@ -31,7 +31,9 @@ pub fn Forced.pair(self) -> Pair { Pair(@bird, @mate) }
 pub data Outcome { forced: List<Forced>, trouble: Trouble }
 
 // A couple that's supposed, with its outcome.
-pub data Refutation { supposed: Pair, forced: List<Forced>, trouble: Trouble }
+pub data Refutation { supposed: Pair, outcome: Outcome }
+
+pub fn Refutation.ends_in_elopement(self) -> Bool { @outcome.trouble is :elopement(_) }
 
 // Follows at most `depth` forced couples, which is how far ahead a player has to look.
 pub fn refute(take position: Board, supposed: Pair, depth: Int) -> Refutation? {
@@ -43,8 +45,7 @@ pub fn refute(take position: Board, supposed: Pair, depth: Int) -> Refutation? {
   }
 
   position.flock.join(supposed.low, supposed.high)
-  Outcome { forced, trouble } = try follow(position, [supposed.low, supposed.high], depth)
-  Refutation { supposed, forced, trouble }
+  Refutation { supposed, outcome: try follow(position, [supposed.low, supposed.high], depth) }
 }
 
 // Looks for trouble around the birds that something has been supposed of, and around the couples

@@ -62,16 +62,16 @@ fn deduction(position: Board, step: Step) -> (Text, List<Int>) {
     }
     :rule_out(found) => {
       pair = found.supposed
-      (reason, cast) = outcome(position, found)
+      (reason, cast) = immediate_trouble(position, found)
       ("{both(pair)} can’t be a couple, since {reason}.", cast + [pair.low, pair.high])
     }
   }
 }
 
-// The trouble that a couple would cause at once.
-fn outcome(take position: Board, found: Refutation) -> (Text, List<Int>) {
+// Says what a couple would cause at once, and returns that with the birds that have a part in it.
+fn immediate_trouble(take position: Board, found: Refutation) -> (Text, List<Int>) {
   position.flock.join(found.supposed.low, found.supposed.high)
-  match found.trouble {
+  match found.outcome.trouble {
     :elopement(it) => ("{both(Pair(it.bird, it.lover))} would elope", [it.bird, it.lover])
     :broken_glance(bird) => unmet(position, bird, demands.from_glances(position, bird))
     :stranded(bird) => ("{name(bird)} would have nobody left", [bird])
@@ -96,7 +96,7 @@ pub fn refutation(take position: Board, found: Refutation) -> List<Beat> {
 
   pair = found.supposed
   position.flock.join(pair.low, pair.high)
-  linking(position, pair, :couple, Outcome { forced: found.forced, trouble: found.trouble })
+  linking(position, pair, :couple, found.outcome)
 }
 
 // The board has the couple or the cross on it.

@@ -30,14 +30,9 @@ pub fn finding(bird: Int, known: Ranking, filled: Ranking) -> Text {
 
 // Those places by themselves, as in "the Bow 1st and the Strut 3rd".
 pub fn placings(known: Ranking, filled: Ranking) -> Text {
-  var places = List<Text>()
-  for place, dance in filled.places {
-    if dance is some(found) and known.places[place] is none {
-      places.push("the {found.label} {ordinal(place)}")
-    }
-  }
-
-  places.join(" and ")
+  filled.added_since(known)
+    .map(((place, dance)) => "the {dance.label} {ordinal(place)}")
+    .join(" and ")
 }
 
 // All that a nest shows, for a screen reader.
