@@ -1,7 +1,4 @@
 .reunion {
-  /* A line scrolls by whole pixels, so it needs one to spare at each end. */
-  --line-room: max(5.5rem, var(--tallest-line) + 2px);
-
   display: grid;
   grid-template: auto 1fr / minmax(0, 1fr);
   min-height: 100dvh;
@@ -39,9 +36,6 @@ main { display: grid }
 
   /* No other card comes between a nudge and the island. */
   .nudging { order: -2 }
-
-  /* During a hint, the island keeps within the screen's sides, and makes room for the line. */
-  .sea.staged { max-height: calc(100svh - var(--line-room) - 1.5rem); margin-inline: -0.75rem }
 }
 
 /* A short phone has no room for the buttons between them either. */

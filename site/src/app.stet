@@ -7,6 +7,7 @@ import widgets/tooltips
 import ./captions { Captions }
 import ./chart { Chart }
 import ./damage { DamageNotice }
+import ./fitting { Fitting }
 import ./guide { Guide, Help }
 import ./island { Island }
 import ./profile { Profile }
@@ -21,9 +22,10 @@ const config = site.Config { base: "./" }
 view Page() {
   var listener = shortcuts.Listener()
 
-  <div
+  <Fitting
     class="reunion"
-    style.--tallest-line="{theater.tallest_line}px"
+    hint={theater.hint}
+    cue={theater.cue}
     on.keydown={
       id = @listener.press(event, toolbar.commands) else return
 
@@ -52,7 +54,7 @@ view Page() {
     if toolbar.shows_help { <Help on.close={toolbar.close_help()}/> }
     <dialog.ConfirmDialog/>
     <tooltips.Tooltips/>
-  </div>
+  </Fitting>
 }
 
 view Puzzle() {
@@ -61,7 +63,7 @@ view Puzzle() {
   is_settled = current.position.is_settled()
   nudge = session.nudge.map(it => it.line())
 
-  <div class="sea" class.staged={theater.hint is not none}><Island current={current}/></div>
+  <div class="sea"><Island current={current}/></div>
   <div class="notebook">
     if session.save.shows_damage { <DamageNotice/> }
     <section class="leaf" class.nudging={nudge is not none} aria-label="Progress">

@@ -1,14 +1,5 @@
-/* A long story scrolls by itself, so that the island and the buttons can stay on the screen. */
-ol {
-  max-height: max(7rem, var(--line-room), 100svh - 24rem);
-  margin: 0;
-  padding: 0;
-  overflow-y: auto;
-  scrollbar-width: thin;
-  list-style: none;
-}
-
-li { margin: 0; scroll-margin-block: 1px }
+ol { margin: 0; padding: 0; list-style: none }
+li { margin: 0 }
 
 li button {
   display: block;
@@ -26,17 +17,6 @@ li button {
   &[aria-current="step"] { border-color: var(--love); background: var(--blush); opacity: 1 }
 }
 
-/* On a phone, the words go right under the scene that they tell. */
 @media (width < 52rem) {
-  #hint { order: -2 }
-  ol { max-height: max(var(--line-room), 100svh - 100vw - 6.5rem) }
   li button { font-size: 1rem }
-}
-
-/* On a phone that's on its side, the buttons go beside the words. */
-@media (width < 52rem) and (height < 30rem) and (orientation: landscape) {
-  #hint { flex-direction: row; padding-block: 0.5rem }
-  ol { flex: 1 }
-  .row { flex-direction: column; gap: 0.25rem }
-  #advice { max-width: 11rem; line-height: 1.15; white-space: normal }
 }

@@ -1,23 +1,10 @@
-// A hint's words. Choosing a line holds the scene there.
+// A hint's words. Choosing a line holds the scene there. fitting.stet keeps them on the screen.
 import icons { Icon }
-import page
 import ./hints { Hint }
 import ./session
 import ./theater
 
 pub view Captions(hint: Hint) {
-  // A phone's height changes as its bars slide away, which mustn't undo a scroll by hand.
-  task keep_fitted {
-    restart on hint
-
-    _ = await Window.next_frame()
-    loop {
-      theater.fit_lines()
-      width = page.rect("html")?.width
-      while page.rect("html")?.width == width { await Window.wait_for(["resize"]) }
-    }
-  }
-
   <section id="hint" class="leaf" aria-label="The hint’s story">
     <ol>
       for index, beat in hint.beats key index {
