@@ -1,55 +1,78 @@
 # The Albatross Reunion
 
-A logic puzzle. Albatrosses stand on a hexagonal grid, each with a dance of its own and a partly
-hidden ranking of the dances that it admires. Pair every bird with a neighbor, and fill in the
-blanks, so that no two neighbors would both rather dance with each other than with their partners.
+This is a logic puzzle that you play in a browser. Albatrosses stand on a hexagonal grid, and each
+has a dance of its own and a partly hidden ranking of the dances that it admires. You pair every
+bird with a neighbor and fill in the blanks, so that no two neighbors would elope. There are four
+shores, with 999 colonies on each, and a colony has from 8 to 22 birds. Each has just one answer.
 
-- **Pair** two birds by dragging one to the other, or by clicking between them. A right click, or
-  the Rule out tool, crosses a couple off.
-- **Fill a blank** by clicking it. Click a bird for a card that has the same moves as buttons.
-- **Ask for a nudge** to hear how many marks are wrong, and again to be shown a bird to look at.
-- **Ask for a hint,** and the birds act out what a wrong couple, cross or guess would lead to. Hints
-  also give the next step, and explain the blanks.
-- **Earn a star** by settling a colony before any nudge or hint.
-- **Save your progress** to a file, and load it in another browser, from "How to play".
-- There are four shores, of 8 to 22 birds, with 999 colonies on each. The browser saves your marks.
-  It can all be played by keyboard, and `?` lists the keys.
-
-It's a page of HTML and SVG, written in Stet. Stet's pages are experimental, and this one has only
-been tried in Chromium.
-
-    stet run --watch        # serves the page
-    stet test               # runs the tests
-    stet prove              # proves the claims
-    stet release            # writes the site to site/dist
-    slow/every_colony.sh    # checks all 3,996 puzzles, which takes a few minutes
-
-## Limits
-
-- Two tabs share one colony, so opening a colony in one opens it in the other.
-- A browser that's killed may lose the last minute of play.
-- The save is one value in the browser's local storage. Settling every colony by its hints would fill
-  about 4.3 MB of the 5 MB there is. Crossing off every other couple in every colony comes to about
-  6.8 MB, and so outgrows the browser.
-- The copy of a damaged save is only kept while there's room for it.
-- If the browser can't save, a reload forgets the help that was shown since, as it does the marks.
-- Marks that a tab couldn't save may be lost as soon as another tab saves.
-- A version of the page from before the stars takes a newer save for a damaged one. It keeps the
-  marks and the wins, but a move in it drops the stars, and the record of help.
-- Damage that still spells a possible save, such as one bird's number for another's, isn't noticed.
-- The page doesn't notice a progress file that was edited by hand and can still be read.
-
-## The rules
+The puzzle has four rules.
 
 1. Every bird ends with exactly one partner, on an adjacent hexagon, and a ranking without ties.
 2. Two neighbors are flagged as eloping only when the known rankings show that each strictly prefers
    the other's dance to its partner's.
-3. A glance means that in the answer, the admirer strictly prefers its neighbor's dance to its
-   partner's, and that neighbor strictly prefers its own partner's dance to the admirer's.
+3. An eye between two birds is a glance. It means that in the answer, the admirer strictly prefers
+   its neighbor's dance to its partner's, and that neighbor strictly prefers its own partner's dance
+   to the admirer's.
 4. A colony is settled when everyone is paired, every blank is filled, every glance fits and nobody
    would elope.
 
-The brief left some things open, and these are the choices made here.
+## Start it, and settle a colony
+
+You need Stet, and Node 22.15 or later. Run this in the project's folder, and then open the address
+that it prints. Stet's pages are experimental, and this one has only been tried in Chromium.
+
+    stet run --watch
+
+A new browser opens on Sandbar 1. Each bird's ranking is under it, with its favorite dance first.
+Dot glances at Ben and at Eli. These are the birds and their own dances.
+
+    Ada (Sky Call)    Ben (Wing Fan)    Cleo (Wing Fan)
+             Dot (Sky Call)    Eli (Strut)
+    Finn (Strut)      Gus (Bow)         Hana (Bow)
+
+1. Click between Ada and Ben to pair them. The page says "Dot’s glance at Ben doesn’t fit." Ben has
+   to prefer its partner's dance to Dot's, but Ada and Dot dance alike. Press Undo.
+2. Ada's only other neighbor is Dot, so pair those two. That leaves Finn with Gus, Hana with Eli, and
+   Ben with Cleo. Pair them too, and the tally says 4 of 4 couples.
+3. Dot glances at Ben, and so ranks Ben's Wing Fan above Ada's Sky Call. Click Dot to open its card,
+   and choose the Wing Fan 2nd and the Sky Call 4th.
+4. Eli doesn't return Dot's glance, and so ranks Hana's Bow above Dot's Sky Call. Click Eli, and
+   choose the Bow 1st and the Sky Call 3rd.
+5. Click Gus, and try the Bow 1st. The page says "Gus and Hana would elope." So choose the Wing Fan
+   1st and the Bow 4th instead.
+
+The page now says "The colony is settled", and the Sandbar's tab shows ♥1 ★1. The heart is for
+settling the colony, and the star is for doing so without help.
+
+You can also pair two birds by dragging one to the other, and fill a blank by clicking it. A right
+click, or the Rule out tool, crosses a couple off. It can all be played by keyboard, and `?` lists
+the keys. If you're stuck, a nudge says how many marks are wrong, and a hint has the birds act out a
+mistake or the next step. The browser saves your marks, and "How to play" can save them to a file.
+
+## What's proved, and what's only tested
+
+Stet's compiler proves these things for every input.
+
+- Two birds are flagged just when rule 2 says so, and a colony is settled just when rule 4 holds.
+- No move that a hint offers makes a wrong mark or erases a right one, and a nudge tells of a mistake
+  exactly when there is one.
+- Recording a move, noting help and loading a file never take a heart or an earned star out of the
+  logbook, which is the game's record of each colony's marks, heart and star.
+
+Two things are checked on every call, and the page would panic if they failed. One is that there's a
+hint until the colony is settled. The other is that a colony has exactly one answer, the one that the
+hints use. The generator's search isn't proved, but the check that it ends with is.
+
+The proofs don't cover the page. So it's only tested that the page uses the right board, shows what
+the rules say, and keeps the logbook in the browser and in step between tabs. It's also only tested
+that a hint's words are true, and how much of a damaged save is kept. No proof rules out a hang or a
+panic. [The proofs and tests in full](#the-proofs-and-tests-in-full) has the exact terms.
+
+## The rules in detail
+
+SPEC.md leaves some things open, and these are the choices made here.
+
+### The board
 
 - The known rankings include the player's guesses, and whatever holds however the blanks are filled.
   A known favorite beats a dance that's still hidden, for instance.
@@ -58,87 +81,108 @@ The brief left some things open, and these are the choices made here.
 - Only some of the true glances are shown, so the lack of one says nothing.
 - Pointing at an eye or a flag shows its words above or below the two nests, clear of both rankings
   and dance badges. A click goes through any tooltip to what's under it.
-- When a hint shows two birds eloping on the player's board, it blames a guess that gave one of them
-  a false liking. It blames a couple only if both likings are real.
-- A hint that parts a couple always tells a story that ends in trouble: an elopement, a glance that
-  can't fit, or a bird with nobody left. If that only shows after other deductions, they come first,
-  a line each, starting from the clues and the player's right marks. They show on the island, but
-  the button only parts the couple.
-- Such a story has no deduction that it could do without, though there may be a shorter story. It
-  doesn't spend a line on saying that two birds with a glance between them can't be a couple, since
-  the island shows an eye there, and every hint takes that as read.
-- A hint that erases a cross or a guess tells such a story too, by the same rules. It supposes that
-  the two birds stay apart, or that the guess is right. If the bird's other blanks could then go two
-  ways, it tries both, even if they fail alike. A guess that makes two birds elope on the player's
-  own board needs no supposing, so that elopement is its story.
-- At each line of a hint, the page scrolls if it has to, so that the whole line and the whole island
-  are on the screen together, down to 568 by 320 and 320 by 568. The island shrinks if the hint's
-  tallest line needs the room. The page scrolls there again when the screen is turned.
+- Start over doesn't ask first. It can be undone until the player opens another colony, loads a file
+  or reloads.
+
+### Hints
+
+- When a hint shows two birds eloping on the player's board, that's its whole story. It blames a
+  guess that gave one of them a false liking, and blames a couple only if both likings are real.
+- Any other hint that erases a mark supposes that the couple, cross or guess is right. It tells a
+  story that ends in trouble: an elopement, a glance that can't fit, or a bird with nobody left. If
+  a guess leaves the bird's other blanks two ways to go, it tries both, even if they fail alike.
+- If the trouble only shows after other deductions, they come first, a line each, starting from the
+  clues and the player's right marks. They show on the island, but the button only erases the mark.
+- A story has no deduction that it could do without, though there may be a shorter story. It spends
+  no line on saying that two birds with an eye between them can't be a couple.
+- At each line, and when the screen is turned, the page scrolls if it has to, so that the whole line
+  and the whole island are on the screen together, down to 568 by 320 and 320 by 568. The island
+  shrinks if the hint's tallest line needs the room.
+
+### Nudges
+
 - The first nudge says how many marks are wrong, where each couple, cross and guessed place is one.
   Later ones name and light one bird, and say what the hint would do there: fix a mistake, find its
   partner, rule out a neighbor or fill in its ranking. Of two birds that the hint would pair, it's
   the one with nobody else left. Otherwise, or if that's true of both, it's the first in the alphabet.
 - A nudge dims nobody, and stays while birds are chosen. A change of marks or colony, Escape or a
   hint closes it, and the next is a first one. Asking for a nudge closes a hint.
+
+### Hearts and stars
+
 - A colony that has once been settled is won from then on, whatever happens to its marks, and adds
   one to the ♥ on its shore's tab. "The colony is settled" shows only while the board is settled.
 - A colony that's settled before any nudge or hint has been shown for it also earns a ★, for good.
-  Help counts as soon as it's shown, and Undo, Start over, a reload and other tabs don't forget it.
   Flags and "How to play" aren't help. A line by the tally says where the colony's star stands.
-- Asking for help isn't a move. It leaves the marks, Undo and Redo as they were, in every tab.
+- Help counts as soon as it's shown, and Undo, Start over, a reload and other tabs don't forget it.
+  It isn't a move, so it changes no marks, Undo or Redo in any tab.
 - A save from before there were stars doesn't say who had help, so each colony that has marks or a
   win in it counts as helped.
-- Start over doesn't ask first. It can be undone until the player opens another colony, loads a file
-  or reloads.
-- A tab that has missed another's moves in a colony, as a frozen tab does, catches up at its next
-  move, and doesn't make that move. It also catches up just before help that would cost a star.
-- A tab whose save has failed catches up when another tab saves. It takes the open colony and the marks
-  from the browser's save, and keeps the hearts, stars and help of both, as a load does. Its own unsaved
-  marks may be lost then. They stay if no other tab has saved.
-- While the browser has room, a move saves every heart and star that its tab shows. That holds too for
-  a tab that slept while the save was damaged or lost. If the save is gone, it saves its marks again.
-- Damage within one colony's saved marks costs those marks at most. The other colonies keep theirs,
-  and every win and star that can be read is kept. A colony whose record of help can't be read counts
-  as helped. If nothing can be read, the page starts afresh.
+- When two records of a colony are **joined**, it's won if it's won in either, and its star is earned
+  if it's earned in either. Otherwise the star is gone if either has had help.
+
+### Saving, and other tabs
+
+- A colony is made afresh from its shore and number, and its birds aren't saved. So a shore and a
+  number must always give the same birds and clues.
+- Two tabs share one colony, so opening a colony in one opens it in the other.
+- A tab **catches up** by taking the open colony and the marks from the browser's save, and joining
+  its own hearts, stars and help with the save's.
+  - A tab that has missed a load, or another's moves in its colony, as a frozen tab does, catches up
+    at its next move, and doesn't make that move. It also catches up just before help that would
+    cost a star.
+  - A tab whose save has failed catches up when another tab saves. Its unsaved marks stay until
+    then, and may be lost then. A reload forgets them, and any help that wasn't saved.
+- While the browser has room, a move saves every heart and star that its tab shows, even if the tab
+  slept while the save was damaged or lost. If the save is gone, that tab saves its marks again too.
+
+### A damaged save
+
+- Damage within one colony's saved marks costs those marks at most. Every win and star that can be
+  read is kept. A colony whose record of help can't be read counts as helped.
+- If the save is lost or can't be read at all, the page starts afresh. It forgets every mark, heart
+  and star, and also who had help, so every star can be had again. The same goes for one colony, if
+  its shore or number can't be read.
 - Whatever the save holds, the open colony can be played, and no colony counts twice. A colony that's
-  listed twice is damage. It keeps the entry with more marks that can be read, or the earlier on a tie,
-  and its heart, star and help combine as in a load. The last entry still says which colony is open.
-- A save that's lost, or can't be read at all, forgets every mark, heart and star, and also who had
-  help, so every star can be had again. So does one colony, if its shore or number can't be read.
+  listed twice is damage. Its entries are joined, and it keeps the marks of the one with more that
+  can be read, or the earlier on a tie. The last entry still says which colony is open.
 - After any damage, the page says that saved progress couldn't be read, until the player dismisses
-  that, makes a move or loads a file. The text is kept under "albatross-reunion.unread". A move, a
-  lost star or opening another colony saves what could be read, and the message doesn't come back
-  after that.
-- That copy gives way whenever saving or loading needs its room, and otherwise stays. If a move or a
-  file wouldn't fit even then, the copy stays. Stet keeps a second copy, under
+  that, makes a move or loads a file. A move, a lost star or opening another colony saves what could
+  be read, and the message doesn't come back after that.
+- The damaged text is kept under "albatross-reunion.unread", while there's room for it. That copy
+  gives way just when its room lets a save or a load fit. Stet keeps a second copy, under
   "albatross-reunion.replaced", which goes by the same rule and gives way first.
+
+### Progress files
+
 - Save progress downloads one file with all four shores, and changes nothing in the game. The file
   has every heart and star that the browser has saved or the tab shows. It has any moves that the
   browser couldn't save, unless another tab has saved since, and of a damaged save it has what could
   be read.
 - Load progress says how many hearts and stars a file holds, and asks first. Load then opens the
-  file's colony, replaces every colony's marks with the file's, and gives back each heart and star
-  that it holds.
-- A load takes away no heart or star that this browser has, and forgets no help that was shown in
-  it. So a colony is won if it's won in either, and its star is earned if it's earned in either.
-  Otherwise the star is gone if either has had help. A file can't know of help that was shown
-  in some other browser since it was saved.
+  file's colony, replaces every colony's marks with the file's, and joins the file's hearts, stars
+  and help with this browser's. So it takes away no heart or star, and forgets no help.
 - A load closes "How to play". In every tab it closes any nudge or hint and leaves nothing to undo or
-  redo, even if the board looks the same. A tab that slept through a load catches up at its next
-  move, and doesn't make that move.
+  redo, even if the board looks the same.
 - A file is refused whole if any of it can't be read, if a mark in it has no place on its shore, or if
   it lists a colony twice. One that the browser has no room for is refused when Load is pressed. A load
   that's canceled or refused changes nothing.
-- A colony is made afresh from its shore and number, and only the marks are saved. So a shore and a
-  number must always give the same birds and clues. published.tests holds their checksums. Run
-  slow/every_colony.sh after any change to the generator or the solver, or to Stet's version.
 
-## What's proved
+### Limits
 
-The proofs cover the game's rules and the logbook, which is its record of each colony's marks, heart
-and star. They don't cover the page. So it's only tested that the page uses the right board, shows
-what the rules say, and keeps the logbook in the browser and in step between tabs. Nor does any proof
-rule out a hang or a panic.
+- A browser that's killed may lose the last minute of play.
+- The save is one value in the browser's local storage. Settling every colony by its hints would fill
+  about 4.3 MB of the 5 MB there is. Crossing off every other couple in every colony comes to about
+  6.8 MB, and so outgrows the browser.
+- A version of the page from before the stars takes a newer save for a damaged one. It keeps the
+  marks and the wins, but a move in it drops the stars, and the record of help.
+- The page doesn't notice damage that still spells a possible save, such as one bird's number for
+  another's, or a progress file that was edited by hand and can still be read.
+- A file can't know of help that was shown in some other browser since it was saved.
+
+## The proofs and tests in full
+
+### Proved
 
 **The rules**
 
@@ -208,16 +252,10 @@ rule out a hang or a panic.
 - There's a nudge unless the colony is settled. A first one counts the player's marks that aren't in
   the answer. That no cross is counted twice is only tested.
 - A later one gives just one bird and what the hint would do there: fix a mistake, find its partner,
-  rule out a neighbor or fill in its ranking. The bird is chosen as the rules above say.
+  rule out a neighbor or fill in its ranking. The bird is chosen as [Nudges](#nudges) says.
 - Either kind tells of a mistake exactly when there's a wrong mark. Their words are only tested.
 
-## What's checked on every call
-
-- Each colony has exactly one answer, and it's the one that the hints use. The generator's search
-  isn't proved. It ends with a check that's proved to pass no other colony, and panics if that fails.
-- There's a hint unless the colony is settled. If the solver found no step, asking would panic.
-
-## What's only tested
+### Only tested
 
 slow/every_colony.sh checks the first three for all 3,996 colonies.
 
@@ -249,23 +287,39 @@ slow/every_colony.sh checks the first three for all 3,996 colonies.
 
 ## The code
 
-It's all in site/src. The longer lemmas are in site/src/proofs.
+It's a page of HTML and SVG, written in Stet.
+
+    stet test               # runs the tests
+    stet prove              # proves the claims
+    stet release            # writes the site to site/dist
+    slow/every_colony.sh    # checks all 3,996 puzzles, which takes a few minutes
+
+published.tests holds each colony's checksum. Run slow/every_colony.sh after any change to the
+generator or the solver, or to Stet's version.
+
+The code is all in site/src, and the longer lemmas are in site/src/proofs.
 
 | Part | Files |
 |-|-|
 | The rules | dance, ranking, hex, colony, rules, board, game |
 | Reasoning and puzzles | demands, refute, solver, argument, shore, generate |
 | Help | hints, scenes, nudges, words |
-| State | logbook, salvage, copies, backup, session, theater |
+| Saving | logbook, autosave, salvage, copies, backup |
+| What's being played | session, theater |
 | The island | layout, island, ground, nest, albatross, token, borders, acting |
-| Around it | app, chart, toolbar, status, profile, captions, guide, progress, victory, damage |
+| Around it | app, chart, toolbar, status, profile, captions, fitting, guide, progress, victory, damage |
+| Helpers for the tests (.tests) | samples, marking, playing, storing, screens |
+
+Spec functions and the tests' models repeat some of the code that they check. Keep them apart from
+it, so that one slip can't change both.
 
 The page uses Stet's look, icons, tabs, dialog, tooltips, shortcuts, extra/undo and the file button
-of uploads. It leaves out the rest of uploads, since a file is only read, and isn't sent anywhere. It
-leaves out extra/sortable, because a ranking has fixed places and empty ones, and so isn't a list to
-reorder.
-It leaves out extra/zoomable too, because that pans on a drag or an arrow key, and here those pair
-and choose birds. On a phone, the browser's own pinch zooms in. The message about a damaged save is a
-card and not one of widgets/toasts, since on a phone a toast would float over a hint's lines.
-Nor is a nudge a toast, since it has to stay until it's closed, and mustn't cover the island. A file's
-refusal isn't one either, so that it stays by the button that chooses another.
+of uploads. It leaves out these parts.
+
+- The rest of uploads, since a file is only read, and isn't sent anywhere.
+- extra/sortable, since a ranking has fixed places and empty ones, and so isn't a list to reorder.
+- extra/zoomable, since it pans on a drag or an arrow key, and here those pair and choose birds. On a
+  phone, the browser's own pinch zooms in.
+- widgets/toasts. On a phone, a toast about a damaged save would float over a hint's lines. A nudge
+  has to stay until it's closed without covering the island, and a file's refusal belongs by the
+  button that chooses another.

@@ -30,6 +30,22 @@ test "a full board wins only when nobody would elope" {
   expect tally(tab)[0] == "0 of 7" and tab.texts(css(".settled")) == ["♥1 ★1 settled"]
 }
 
+test "the example in README.md runs as shown" {
+  set_time_limit(120s)
+  tab = open_tab("/")
+  click_between(tab, :ada, :ben)
+  expect troubles(tab) == ["Dot’s glance at Ben doesn’t fit."]
+  tab.click("Undo")
+  pair_everyone(tab)
+  expect tally(tab)[0] == "4 of 4" and troubles(tab) == []
+  fill_ranking(tab, :dot, ["Wing Fan 2nd", "Sky Call 4th"])
+  fill_ranking(tab, :eli, ["Bow 1st", "Sky Call 3rd"])
+  fill_ranking(tab, :gus, ["Bow 1st"])
+  expect troubles(tab) == ["Gus and Hana would elope."]
+  for choice in ["Wing Fan 1st", "Bow 4th"] { tab.click(choice) }
+  expect tab.is_visible("The colony is settled") and hearts(tab) == ["♥1 ★1"]
+}
+
 test "a colony that's started over keeps its win, and isn't counted again" {
   set_time_limit(120s)
   tab = open_tab("/")
