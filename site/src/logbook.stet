@@ -322,7 +322,11 @@ fn Logbook.credited(self, visit: Visit) -> Visit {
 
   var credited = copy visit
   for own in @visits {
-    if own.is_for(visit.shore, visit.number) { credited.credit(own) }
+    if not own.is_for(visit.shore, visit.number) { continue }
+    credited.credit(own)
+
+    // There's nothing more to gain, and a large logbook is slow to go through for each colony.
+    if credited.is_won and credited.star == :earned { break }
   }
 
   credited
